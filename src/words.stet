@@ -1,0 +1,93 @@
+// Splits UTF-8 text into words and sentence ends.
+import unicode
+
+// Whether a single line break ends a sentence. A blank line always does.
+pub type LineBreak = is_space | ends_sentence
+
+// Where a word is in the text. A token of no bytes is the end of a sentence.
+pub data Token { start: Size, size: Size }
+
+pub fn Token.is_sentence_end(self) -> Bool { @size == 0 }
+
+// `offset` is that of the first byte that isn't part of a character.
+pub data NotUtf8 { offset: Int }
+
+const ascii_word = ascii_set_where(c => c is 'a'..='z' | 'A'..='Z' | '0'..='9')
+const blanks = ascii_set(" \t\r")
+
+const sentence_terminals: List<Int> =
+  unicode.property_ranges("Sentence_Terminal") else panic("Unicode defines this property")
+
+pub fn split(text: [u8], line_break: LineBreak) -> List<Token> {
+  var tokens = List<Token>(), at = 0
+  while at < text.size {
+    (c, size) = char_at(text, at)
+    if starts_word(c) {
+      end = word_end(text, at)
+      tokens.push(Token { start: at, size: end - at })
+      at = end + Int(text.get(end) == ' ')  // Most words are followed by one space.
+      continue
+    }
+
+    if is_terminal(c) or (c == '\n' and line_ends_sentence(text[at + 1..], line_break)) {
+      tokens.push(Token { start: at, size: 0 })
+    }
+
+    at += size
+  }
+
+  tokens
+}
+
+inline fn char_at(text: [u8], at: Int) -> (Char, Size) {
+  if text[at] < 0x80 { return (Char(text[at]), 1) }
+  text.decode_char(at) else fail NotUtf8 { offset: at }
+}
+
+inline fn word_end(text: [u8], start: Int) -> Int {
+  var at = start
+  loop {
+    at = text.skip(at, ascii_word)
+    if at == text.size or text[at] == ' ' { return at }
+
+    (c, size) = char_at(text, at)
+    if not (starts_word(c) or is_mark(c) or joins(text[at - 1], c, text[at + size..])) { return at }
+    at += size
+  }
+}
+
+inline fn starts_word(c: Char) -> Bool {
+  if Int(c) < 0x80 {
+    ascii_word.has(u8(Int(c)))
+  } else {
+    unicode.is_letter(c) or unicode.is_digit(c)
+  }
+}
+
+// A mark, such as an accent or a vowel sign, belongs to the character before it.
+fn is_mark(c: Char) -> Bool {
+  Int(c) >= 0x80 and unicode.category(c) is :nonspacing_mark | :spacing_mark | :enclosing_mark
+}
+
+// Whether `c` holds one word together, as in "don't", "well-known" and "3.14".
+fn joins(before: u8, c: Char, after: [u8]) -> Bool {
+  (next, _) = after.decode_char(0) else return false
+  match c {
+    '\'' | '’' | '-' => starts_word(next)
+    '\u{ad}' | '\u{200c}' | '\u{200d}' => starts_word(next)  // These are invisible.
+    '.' | ',' => before.is_digit() and next is '0'..='9'
+    else => false
+  }
+}
+
+fn is_terminal(c: Char) -> Bool {
+  if Int(c) < 0x80 { return c is '.' | '!' | '?' }
+
+  // The list has the first and the last character of each range, in order.
+  at = sentence_terminals.partition_point(bound => bound < Int(c))
+  at % 2 == 1 or sentence_terminals.get(at) == Int(c) or c is '…' | '\u{2029}'
+}
+
+fn line_ends_sentence(following: [u8], line_break: LineBreak) -> Bool {
+  line_break is :ends_sentence or following.get(following.skip(0, blanks)) == '\n'
+}

@@ -1,0 +1,48 @@
+// Shows the tokens with spaces between them, and a bar for the end of a sentence.
+fn shown(text: [u8], line_break: LineBreak = :is_space) -> Text {
+  split(text, line_break)
+    .map(token => {
+      if token.is_sentence_end() { "|" } else { text[token.start..][..token.size].utf8_lossy() }
+    })
+    .join(" ")
+}
+
+test "punctuation and symbols separate words" {
+  expect shown("") == ""
+  expect shown("  Well, (yes) \"sir\";a_b:c\td") == "Well yes sir a b c d"
+  expect shown("\u{feff}one—two\u{a0}three ❤\u{fe0f} four") == "one two three four"
+}
+
+test "apostrophes, hyphens and decimal points join only inside a word" {
+  expect shown("don't l’été well-known 3.14 1,000") == "don't l’été well-known 3.14 1,000"
+  expect shown("'tis dogs' a--b -c d- e,1 2,f") == "tis dogs a b c d e 1 2 f"
+}
+
+test "words may be in any script" {
+  expect shown("cafe\u{301} привет नमस्ते می\u{200c}روم") == "cafe\u{301} привет नमस्ते می\u{200c}روم"
+}
+
+test "a sentence ends at its punctuation, even with no space after it" {
+  expect shown("a. b!c? in 1999. 5 x.5") == "a | b | c | in 1999 | 5 x | 5"
+  expect shown("a{each("…", "。", "！", "？", "।", "॥", "؟", "‼", "‽", "\u{2029}")}b") == "a | b"
+  expect shown("a{each("、", "\u{3003}", "※", "‾", "¿")}b") == "a b"
+}
+
+test "a blank line ends a sentence, and a line break does if asked" {
+  expect shown("a\nb\r\nc\n") == "a b c"
+  expect shown("a\n\nb\r\n \t\r\nc") == "a | b | c"
+  expect shown("a\nb\r\nc", :ends_sentence) == "a | b | c"
+}
+
+test "bytes that aren't UTF-8 are refused" {
+  expect shown(concat(["caf", [0xe9], " x"])) fails NotUtf8 { offset: 3 }
+  expect shown(concat(["a'", [0xc3]])) fails NotUtf8 { offset: 2 }
+}
+
+test "any bytes are split, or refused at the first that isn't UTF-8" (text: List<u8>) {
+  if text.find_invalid_utf8() is some(bad) {
+    expect shown(text) fails NotUtf8 { offset: bad }
+  } else {
+    _ = shown(text)
+  }
+}
