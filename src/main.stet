@@ -2,6 +2,7 @@
 import cli
 import io
 import system
+import ./spellings { Spellings }
 import ./words
 
 // Counts the frequent phrases in UTF-8 text.
@@ -24,7 +25,12 @@ fn run(options: Options) {
     fail Failure.not_text("not UTF-8 at byte {e.offset}")
   }
 
-  io.write_stdout("{tokens.count(token => not token.is_sentence_end())} words\n") catch e {
+  var spellings = Spellings.new()
+  for token in tokens {
+    if not token.is_sentence_end() { _ = spellings.add(text[token.start..][..token.size]) }
+  }
+
+  io.write_stdout("{spellings.limit() - 1} words\n") catch e {
     fail Failure.write_failed("the output is incomplete: {e.text()}")
   }
 }

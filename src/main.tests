@@ -3,8 +3,8 @@ import server/scenarios { CommandResult, run_command }
 
 fn with_tool(scene: fn()) { scenarios.run(main, autostart: false, scene) }
 
-test "it counts the words" with scenarios {
+test "it counts the different words" with scenarios {
   with_tool(() => {
-    expect run_command("", input: "See you. Don't go") == CommandResult { stdout: "4 words\n" }
+    expect run_command("", input: "See you. Don't go, you") == CommandResult { stdout: "4 words\n" }
   })
 }
