@@ -2,35 +2,41 @@
 import cli
 import io
 import system
-import ./spellings { Spellings }
+import ./corpus
+import ./vocabulary { Threshold }
 import ./words
 
 // Counts the frequent phrases in UTF-8 text.
 data Options {
   file: cli.File?,
-  lines: Bool,  // end a sentence at every line break
+  min_count: Threshold = 5,  // list the phrases that occur at least N times
+  lines: Bool,               // end a sentence at every line break
 }
 
-Options is cli.Cli { file as "FILE" }
+Options is cli.Cli { file as "FILE", min_count as "-c --min-count" }
 
 // Each case holds the message for the user.
-type Failure = not_text(Text) | read_failed(Text) | write_failed(Text)
+type Failure = bad_input(Text) | read_failed(Text) | write_failed(Text)
 
 fn run(options: Options) {
   text = io.reader_or_stdin(options.file?.path()).read_all() catch e {
     fail Failure.read_failed("{e}")
   }
 
-  tokens = words.split(text, if options.lines { :ends_sentence } else { :is_space }) catch e {
-    fail Failure.not_text("not UTF-8 at byte {e.offset}")
+  var builder = corpus.Builder.new(if options.lines { :ends_sentence } else { :is_space })
+  builder.add(text) catch e {
+    fail Failure.bad_input(match e {
+      words.NotUtf8(bad) => "not UTF-8 at byte {bad.offset}"
+      corpus.TooLong(_) => "more than {corpus.max_tokens.with_commas()} words and sentence ends"
+    })
   }
 
-  var spellings = Spellings.new()
-  for token in tokens {
-    if not token.is_sentence_end() { _ = spellings.add(text[token.start..][..token.size]) }
-  }
-
-  io.write_stdout("{spellings.limit() - 1} words\n") catch e {
+  numbered = builder.finish(options.min_count).vocabulary
+  io.with_stdout(
+    print => for word in 1..numbered.texts.size {
+      print("{numbered.counts[word]}\t{numbered.texts[word]}\n")
+    }
+  ) catch e {
     fail Failure.write_failed("the output is incomplete: {e.text()}")
   }
 }
@@ -44,7 +50,7 @@ fn main() -> u8 {
   options = cli.read<Options>("phrases") catch e { return cli.report(e) }
   run(options) catch failure {
     return match failure {
-      :not_text(message) => report_error(1, message)
+      :bad_input(message) => report_error(1, message)
       :read_failed(message) => report_error(2, message)
       :write_failed(message) => report_error(3, message)
     }

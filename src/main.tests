@@ -3,8 +3,9 @@ import server/scenarios { CommandResult, run_command }
 
 fn with_tool(scene: fn()) { scenarios.run(main, autostart: false, scene) }
 
-test "it counts the different words" with scenarios {
+test "it counts the frequent words" with scenarios {
   with_tool(() => {
-    expect run_command("", input: "See you. Don't go, you") == CommandResult { stdout: "4 words\n" }
+    expect run_command("-c 2", input: "See you. You go, you see")
+      == CommandResult { stdout: "3\tyou\n2\tsee\n" }
   })
 }

@@ -19,8 +19,8 @@ expect_text() {
 }
 
 printf 'a\nb\n' > in
-printf '2 words\n' > expected
-expect_exit 0 "$PROGRAM" in
+printf '1\ta\n1\tb\n' > expected
+expect_exit 0 "$PROGRAM" -c 1 in
 diff expected out
 
 expect_exit 2 "$PROGRAM" missing
