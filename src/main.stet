@@ -3,6 +3,8 @@ import cli
 import io
 import system
 import ./corpus
+import ./listing
+import ./suffixes { Length }
 import ./vocabulary { Threshold }
 import ./words
 
@@ -10,10 +12,13 @@ import ./words
 data Options {
   file: cli.File?,
   min_count: Threshold = 5,  // list the phrases that occur at least N times
+  max_words: Length = 6,     // list phrases of up to N words
   lines: Bool,               // end a sentence at every line break
 }
 
-Options is cli.Cli { file as "FILE", min_count as "-c --min-count" }
+Options is cli.Cli {
+  file as "FILE", min_count as "-c --min-count", max_words as "-n --max-words"
+}
 
 // Each case holds the message for the user.
 type Failure = bad_input(Text) | read_failed(Text) | write_failed(Text)
@@ -31,12 +36,9 @@ fn run(options: Options) {
     })
   }
 
-  numbered = builder.finish(options.min_count).vocabulary
-  io.with_stdout(
-    print => for word in 1..numbered.texts.size {
-      print("{numbered.counts[word]}\t{numbered.texts[word]}\n")
-    }
-  ) catch e {
+  numbered = builder.finish(options.min_count)
+  settings = listing.Settings { max_length: options.max_words }
+  io.with_stdout(print => listing.write(numbered, settings, print)) catch e {
     fail Failure.write_failed("the output is incomplete: {e.text()}")
   }
 }

@@ -3,9 +3,9 @@ import server/scenarios { CommandResult, run_command }
 
 fn with_tool(scene: fn()) { scenarios.run(main, autostart: false, scene) }
 
-test "it counts the frequent words" with scenarios {
+test "it counts the frequent phrases" with scenarios {
   with_tool(() => {
-    expect run_command("-c 2", input: "See you. You go, you see")
-      == CommandResult { stdout: "3\tyou\n2\tsee\n" }
+    expect run_command("-c 2", input: "See you. You go, see you")
+      == CommandResult { stdout: "3\tyou\n2\tsee\n2\tsee you\n" }
   })
 }

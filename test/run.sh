@@ -19,7 +19,7 @@ expect_text() {
 }
 
 printf 'a\nb\n' > in
-printf '1\ta\n1\tb\n' > expected
+printf '1\ta\n1\ta b\n1\tb\n' > expected
 expect_exit 0 "$PROGRAM" -c 1 in
 diff expected out
 

@@ -1,0 +1,20 @@
+// A slow, plain version of the whole listing, which uses none of the program's code.
+
+// The words have to be lower-case ASCII, so that their bytes are in alphabetical order.
+pub fn listing(sentences: [List<Text>], min_count: Int, max_length: Int) -> Text {
+  var counts = Map<List<Text>, Int>()
+  for sentence in sentences {
+    for start in 0..sentence.size {
+      for end in start + 1..=min(start + max_length, sentence.size) {
+        counts.increment(copy sentence[start..end])
+      }
+    }
+  }
+
+  listed = counts.entry_list().filter(entry => entry.value >= min_count)
+  in_order = listed.sorted_by(entry => {
+    entry.key.map(word => (-(counts.get([word]) else panic("it was counted")), copy word))
+  })
+
+  in_order.map(entry => "{entry.value}\t{entry.key.join(" ")}\n").join("")
+}
