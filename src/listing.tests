@@ -11,7 +11,7 @@ fn listing_of(text: Str, min_count: Int, settings: Settings) -> Text {
 fn expect_as_model(sentences: [List<Text>], min_count: Int, settings: Settings) {
   text = sentences.map(sentence => sentence.join(" ")).join(". ")
   expect listing_of(text, min_count, settings)
-    == model.listing(sentences, min_count, settings.max_length)
+    == model.listing(sentences, min_count, settings.max_length, settings.max_continuations)
 }
 
 type Sample = a | ab | b | z
@@ -32,15 +32,20 @@ test "it lists what the model does for a longer text, with common and rare words
     List.filled_by(rng.below(16), _ => "w{rng.below(1 << rng.below(8))}")
   })
 
-  expect_as_model(sentences, each(1, 2, 5), Settings { max_length: 6 })
+  expect_as_model(sentences, each(1, 2, 5), Settings {})
 }
 
 test "occurrences may overlap, and no phrase has more than six words" {
-  expect listing_of("a a a a a a a a", 2, Settings { max_length: 6 })
-    == "8\ta\n7\ta a\n6\ta a a\n5\ta a a a\n4\ta a a a a\n3\ta a a a a a\n"
+  expect listing_of("a a a a a a a a", 2, Settings { max_continuations: 0 })
+    == "8\ta\t\n7\ta a\t\n6\ta a a\t\n5\ta a a a\t\n4\ta a a a a\t\n3\ta a a a a a\t\n"
 }
 
 test "no phrase crosses a sentence end or skips a rare word" {
   text = each("a. b. a. b", "a x b. a y b")
-  expect listing_of(text, 2, Settings { max_length: 6 }) == "2\ta\n2\tb\n"
+  expect listing_of(text, 2, Settings {}) == "2\ta\t\n2\tb\t\n"
+}
+
+test "tied continuations are in alphabetical order, and not that of their word numbers" {
+  text = "go zoo. go éast. go far. go up. go up. zoo zoo far"
+  expect listing_of(text, 1, Settings {}).lines()[0] == "5\tgo\tup:2 éast:1 far:1"
 }

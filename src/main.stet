@@ -13,11 +13,13 @@ data Options {
   file: cli.File?,
   min_count: Threshold = 5,  // list the phrases that occur at least N times
   max_words: Length = 6,     // list phrases of up to N words
+  top: Size = 3,             // show up to N continuations of each phrase
   lines: Bool,               // end a sentence at every line break
 }
 
 Options is cli.Cli {
   file as "FILE", min_count as "-c --min-count", max_words as "-n --max-words"
+  top as "-k --top"
 }
 
 // Each case holds the message for the user.
@@ -37,7 +39,7 @@ fn run(options: Options) {
   }
 
   numbered = builder.finish(options.min_count)
-  settings = listing.Settings { max_length: options.max_words }
+  settings = listing.Settings { max_length: options.max_words, max_continuations: options.top }
   io.with_stdout(print => listing.write(numbered, settings, print)) catch e {
     fail Failure.write_failed("the output is incomplete: {e.text()}")
   }

@@ -1,7 +1,7 @@
 // A slow, plain version of the whole listing, which uses none of the program's code.
 
 // The words have to be lower-case ASCII, so that their bytes are in alphabetical order.
-pub fn listing(sentences: [List<Text>], min_count: Int, max_length: Int) -> Text {
+pub fn listing(sentences: [List<Text>], min_count: Int, max_length: Int, top: Size) -> Text {
   var counts = Map<List<Text>, Int>()
   for sentence in sentences {
     for start in 0..sentence.size {
@@ -16,5 +16,14 @@ pub fn listing(sentences: [List<Text>], min_count: Int, max_length: Int) -> Text
     entry.key.map(word => (-(counts.get([word]) else panic("it was counted")), copy word))
   })
 
-  in_order.map(entry => "{entry.value}\t{entry.key.join(" ")}\n").join("")
+  in_order
+    .map(entry => {
+      next = listed
+        .filter(longer => longer.key[..longer.key.size - 1] == entry.key)
+        .map(longer => (-longer.value, copy longer.key[entry.key.size]))
+        .sorted()
+      shown = next.first_items(top).map(((negated, word)) => "{word}:{-negated}")
+      "{entry.value}\t{entry.key.join(" ")}\t{shown.join(" ")}\n"
+    })
+    .join("")
 }

@@ -19,7 +19,7 @@ expect_text() {
 }
 
 printf 'a\nb\n' > in
-printf '1\ta\n1\ta b\n1\tb\n' > expected
+printf '1\ta\tb:1\n1\ta b\t\n1\tb\t\n' > expected
 expect_exit 0 "$PROGRAM" -c 1 in
 diff expected out
 

@@ -1,0 +1,47 @@
+// Finds the words that are likeliest to follow a phrase.
+import ./phrases { Phrase }
+import ./vocabulary { Vocabulary, Word }
+
+// `count` is how often the word follows the phrase.
+pub data Continuation { word: Word, count: u32, alphabetical_rank: u32 }
+
+// Replaces `best` with the likeliest continuations of the first of `found`.
+pub fn find(found: [Phrase], vocabulary: Vocabulary, limit: Size, edit best: List<Continuation>) {
+  best.clear()
+  length = found[0].length
+  for longer in found[1..] {
+    if longer.length <= length { break }
+    if longer.length == length + 1 {
+      word = longer.last_word
+      alphabetical_rank = vocabulary.alphabetical_ranks[word]
+      best.push(Continuation { word, count: longer.count, alphabetical_rank })
+    }
+  }
+
+  keep_likeliest(edit best, limit)
+}
+
+spec fn may_precede(a: Continuation, b: Continuation) -> Bool {
+  a.count > b.count or (a.count == b.count and a.alphabetical_rank <= b.alphabetical_rank)
+}
+
+fn keep_likeliest(edit candidates: List<Continuation>, limit: Size) {
+  // They rank by count, with ties in alphabetical order.
+  claim every i in 0..candidates.size {
+    every j in i + 1..candidates.size { may_precede(candidates[i], candidates[j]) }
+  }
+
+  // No place is left empty, and nothing is made up or shown twice.
+  claim candidates.size == min(limit, (old candidates).size)
+  claim every kept in candidates {
+    candidates.count(each => each == kept) <= (old candidates).count(each => each == kept)
+  }
+
+  // A word is never passed over for a less likely one.
+  claim every offered in old candidates {
+    candidates.has(offered) or every kept in candidates { may_precede(kept, offered) }
+  }
+
+  candidates.sort_by(each => (-Int(each.count), each.alphabetical_rank))
+  candidates.truncate(limit)
+}
