@@ -8,18 +8,21 @@ import ./suffixes { Length }
 import ./vocabulary { Threshold }
 import ./words
 
+type Mebibytes = Int where 1 <= it <= 1 << 36  // The most is what a Size can hold, in bytes.
+
 // Counts the frequent phrases in UTF-8 text.
 data Options {
   file: cli.File?,
   min_count: Threshold = 5,  // list the phrases that occur at least N times
   max_words: Length = 6,     // list phrases of up to N words
   top: Size = 3,             // show up to N continuations of each phrase
+  memory: Mebibytes = 1024,  // sort and count in about N MiB, besides the text itself
   lines: Bool,               // end a sentence at every line break
 }
 
 Options is cli.Cli {
   file as "FILE", min_count as "-c --min-count", max_words as "-n --max-words"
-  top as "-k --top"
+  top as "-k --top", memory as "-m --memory"
 }
 
 // Each case holds the message for the user.
@@ -39,7 +42,12 @@ fn run(options: Options) {
   }
 
   numbered = builder.finish(options.min_count)
-  settings = listing.Settings { max_length: options.max_words, max_continuations: options.top }
+  settings = listing.Settings {
+    max_length: options.max_words,
+    max_continuations: options.top,
+    memory: options.memory << 20,
+  }
+
   io.with_stdout(print => listing.write(numbered, settings, print)) catch e {
     fail Failure.write_failed("the output is incomplete: {e.text()}")
   }
