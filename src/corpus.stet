@@ -25,7 +25,7 @@ pub type Builder {
 
 pub fn Builder.new(line_break: LineBreak) -> Builder { Builder { line_break } }
 
-// Adds a whole text. Its end is the end of a sentence.
+// Adds the next piece of a text, which has to end where `words.can_divide` allows or the text does.
 pub fn Builder.add(edit self, bytes: [u8]) {
   tokens = words.split(bytes, @line_break)
   if @text.size + tokens.size >= @max_size { fail TooLong {} }
@@ -34,11 +34,14 @@ pub fn Builder.add(edit self, bytes: [u8]) {
     spelling = bytes[token.start..][..token.size]
     @text.push(if token.is_sentence_end() { cut } else { @spellings.add(spelling) })
   }
-
-  @text.push(cut)
 }
 
+// The end of a text is the end of a sentence.
+pub fn Builder.end_text(edit self) { @text.push(cut) }
+
 pub fn Builder.finish(take self, min_count: Threshold) -> Corpus {
+  require @text.is_empty() or @text.last() == cut
+
   var text = take @text, counts = List.filled(@spellings.limit(), u32(0))
   for spelling in text { counts[spelling] += 1 }
 

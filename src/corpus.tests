@@ -31,5 +31,6 @@ test "accents only break ties in alphabetical order" {
 test "a text with too many words is refused" {
   var builder = Builder { line_break: :is_space, max_size: 4 }
   builder.add("a b c")
+  builder.end_text()
   expect builder.add("d") fails TooLong {}
 }

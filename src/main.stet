@@ -8,11 +8,13 @@ import ./suffixes { Length }
 import ./vocabulary { Threshold }
 import ./words
 
+const piece_size = 4 << 20  // This many bytes of input are read at a time.
+
 type Mebibytes = Int where 1 <= it <= 1 << 36  // The most is what a Size can hold, in bytes.
 
-// Counts the frequent phrases in UTF-8 text.
+// Counts the frequent phrases in UTF-8 text, from files or standard input.
 data Options {
-  file: cli.File?,
+  files: List<cli.FileOrDash>,
   min_count: Threshold = 5,  // list the phrases that occur at least N times
   max_words: Length = 6,     // list phrases of up to N words
   top: Size = 3,             // show up to N continuations of each phrase
@@ -21,24 +23,55 @@ data Options {
 }
 
 Options is cli.Cli {
-  file as "FILE", min_count as "-c --min-count", max_words as "-n --max-words"
+  files as "FILE", min_count as "-c --min-count", max_words as "-n --max-words"
   top as "-k --top", memory as "-m --memory"
 }
 
 // Each case holds the message for the user.
 type Failure = bad_input(Text) | read_failed(Text) | write_failed(Text)
 
-fn run(options: Options) {
-  text = io.reader_or_stdin(options.file?.path()).read_all() catch e {
-    fail Failure.read_failed("{e}")
+// Adds a file, or standard input if there's none, without holding all of its bytes at once.
+fn read_text(edit builder: corpus.Builder, file: cli.File?) {
+  var reader = io.reader_or_stdin(file?.path()), wanted = piece_size
+  loop {
+    is_last = reader.fill(wanted) < wanted
+    bytes = reader.buffered()
+    end = if is_last { bytes.size } else { last_division(bytes) }
+    builder.add(bytes[..end]) catch words.NotUtf8(bad) {
+      fail Failure.bad_input("{reader.name}: not UTF-8 at byte {reader.position() + bad.offset}")
+    }
+
+    if is_last { break }
+    wanted = if end == 0 { 2 * bytes.size } else { piece_size }
+    reader.skip(end)
   }
 
+  builder.end_text()
+}
+
+// Returns 0 if the bytes can't be divided anywhere.
+fn last_division(bytes: [u8]) -> Size {
+  for at in reverse 0..bytes.size {
+    if words.can_divide(bytes, at) { return at }
+  }
+
+  0
+}
+
+fn read_texts(edit builder: corpus.Builder, files: [cli.FileOrDash]) {
+  if files.is_empty() { read_text(edit builder, none) }
+  for file in files { read_text(edit builder, file.file()) }
+}
+
+fn run(options: Options) {
   var builder = corpus.Builder.new(if options.lines { :ends_sentence } else { :is_space })
-  builder.add(text) catch e {
-    fail Failure.bad_input(match e {
-      words.NotUtf8(bad) => "not UTF-8 at byte {bad.offset}"
-      corpus.TooLong(_) => "more than {corpus.max_tokens.with_commas()} words and sentence ends"
-    })
+  read_texts(edit builder, options.files) catch e {
+    fail match e {
+      Failure(failure) => failure
+      io.Error(reason) => Failure.read_failed("{reason}")
+      corpus.TooLong(_) =>
+        Failure.bad_input("more than {corpus.max_tokens.with_commas()} words and sentence ends")
+    }
   }
 
   numbered = builder.finish(options.min_count)

@@ -1,11 +1,55 @@
 // These tests run the real main on a simulated machine.
-import server/scenarios { CommandResult, run_command }
+import server/scenarios { CommandResult, run_command, start_command, write_file }
 
-fn with_tool(scene: fn()) { scenarios.run(main, autostart: false, scene) }
+fn with_tool(scene: fn()) {
+  scenarios.run(main, autostart: false, files: [("one", "see you"), ("two", "see\nyou")], scene)
+}
+
+fn prints(stdout: Text) -> CommandResult { CommandResult { stdout } }
 
 test "it counts the frequent phrases" with scenarios {
   with_tool(() => {
     expect run_command("-c 2", input: "See you. You go, see you")
-      == CommandResult { stdout: "3\tyou\t\n2\tsee\tyou:2\n2\tsee you\t\n" }
+      == prints("3\tyou\t\n2\tsee\tyou:2\n2\tsee you\t\n")
+    expect run_command("", input: "") == prints("")
+    expect run_command("", input: "a. b. ".repeat(4) + "b") == prints("5\tb\t\n")
+  })
+}
+
+test "files are counted together, and each ends a sentence" with scenarios {
+  with_tool(() => {
+    expect run_command("-c 1 one - two", input: "see")
+      == prints("3\tsee\tyou:2\n2\tsee you\t\n2\tyou\t\n")
+  })
+}
+
+test "each option" with scenarios {
+  with_tool(() => {
+    expect run_command("-c 1 --lines two") == prints("1\tsee\t\n1\tyou\t\n")
+    expect run_command("--min-count 1 --max-words 1 one") == prints("1\tsee\t\n1\tyou\t\n")
+    expect run_command("-c 1 --top 0 --memory 1 one")
+      == prints("1\tsee\t\n1\tsee you\t\n1\tyou\t\n")
+    expect run_command("-c 9223372036854775807 -m 68719476736 one") == prints("")
+    for bad in ["-c 0", "-n 0", "-n 7", "-k -1", "-m 0", "-m 68719476737"] {
+      expect run_command("{bad} one").exit_code == 2
+    }
+  })
+}
+
+test "nothing is listed if any input can't be read" with scenarios {
+  with_tool(() => {
+    write_file("latin", concat(["caf", [0xe9]]))
+    expect run_command("-c 1 one latin")
+      == CommandResult { exit_code: 1, stderr: "phrases: latin: not UTF-8 at byte 3\n" }
+    expect run_command("-c 1 one x")
+      == CommandResult { exit_code: 2, stderr: "phrases: \"x\": no such file or folder\n" }
+  })
+}
+
+test "a reader that goes away ends the tool with 141" with scenarios {
+  with_tool(() => {
+    process = start_command("-c 1 one")
+    process.close_output()
+    expect process.wait_for_exit(1m) == 141
   })
 }

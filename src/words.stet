@@ -15,6 +15,8 @@ pub data NotUtf8 { offset: Int }
 const ascii_word = ascii_set_where(c => c is 'a'..='z' | 'A'..='Z' | '0'..='9')
 const blanks = ascii_set(" \t\r")
 
+const spaces = ascii_set(" \t\r\n")
+
 const sentence_terminals: List<Int> =
   unicode.property_ranges("Sentence_Terminal") else panic("Unicode defines this property")
 
@@ -37,6 +39,12 @@ pub fn split(text: [u8], line_break: LineBreak) -> List<Token> {
   }
 
   tokens
+}
+
+// Whether the text has the same tokens if it's divided at `at` and the parts are split separately.
+// That's so at the start of a run of white space, which keeps each blank line in one part.
+pub fn can_divide(text: [u8], at: Int) -> Bool {
+  0 < at < text.size and spaces.has(text[at]) and not spaces.has(text[at - 1])
 }
 
 inline fn char_at(text: [u8], at: Int) -> (Char, Size) {

@@ -46,3 +46,27 @@ test "any bytes are split, or refused at the first that isn't UTF-8" (text: List
     _ = shown(text)
   }
 }
+
+table Part   | text: Str {
+  letter     | "a"
+  accented   | "é"
+  digit      | "1"
+  apostrophe | "'"
+  stop       | "."
+  space      | " "
+  carriage   | "\r"
+  line       | "\n"
+}
+
+test "a text has the same tokens wherever it may be divided" (
+  parts: List<Part>,
+  line_break: LineBreak,
+) {
+  text = concat(parts.map(part => part.text.bytes))
+  for at in 0..=text.size {
+    if can_divide(text, at) {
+      halves = "{shown(text[..at], line_break)} {shown(text[at..], line_break)}"
+      expect halves.trim() == shown(text, line_break)
+    }
+  }
+}

@@ -1,0 +1,25 @@
+#!/bin/sh
+# Tries inputs that are longer than the pieces in which the built program reads them.
+set -eu
+
+# Whatever is at the end of a piece, no word is broken, and no blank line is missed or made up.
+awk 'BEGIN { for (i = 0; i < 700000; i++) printf "déjà\nvu\n \r\n%s", i % 7 ? "" : " " }' > in
+printf '700000\tdéjà\tvu:700000\n700000\tdéjà vu\t\n700000\tvu\t\n' > expected
+"$PROGRAM" in | cmp - expected
+cat in | "$PROGRAM" | cmp - expected
+
+# A bad byte's offset is from the start of the input.
+code=0
+{ cat in; printf '\377'; } | "$PROGRAM" > out 2> err || code=$?
+test "$code" = 1
+test ! -s out
+grep -q "not UTF-8 at byte $(wc -c < in | tr -d ' ')\$" err
+
+# There may be no white space at all, and one word may be longer than a piece.
+awk 'BEGIN { for (i = 0; i < 5000000; i++) printf "a," }' > in
+printf '5000000\ta\ta:4999999\n4999999\ta a\t\n' > expected
+"$PROGRAM" -n 2 -m 1 in | cmp - expected
+
+tr , b < in > word
+{ printf '1\t'; cat word; printf '\t\n'; } > expected
+"$PROGRAM" -c 1 word | cmp - expected
