@@ -32,7 +32,8 @@ test "it lists what the model does for a longer text, with common and rare words
     List.filled_by(rng.below(16), _ => "w{rng.below(1 << rng.below(8))}")
   })
 
-  expect_as_model(sentences, each(1, 2, 5), Settings { memory: each(0, 4000, 1 << 30) })
+  settings = Settings { memory: each(0, 4000, 1 << 30), cores: 3, lines_per_job: 7 }
+  expect_as_model(sentences, each(1, 2, 5), settings)
 }
 
 test "occurrences may overlap, and no phrase has more than six words" {

@@ -1,5 +1,6 @@
 // The command line, the input files and the exit codes.
 import cli
+import cores
 import io
 import system
 import ./corpus
@@ -79,6 +80,7 @@ fn run(options: Options) {
     max_length: options.max_words,
     max_continuations: options.top,
     memory: options.memory << 20,
+    cores: cores.count(),
   }
 
   io.with_stdout(print => listing.write(numbered, settings, print)) catch e {
@@ -93,6 +95,7 @@ fn report_error(exit_code: u8, message: Str) -> u8 {
 
 fn main() -> u8 {
   options = cli.read<Options>("phrases") catch e { return cli.report(e) }
+  cores.use_huge_pages()
   run(options) catch failure {
     return match failure {
       :bad_input(message) => report_error(1, message)

@@ -1,0 +1,33 @@
+#!/bin/sh
+# Runs the built program on a million words, and compares it with a count that awk makes.
+set -eu
+export LC_ALL=C
+
+# One sentence on each line. A word often depends on the one before it, so long phrases recur.
+awk 'BEGIN {
+  srand(1)
+  for (i = 0; i < 1000000; i++) {
+    word = rand() < 0.6 ? (word * 7 + int(rand() * 2)) % 50 : int(exp(rand() * 11))
+    printf "w%d%s", word, rand() < 0.1 ? ".\n" : " "
+  }
+}' > in
+
+tr -d . < in | awk '{
+  for (i = 1; i <= NF; i++) {
+    phrase = $i
+    for (j = i + 1; j <= i + 6; j++) {
+      counts[phrase]++
+      if (j > NF) break
+      phrase = phrase " " $j
+    }
+  }
+}
+END { for (phrase in counts) if (counts[phrase] >= 3) print counts[phrase] "\t" phrase }' |
+  sort > expected
+
+"$PROGRAM" -c 3 in > out
+cut -f 1,2 out | sort | cmp - expected
+
+# The memory limit and the number of cores change nothing.
+"$PROGRAM" -c 3 -m 1 in | cmp - out
+STET_CORES=1 "$PROGRAM" -c 3 in | cmp - out
