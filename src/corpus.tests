@@ -34,3 +34,15 @@ test "a text with too many words is refused" {
   builder.end_text()
   expect builder.add("d") fails TooLong {}
 }
+
+test "the size of a block makes no difference, and nor does a spelling's being known" {
+  text = "Don't go,\n \ndon't GO.  3.5 intercontinental é intercontinentally\ngo"
+  var builder = Builder { line_break: :is_space, block_size: each(1..20) }
+  for _ in 0..2 {
+    builder.add(text)
+    builder.end_text()
+  }
+
+  expect builder.add(concat([text, [0xff]])) fails NotUtf8 { offset: text.size }
+  expect builder.finish(1).text == corpus_of(text).text.repeat(2)
+}

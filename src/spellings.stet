@@ -1,11 +1,13 @@
 // A hash table that numbers each distinct spelling, in the order in which they're added.
+import ./words { Token }
 
 // A key holds a spelling's first 12 bytes, padded with zeros. No word has a zero byte, so a shorter
 // spelling is found without reading anything but its slot.
 const key_bytes = 12
+const lookups_at_once = 64
 const multiplier: u64 = 0x9e37_79b9_7f4a_7c15
 
-data Key { head: u64, tail: u32, hash: u64 }
+data Key { head: u64 = 0, tail: u32 = 0, hash: u64 = 0 }
 data Slot { head: u64 = 0, tail: u32 = 0, number: u32 = 0 }  // It's free if its number is 0.
 
 // Numbers start at 1. Spelling n is `bytes[ends[n - 1]..ends[n]]`.
@@ -21,6 +23,26 @@ pub fn Spellings.new() -> Spellings { Spellings {} }
 pub fn Spellings.limit(self) -> Size { @ends.size }
 
 pub fn Spellings.spelling(self, number: Int) -> [u8] { @bytes[@ends[number - 1]..@ends[number]] }
+
+// Returns the number of each token of `text`, or 0 for a sentence end or a spelling that's new.
+pub fn Spellings.find_all(self, text: [u8], tokens: [Token]) -> List<u32> {
+  var numbers = List.filled(tokens.size, u32(0)), keys = [Key {}; lookups_at_once]
+  for start in 0..tokens.size by lookups_at_once {
+    batch = tokens[start..].first_items(lookups_at_once)
+
+    // A rare word's slot isn't in the cache, so ask for all of the slots before reading any.
+    for at, token in batch {
+      keys[at] = key_in(text, token)
+      @slots.prefetch(@home_of(keys[at]))
+    }
+
+    for at, token in batch {
+      numbers[start + at] = @slots[@slot_of(keys[at], token.bytes_in(text))].number
+    }
+  }
+
+  numbers
+}
 
 // Returns the spelling's number, after giving it the next one if it's new.
 pub fn Spellings.add(edit self, spelling: [u8]) -> u32 {
@@ -72,6 +94,22 @@ fn key_of(spelling: [u8]) -> Key {
   }
 
   Key { head, tail, hash }
+}
+
+// Item n keeps the first n bytes of a little-endian number.
+const low_bytes: List<u64> =
+  List.filled_by(9, n => if n == 0 { 0 } else { u64.max_value() >> (64 - 8 * n) })
+
+// The same as `key_of`, but with no branch that a short word's size decides.
+inline fn key_in(text: [u8], token: Token) -> Key {
+  if token.size > key_bytes or token.start + key_bytes > text.size {
+    return key_of(token.bytes_in(text))
+  }
+
+  head_size = min(token.size, 8)
+  head = text.load_le64(token.start) & low_bytes[head_size]
+  tail = u32(text.load_le32(token.start + 8) & low_bytes[token.size - head_size])
+  Key { head, tail, hash: mix(head *% multiplier, tail) }
 }
 
 inline fn mix(hash: u64, bytes: u64) -> u64 { (hash.rotate_left(32) ^ bytes) *% multiplier }

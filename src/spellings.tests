@@ -21,3 +21,17 @@ test "numbers stay the same as the table grows" {
     for n in 1..=2000 { expect table.add("{prefix}{n}") == n }
   }
 }
+
+test "many spellings are found at once, up to the end of the text" {
+  var table = Spellings.new(), text = "", tokens = List<Token>(), expected = List<u32>()
+  for n in 0..150 {
+    word = "a".repeat(24 - n % 25) + "{n % 3}"
+    tokens.push(Token { start: text.size, size: word.size })
+    expected.push(if n % 3 == 0 { 0 } else { table.add(word) })
+    text.add(word)
+    tokens.push(Token { start: text.size, size: 0 })
+    expected.push(0)
+  }
+
+  expect table.find_all(text, tokens) == expected
+}

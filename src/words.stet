@@ -9,6 +9,8 @@ pub data Token { start: Size, size: Size }
 
 pub fn Token.is_sentence_end(self) -> Bool { @size == 0 }
 
+pub fn Token.bytes_in(self, text: [u8]) -> [u8] { text[@start..@start + @size] }
+
 // `offset` is that of the first byte that isn't part of a character.
 pub data NotUtf8 { offset: Int }
 

@@ -2,7 +2,7 @@
 fn shown(text: [u8], line_break: LineBreak = :is_space) -> Text {
   split(text, line_break)
     .map(token => {
-      if token.is_sentence_end() { "|" } else { text[token.start..][..token.size].utf8_lossy() }
+      if token.is_sentence_end() { "|" } else { token.bytes_in(text).utf8_lossy() }
     })
     .join(" ")
 }
