@@ -41,14 +41,37 @@ fn group_by_first_word(text: [Word], from: Int, counts: [u32]) -> List<Entry> {
   for edit place in places { (place, total) = (total, total + place) }
 
   var entries = List.filled(total, Entry {})
-  for position, word in text {
-    if edit places.get(word - from) is some(place) {
-      entries[place] = Entry { position: u32(position), word: text[position + 1] }
-      place += 1
-    }
-  }
+  each_position(text, u32(from), u32(counts.size), position => {
+    edit place = places[text[position] - from]
+    entries[place] = Entry { position: u32(position), word: text[position + 1] }
+    place += 1
+  })
 
   entries
+}
+
+// Visits each position that holds one of the `count` words from `first` on. Every range makes this
+// pass over the whole text, so it tests 64 words at a time.
+simd fn each_position(text: [Word], first: Word, count: u32, visit: fn(Size)) {
+  var start: Size = 0
+  while start + 64 <= text.size {
+    var found: u64 = 0
+    for k in 0..64 {
+      // A word before `first` wraps around, to a number that's too large.
+      found |= if text[start + k] -% first < count { u64(1) << k } else { 0 }
+    }
+
+    while found != 0 {
+      visit(start + found.trailing_zeros())
+      found &= found - 1
+    }
+
+    start += 64
+  }
+
+  for position in start..text.size {
+    if text[position] -% first < count { visit(position) }
+  }
 }
 
 type Sorter { text: [Word], min_count: Int, max_length: Length, scratch: List<Entry> = [] }
