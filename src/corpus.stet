@@ -72,7 +72,9 @@ fn look_up(bytes: [u8], spellings: Spellings, line_break: LineBreak) -> Block {
 }
 
 // The end of a text is the end of a sentence.
-pub fn Builder.end_text(edit self) { @text.push(cut) }
+pub fn Builder.end_text(edit self) {
+  if @text.last() != cut { @text.push(cut) }
+}
 
 pub fn Builder.finish(take self, min_count: Threshold) -> Corpus {
   require @text.is_empty() or @text.last() == cut

@@ -33,6 +33,9 @@ test "a text with too many words is refused" {
   builder.add("a b c")
   builder.end_text()
   expect builder.add("d") fails TooLong {}
+
+  builder.end_text()  // An empty file can't take it past the limit either.
+  expect builder.text.size == 4
 }
 
 test "the size of a block makes no difference, and nor does a spelling's being known" {
