@@ -50,3 +50,25 @@ test "tied continuations are in alphabetical order, and not that of their word n
   text = "go zoo. go éast. go far. go up. go up. zoo zoo far"
   expect listing_of(text, 1, Settings {}).lines()[0] == "5\tgo\tup:2 éast:1 far:1"
 }
+
+// This reads the listing as its user would, and searches the text for each phrase.
+test "each phrase is in the sentences as often as it says, and no more often than its prefix" (
+  sentences: List<List<Sample>>,
+  min_count: Small,
+) {
+  text = sentences.map(sentence => sentence.map(word => " {word.name}").join("") + " .").join("")
+  var counts = Map<Text, Int>()
+  for line in listing_of(text, min_count, Settings {}).lines() {
+    [digits, phrase, _] = line.split('\t').list() else panic("a line has three columns")
+    count = digits.to_int() else panic("a line begins with a count")
+    var occurrences = 0
+    for at in 0..text.size { occurrences += Int(text[at..].starts_with(" {phrase} ")) }
+    expect count == occurrences and not counts.has(phrase)
+
+    if phrase.cut_last(' ') is (prefix, some(_)) {
+      expect counts.get(prefix) is some(prefix_count) and count <= prefix_count
+    }
+
+    counts[phrase] = count
+  }
+}
