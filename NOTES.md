@@ -20,3 +20,16 @@
 5. A phrase's continuations are its most frequent ones, by count, with ties in alphabetical order.
 6. The list is the same whatever the memory limit and the number of cores.
 7. If any input can't be read, nothing is listed, so a partial count never passes for a whole one.
+
+## Other rules
+- An apostrophe, a hyphen, a soft hyphen or a zero-width joiner or non-joiner is part of a word only
+  if it's inside one, so "dogs'" is "dogs". A full stop or a comma is, only between digits 0 to 9.
+- Curly and straight apostrophes count as the same, as do composed and separate accents. Soft hyphens
+  are dropped. Lower case is the same for every language, so the Turkish "I" becomes "i".
+- A phrase goes on past commas, quotes, brackets, symbols and emoji, which aren't counted.
+- Text with no spaces between its words, such as Chinese, isn't divided: each run of letters is a word.
+- A line ends at LF. A blank one has nothing but spaces, tabs and CRs.
+- Occurrences may overlap: "ha ha ha" has "ha ha" twice.
+- Words that are equally frequent are listed in alphabetical order. Digits come before letters, and
+  are compared one at a time, so "10" is before "9".
+- A byte that isn't UTF-8 is reported with its file and its offset, counting from 0.
