@@ -1,0 +1,33 @@
+import ./samples { tricky_text }
+import ./words
+
+fn chunks_of(text: Str, line_break: LineBreak = :is_space) -> List<Text> {
+  found = find(copy text.bytes, line_break)
+  var chunks = List<Text>()
+  for at in 0..text.size {
+    if (found.starts[at / 64] >> (at % 64)) & 1 == 1 { chunks.push(found.chunk(at).utf8_lossy()) }
+  }
+
+  chunks
+}
+
+fn tokens_of(text: Str, line_break: LineBreak) -> List<Text> {
+  words.split(text, line_break).map(token => token.bytes_in(text).utf8_lossy())
+}
+
+test "chunks are the same wherever a row ends" {
+  text = " ".repeat(each(0..=64)) + "Don't-- “go”, 3.5 A.b\n \r\nc\nd"
+  expect chunks_of(text) == ["don't", "“go”", "3.5", "a", "", "b", "", "c", "d"]
+}
+
+test "splitting each chunk gives what splitting the whole text does" (
+  line_break: LineBreak,
+  seed: Int,
+) {
+  text = tricky_text(seed)
+  tokens = chunks_of(text, line_break).flat_map(chunk => {
+    if chunk.is_ascii() { [copy chunk] } else { tokens_of(chunk, line_break) }
+  })
+
+  expect tokens == tokens_of(text.lower_ascii(), line_break)
+}
