@@ -1,8 +1,9 @@
 // Turns text into a list of word numbers, which is cut at sentence ends and rare words.
 import parallel
+import ./chunks
 import ./spellings { Spellings }
 import ./vocabulary { Threshold, Vocabulary, Word, cut }
-import ./words { LineBreak, NotUtf8 }
+import ./words { LineBreak }
 
 // Positions and counts are u32s, which limits the words and sentence ends to this many in all.
 pub const max_tokens = 0xffff_ffff
@@ -16,75 +17,66 @@ pub type Corpus {
   pub readonly min_count: Threshold,
 }
 
-// The text that has been read so far, as the numbers of its spellings, with cuts at sentence ends.
-pub type Builder {
-  line_break: LineBreak,
-  max_size: Size = max_tokens,
-  block_size: Int where it >= 1 = 64 << 10,  // A core takes about this many bytes at a time.
-  spellings: Spellings = Spellings.new(),
-  text: List<u32> = [],
+// Numbers the spellings of some pieces of the text. Each core has its own, so that none has to
+// wait.
+pub unique type Scanner { id: Size, spellings: Spellings = Spellings.new() }
+
+pub fn Scanner.new(id: Size) -> Scanner { Scanner { id } }
+
+// A piece of the text, as the numbers that one scanner gave its spellings, with 0 for a sentence
+// end.
+pub type Block { scanner: Size, numbers: List<u32> }
+
+// A piece has to end where `words.can_divide` allows or the text does.
+pub fn Scanner.scan(edit self, take piece: List<u8>, line_break: LineBreak) -> Block {
+  Block { scanner: @id, numbers: @spellings.add_all(chunks.find(piece, line_break)) }
 }
 
-pub fn Builder.new(line_break: LineBreak) -> Builder { Builder { line_break } }
+// The text that has been read so far. `size` counts its words and sentence ends.
+pub type Builder { max_size: Size = max_tokens, blocks: List<Block> = [], size: Size = 0 }
 
-// Adds the next piece of a text, which has to end where `words.can_divide` allows or the text does.
-pub fn Builder.add(edit self, bytes: [u8]) {
-  var parts = List<(Size, Size)>(), start = 0
-  while start < bytes.size {
-    var end = min(start + @block_size, bytes.size)
-    while end < bytes.size and not words.can_divide(bytes, end) { end += 1 }
-    parts.push((start, end))
-    start = end
-  }
+pub fn Builder.new() -> Builder { Builder {} }
 
-  // All cores read the one table of spellings. The few that are new are added afterward.
-  blocks = parallel.map(parts, ((from, to)) => {
-    look_up(bytes[from..to], @spellings, @line_break) catch NotUtf8(bad) {
-      fail NotUtf8 { offset: from + bad.offset }
-    }
-  })
+pub fn Builder.add(edit self, take block: Block) {
+  if block.numbers.is_empty() { return }
+  if @size + block.numbers.size >= @max_size { fail TooLong {} }
 
-  for block in blocks {
-    first = @text.size
-    if first + block.numbers.size >= @max_size { fail TooLong {} }
-
-    @text.extend(block.numbers)
-    for (at, spelling) in block.unknown { @text[first + at] = @spellings.add(spelling) }
-  }
-}
-
-// `unknown` has the index and the spelling of each word that has no number yet.
-data Block { numbers: List<u32>, unknown: List<(Size, [u8])> }
-
-fn look_up(bytes: [u8], spellings: Spellings, line_break: LineBreak) -> Block {
-  from bytes
-
-  tokens = words.split(bytes, line_break)
-  numbers = spellings.find_all(bytes, tokens)
-  var unknown = List<(Size, [u8])>()
-  for at, token in tokens {
-    if (numbers[at] == 0) & (not token.is_sentence_end()) {
-      unknown.push((at, token.bytes_in(bytes)))
-    }
-  }
-
-  Block { numbers, unknown }
+  @size += block.numbers.size
+  @blocks.push(block)
 }
 
 // The end of a text is the end of a sentence.
 pub fn Builder.end_text(edit self) {
-  if @text.last() != cut { @text.push(cut) }
+  edit block = @blocks.last() else return
+  if block.numbers.last() != cut {
+    block.numbers.push(cut)
+    @size += 1
+  }
 }
 
-pub fn Builder.finish(take self, min_count: Threshold) -> Corpus {
-  require @text.is_empty() or @text.last() == cut
+// `scanners` are those that made the blocks, in any order.
+pub fn Builder.finish(take self, take scanners: List<Scanner>, min_count: Threshold) -> Corpus {
+  var all = Spellings.new(), merged = List.filled(scanners.size, List<u32>())
+  for scanner in take scanners {
+    Scanner { id, spellings } = take scanner
+    if all.limit() == 1 {
+      merged[id] = List.filled_by(spellings.limit(), number => u32(number))
+      all = spellings
+    } else {
+      merged[id] = all.merge(spellings)
+    }
+  }
 
-  var text = take @text, counts = List.filled(@spellings.limit(), u32(0))
-  for spelling in text { counts[spelling] += 1 }
+  (numbered, word_of) = vocabulary.number_words(all, min_count)
+  merged.parallel_each((_, edit numbers) => {
+    for edit number in numbers { number = word_of[number] }
+  })
 
-  (numbered, word_of) = vocabulary.number_words(take @spellings, counts, min_count)
-  text.parallel_chunks(1 << 16, (_, edit part) => {
-    for edit number in part { number = word_of[number] }
+  var text = List.filled(@size, cut), bounds: List<Int> = [0]
+  for block in @blocks { bounds.push(bounds[bounds.size - 1] + block.numbers.size) }
+  parallel.parts(edit text, bounds, (index, edit part) => {
+    block = @blocks[index]
+    for at, number in block.numbers { part[at] = merged[block.scanner][number] }
   })
 
   Corpus { text, vocabulary: numbered, min_count }

@@ -28,24 +28,36 @@ test "accents only break ties in alphabetical order" {
   expect words_of("masta maße masse øl om ok 9 10") == "10 9 masse maße masta ok øl om"
 }
 
-test "a text with too many words is refused" {
-  var builder = Builder { line_break: :is_space, max_size: 4 }
-  builder.add("a b c")
-  builder.end_text()
-  expect builder.add("d") fails TooLong {}
-
-  builder.end_text()  // An empty file can't take it past the limit either.
-  expect builder.text.size == 4
+test "long words are in alphabetical order too" {
+  expect words_of("internationalizer internationalizéd internationalize internationalized")
+    == "internationalize internationalized internationalizéd internationalizer"
 }
 
-test "the size of a block makes no difference, and nor does a spelling's being known" {
+test "a text with too many words is refused" {
+  var builder = Builder { max_size: 4 }, scanner = Scanner.new(0)
+  builder.add(scanner.scan(copy "a b c".bytes, :is_space))
+  builder.end_text()
+  expect builder.add(scanner.scan(copy "d".bytes, :is_space)) fails TooLong {}
+
+  builder.end_text()  // An empty file can't take it past the limit either.
+  expect builder.size == 4
+}
+
+test "the size of a piece makes no difference, and nor does the scanner that gets it" {
   text = "Don't go,\n \ndon't GO.  3.5 intercontinental é intercontinentally\ngo"
-  var builder = Builder { line_break: :is_space, block_size: each(1..20) }
+  piece_size = each(1..20)
+  var builder = Builder.new(), scanners = List.filled_by(3, id => Scanner.new(2 - id))
   for _ in 0..2 {
-    builder.add(text)
+    var start = 0
+    for end in 1..=text.size {
+      if end == text.size or (end - start >= piece_size and words.can_divide(text, end)) {
+        builder.add(scanners[end % 3].scan(copy text.bytes[start..end], :is_space))
+        start = end
+      }
+    }
+
     builder.end_text()
   }
 
-  expect builder.add(concat([text, [0xff]])) fails NotUtf8 { offset: text.size }
-  expect builder.finish(1).text == corpus_of(text).text.repeat(2)
+  expect builder.finish(scanners, 1).text == corpus_of(text).text.repeat(2)
 }

@@ -1,15 +1,14 @@
-// The command line, the input files and the exit codes.
+// The command line and the exit codes.
 import cli
 import cores
 import io
 import system
 import ./corpus
 import ./listing
+import ./reading
 import ./suffixes { Length }
 import ./vocabulary { Threshold }
 import ./words
-
-const piece_size = 4 << 20  // This many bytes of input are read at a time.
 
 type Mebibytes = Int where 1 <= it <= 1 << 36  // The most is what a Size can hold, in bytes.
 
@@ -31,51 +30,18 @@ Options is cli.Cli {
 // Each case holds the message for the user.
 type Failure = bad_input(Text) | read_failed(Text) | write_failed(Text)
 
-// Adds a file, or standard input if there's none, without holding all of its bytes at once.
-fn read_text(edit builder: corpus.Builder, file: cli.File?) {
-  var reader = io.reader_or_stdin(file?.path()), wanted = piece_size
-  loop {
-    is_last = reader.fill(wanted) < wanted
-    bytes = reader.buffered()
-    end = if is_last { bytes.size } else { last_division(bytes) }
-    builder.add(bytes[..end]) catch words.NotUtf8(bad) {
-      fail Failure.bad_input("{reader.name}: not UTF-8 at byte {reader.position() + bad.offset}")
-    }
-
-    if is_last { break }
-    wanted = if end == 0 { 2 * bytes.size } else { piece_size }
-    reader.skip(end)
-  }
-
-  builder.end_text()
-}
-
-// Returns 0 if the bytes can't be divided anywhere.
-fn last_division(bytes: [u8]) -> Size {
-  for at in reverse 0..bytes.size {
-    if words.can_divide(bytes, at) { return at }
-  }
-
-  0
-}
-
-fn read_texts(edit builder: corpus.Builder, files: [cli.FileOrDash]) {
-  if files.is_empty() { read_text(edit builder, none) }
-  for file in files { read_text(edit builder, file.file()) }
-}
-
 fn run(options: Options) {
-  var builder = corpus.Builder.new(if options.lines { :ends_sentence } else { :is_space })
-  read_texts(edit builder, options.files) catch e {
+  line_break: words.LineBreak = if options.lines { :ends_sentence } else { :is_space }
+  paths = if options.files.is_empty() { [none] } else { options.files.map(file => file.path()) }
+  numbered = reading.read(paths, line_break, options.min_count) catch e {
     fail match e {
-      Failure(failure) => failure
       io.Error(reason) => Failure.read_failed("{reason}")
+      reading.BadByte(bad) => Failure.bad_input("{bad.file}: not UTF-8 at byte {bad.offset}")
       corpus.TooLong(_) =>
         Failure.bad_input("more than {corpus.max_tokens.with_commas()} words and sentence ends")
     }
   }
 
-  numbered = builder.finish(options.min_count)
   settings = listing.Settings {
     max_length: options.max_words,
     max_continuations: options.top,

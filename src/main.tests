@@ -41,6 +41,7 @@ test "nothing is listed if any input can't be read" with scenarios {
     write_file("latin", concat(["caf", [0xe9]]))
     expect run_command("-c 1 one latin")
       == CommandResult { exit_code: 1, stderr: "phrases: latin: not UTF-8 at byte 3\n" }
+    expect run_command("-c 1 latin x").exit_code == 1  // The first problem is the one reported.
     expect run_command("-c 1 one x")
       == CommandResult { exit_code: 2, stderr: "phrases: \"x\": no such file or folder\n" }
   })

@@ -1,13 +1,13 @@
 // Texts for the tests of several modules.
 import random
-import ./corpus { Builder, Corpus }
+import ./corpus { Builder, Corpus, Scanner }
 import ./vocabulary { Threshold }
 
 pub fn corpus_of(text: Str, min_count: Threshold = 1) -> Corpus {
-  var builder = Builder.new(:is_space)
-  builder.add(text)
+  var builder = Builder.new(), scanner = Scanner.new(0)
+  builder.add(scanner.scan(copy text.bytes, :is_space))
   builder.end_text()
-  builder.finish(min_count)
+  builder.finish([scanner], min_count)
 }
 
 // The parts have every kind of byte that matters to where a word or a sentence ends.

@@ -1,3 +1,13 @@
+import ./samples { tricky_text }
+
+fn Spellings.text_of(self, number: Int) -> Text {
+  @with_spelling(number, bytes => bytes.utf8_lossy())
+}
+
+fn Spellings.add_text(edit self, text: [u8]) -> List<u32> {
+  @add_all(chunks.find(copy text, :is_space))
+}
+
 // These spellings differ only in their sizes and their last bytes, on both sides of a key's end.
 type Padding = Int where 0 <= it <= 24
 
@@ -6,9 +16,9 @@ test "it numbers spellings as a plain list does" (words: List<(Padding, Bool)>) 
   for (padding, is_plural) in words + words {
     word = "a".repeat(padding) + if is_plural { "s" } else { "a" }
     seen.push_unique(word)
-    number = table.add(word)
+    number = table.add(word, 1)
     expect seen.find(word) == Int(number) - 1
-    expect table.spelling(number) == word.bytes
+    expect table.text_of(number) == word
   }
 
   expect table.limit() == seen.size + 1
@@ -18,20 +28,52 @@ test "numbers stay the same as the table grows" {
   prefix = each("", "internationalization")
   var table = Spellings.new()
   for _ in 0..2 {
-    for n in 1..=2000 { expect table.add("{prefix}{n}") == n }
+    for n in 1..=2000 { expect table.add("{prefix}{n}", 1) == n }
   }
 }
 
 test "many spellings are found at once, up to the end of the text" {
-  var table = Spellings.new(), text = "", tokens = List<Token>(), expected = List<u32>()
-  for n in 0..150 {
+  var table = Spellings.new(), text = "", expected = List<u32>()
+  for n in 0..400 {
     word = "a".repeat(24 - n % 25) + "{n % 3}"
-    tokens.push(Token { start: text.size, size: word.size })
-    expected.push(if n % 3 == 0 { 0 } else { table.add(word) })
-    text.add(word)
-    tokens.push(Token { start: text.size, size: 0 })
-    expected.push(0)
+    expected.extend([0, table.add(word, 0)])
+    text.add("!{word}")
   }
 
-  expect table.find_all(text, tokens) == expected
+  expect table.add_text(text) == expected
+}
+
+test "a text's numbers and counts are those of the plain splitter's tokens" (seed: Int) {
+  text = tricky_text(seed)
+  lower = text.lower_ascii()
+  tokens = words.split(lower, :is_space).map(token => token.bytes_in(lower).utf8_lossy())
+  var table = Spellings.new()
+  for round in 1..=2 {
+    numbers = table.add_text(text)
+    expect numbers.map(number => table.text_of(number)) == tokens
+    for number in 1..table.limit() {
+      expect table.count(number) == round * tokens.count(token => token == table.text_of(number))
+    }
+  }
+}
+
+test "any bytes are counted, or refused at the first that isn't UTF-8" (
+  seed: Int,
+  bytes: List<u8>,
+) {
+  text = concat([tricky_text(seed), bytes])
+  var table = Spellings.new()
+  if text.find_invalid_utf8() is some(bad) {
+    expect table.add_text(text) fails NotUtf8 { offset: bad }
+  } else {
+    _ = table.add_text(text)
+  }
+}
+
+test "merging adds the counts, and gives new spellings the next numbers" {
+  var ours = Spellings.new(), theirs = Spellings.new()
+  _ = ours.add_text("a intercontinentally a")
+  _ = theirs.add_text("uncharacteristically b. intercontinentally a")
+  expect ours.merge(theirs) == [0, 3, 4, 2, 1]
+  expect [1, 2, 3, 4].map(number => ours.count(number)) == [3, 2, 1, 1]
 }

@@ -19,68 +19,105 @@ pub type Vocabulary {
   pub readonly alphabetical_ranks: List<u32>,
 }
 
-// `counts` says how often each spelling occurs. Spellings that differ only in form, such as "The"
-// and "the", are one word. Also returns the word of each spelling, which is the cut if it's rare.
-pub fn number_words(
-  take spellings: Spellings,
-  counts: [u32],
-  min_count: Threshold,
-) -> (Vocabulary, List<Word>) {
-  require counts.size == spellings.limit()
-
+// Spellings that differ only in form, such as "Été" and "été", are one word. Also returns the word
+// of each spelling, which is the cut if it's rare.
+pub fn number_words(take spellings: Spellings, min_count: Threshold) -> (Vocabulary, List<Word>) {
   standard = add_standard_spellings(edit spellings)
   var totals = List.filled(spellings.limit(), u32(0))
-  for number in 1..counts.size { totals[standard[number]] += counts[number] }
+  for number in 1..standard.size { totals[standard[number]] += u32(spellings.count(number)) }
 
-  var frequent = List<Int>()
+  var frequent = List<u32>()
   for number in 1..totals.size {
-    if totals[number] >= min_count { frequent.push(number) }
+    if totals[number] >= min_count { frequent.push(u32(number)) }
   }
 
   sort_alphabetically(edit frequent, spellings)
 
   // The sort is stable, so words with equal counts stay in alphabetical order.
-  var ranks = List.filled_by(frequent.size, rank => rank)
-  ranks.sort_by_int(rank => -Int(totals[frequent[rank]]))
+  var ranked = parallel.filled_by(frequent.size, rank => (totals[frequent[rank]], u32(rank)))
+  ranked.sort_by_int(((total, _)) => -Int(total))
 
   var vocabulary = Vocabulary { texts: [""], counts: [0], alphabetical_ranks: [0] }
   var words = List.filled(totals.size, cut)
-  for rank in ranks {
-    number = frequent[rank]
-    words[number] = u32(vocabulary.texts.size)
-    vocabulary.texts.push(text_of(spellings.spelling(number)))
-    vocabulary.counts.push(totals[number])
-    vocabulary.alphabetical_ranks.push(u32(rank))
+  for (total, rank) in ranked {
+    words[frequent[rank]] = u32(vocabulary.counts.size)
+    vocabulary.counts.push(total)
+    vocabulary.alphabetical_ranks.push(rank)
   }
+
+  vocabulary.texts.append(parallel.map(ranked, ((_, rank)) => {
+    spellings.with_spelling(frequent[rank], spelling => copy text_of(spelling))
+  }))
 
   (vocabulary, standard.map(number => words[number]))
 }
 
 // Returns the number of each spelling's standard form, and adds the forms that aren't there yet.
 fn add_standard_spellings(edit spellings: Spellings) -> List<u32> {
-  List.filled_by(spellings.limit(), number => {
-    if number == 0
-        or spellings.spelling(number).all(byte => byte < 0x80 and byte is not 'A'..='Z') {
-      return u32(number)
-    }
-
-    spellings.add(standard_form(text_of(spellings.spelling(number))))
+  var numbers = List.filled_by(spellings.limit(), number => u32(number))
+  not_ascii = parallel.filter(numbers, number => {
+    not spellings.with_spelling(number, spelling => spelling.is_ascii())
   })
+
+  changed = parallel.map(not_ascii, number => {
+    spellings.with_spelling(number, spelling => {
+      form = standard_form(text_of(spelling))
+      if form.bytes == spelling { none } else { some(form) }
+    })
+  })
+
+  for at, number in not_ascii {
+    if changed[at] is some(form) { numbers[number] = spellings.add(form, 0) }
+  }
+
+  numbers
 }
 
 // Lower case, with composed accents, straight apostrophes and no soft hyphens.
 fn standard_form(spelling: Str) -> Text {
-  if spelling.is_ascii() { return spelling.lower_ascii() }
   unicode.nfc(unicode.lower(spelling.replace("’", "'").replace("\u{ad}", "")))
 }
 
-fn sort_alphabetically(edit numbers: List<Int>, spellings: Spellings) {
+// `prefix` is the first 16 bytes of the word's alphabetical key, which nearly always decide.
+data Sortable { prefix: (u64, u64), number: u32 }
+
+fn sort_alphabetically(edit numbers: List<u32>, spellings: Spellings) {
   var entries = parallel.map(numbers, number => {
-    (alphabetical_key(text_of(spellings.spelling(number))), number)
+    prefix = spellings.with_spelling(number, spelling => {
+      if spelling.is_ascii() { return prefix_of(spelling) }
+      prefix_of(alphabetical_key(text_of(spelling)).cut(' ').0)
+    })
+
+    Sortable { prefix, number }
   })
 
-  entries.sort_by(entry => entry.0[..])
-  numbers = entries.map(entry => entry.1)
+  parallel.sort_with(edit entries, (a, b) => a.prefix < b.prefix)
+
+  var start = 0
+  for end in 1..=entries.size {
+    if end < entries.size and entries[end].prefix == entries[start].prefix { continue }
+    if end - start > 1 { break_ties(edit entries[start..end], spellings) }
+    start = end
+  }
+
+  numbers = entries.map(entry => entry.number)
+}
+
+fn prefix_of(key: [u8]) -> (u64, u64) {
+  rest = key[min(8, key.size)..]
+  (
+    key.first_items(8).load_le64_padded().swap_bytes(),
+    rest.first_items(8).load_le64_padded().swap_bytes(),
+  )
+}
+
+fn break_ties(edit entries: [Sortable], spellings: Spellings) {
+  var keyed = entries.map(entry => {
+    (spellings.with_spelling(entry.number, spelling => alphabetical_key(text_of(spelling))), entry)
+  })
+
+  keyed.sort_by(each => each.0[..])
+  for at, (_, entry) in keyed { entries[at] = entry }
 }
 
 // Words are compared without their accents first, and as they're written if that's a tie.
