@@ -8,14 +8,12 @@ pub data Continuation { word: Word, count: u32, alphabetical_rank: u32 }
 // Replaces `best` with the likeliest continuations of the first of `found`.
 pub fn find(found: [Phrase], vocabulary: Vocabulary, limit: Size, edit best: List<Continuation>) {
   best.clear()
-  length = found[0].length
-  for longer in found[1..] {
-    if longer.length <= length { break }
-    if longer.length == length + 1 {
-      word = longer.last_word
-      alphabetical_rank = vocabulary.alphabetical_ranks[word]
-      best.push(Continuation { word, count: longer.count, alphabetical_rank })
-    }
+  var at = 1
+  while at < found[0].family {
+    word = found[at].last_word
+    alphabetical_rank = vocabulary.alphabetical_ranks[word]
+    best.push(Continuation { word, count: found[at].count, alphabetical_rank })
+    at += found[at].family
   }
 
   keep_likeliest(edit best, limit)

@@ -1,55 +1,89 @@
-// Turns text into a list of word numbers, which is cut at sentence ends and rare words.
+// Turns text into word numbers, which are cut at sentence ends and rare words.
 import parallel
 import ./chunks
+import ./codes { Unit }
+import ./ranges
 import ./spellings { Spellings }
-import ./vocabulary { Threshold, Vocabulary, Word, cut }
+import ./vocabulary { Threshold, Vocabulary, Word }
 import ./words { LineBreak }
 
-// Positions and counts are u32s, which limits the words and sentence ends to this many in all.
+// Counts are u32s, which limits the words and sentence ends to this many in all.
 pub const max_tokens = 0xffff_ffff
 
 pub type TooLong {}
 
-// `text` ends with a cut, unless it's empty. Every word in it occurs at least `min_count` times.
+pub const max_words = 6             // No phrase is longer.
+pub const max_part_units = 1 << 24  // A position in a part fits in three bytes.
+pub const padding = 64
+
+// A stretch of the text, as `size` units of its words' codes. The next `max_words - 1` words are
+// there too, for the phrases that start near its end, and then `padding` cuts.
+pub type Part { pub readonly units: List<Unit>, pub readonly size: Size }
+
+// The text ends with a cut, unless it's empty. Every word in it occurs at least `min_count` times.
 pub type Corpus {
-  pub readonly text: List<Word>,
+  pub readonly parts: List<Part>,
   pub readonly vocabulary: Vocabulary,
   pub readonly min_count: Threshold,
 }
 
 // Numbers the spellings of some pieces of the text. Each core has its own, so that none has to
 // wait.
-pub unique type Scanner { id: Size, spellings: Spellings = Spellings.new() }
+pub unique type Scanner {
+  id: Size,
+  spellings: Spellings = Spellings.new(),
+  numbers: List<u32> = [],
+}
 
 pub fn Scanner.new(id: Size) -> Scanner { Scanner { id } }
 
-// A piece of the text, as the numbers that one scanner gave its spellings, with 0 for a sentence
-// end.
-pub type Block { scanner: Size, numbers: List<u32> }
+// Some of the text, as the numbers that one scanner gave its spellings, with 0 for a sentence end.
+// Each of them takes `width` bytes, and there are enough more to read the last as a u32.
+pub type Block { scanner: Size, size: Size, width: Int where 1 <= it <= 4, bytes: List<u8> }
+
+const max_block_size = 1 << 16
 
 // A piece has to end where `words.can_divide` allows or the text does.
-pub fn Scanner.scan(edit self, take piece: List<u8>, line_break: LineBreak) -> Block {
-  Block { scanner: @id, numbers: @spellings.add_all(chunks.find(piece, line_break)) }
+pub fn Scanner.scan(edit self, take piece: List<u8>, line_break: LineBreak) -> List<Block> {
+  @numbers.clear()
+  @spellings.add_all(chunks.find(piece, line_break), edit @numbers)
+  @numbers.chunks(max_block_size).map(numbers => Block.new(@id, numbers, @spellings.limit()))
+}
+
+fn Block.new(scanner: Size, numbers: [u32], limit: Size) -> Block {
+  width = max((limit - 1).bit_width().ceil_div(8), 1)
+  var bytes = List.filled(numbers.size * width + 3, u8(0))
+  for at, number in numbers { bytes.store_le32(at * width, number) }
+  Block { scanner, size: numbers.size, width, bytes }
+}
+
+inline fn Block.number(self, at: Int) -> u32 {
+  @bytes.load_le32(at * @width) & (u32.max_value() >> (32 - 8 * @width))
 }
 
 // The text that has been read so far. `size` counts its words and sentence ends.
-pub type Builder { max_size: Size = max_tokens, blocks: List<Block> = [], size: Size = 0 }
+pub type Builder {
+  max_size: Size = max_tokens,
+  min_part_size: Size,
+  blocks: List<Block> = [],
+  size: Size = 0,
+}
 
-pub fn Builder.new() -> Builder { Builder {} }
+pub fn Builder.new(min_part_size: Size = 1 << 16) -> Builder { Builder { min_part_size } }
 
-pub fn Builder.add(edit self, take block: Block) {
-  if block.numbers.is_empty() { return }
-  if @size + block.numbers.size >= @max_size { fail TooLong {} }
-
-  @size += block.numbers.size
-  @blocks.push(block)
+pub fn Builder.add(edit self, take blocks: List<Block>) {
+  for block in take blocks {
+    if @size + block.size >= @max_size { fail TooLong {} }
+    @size += block.size
+    @blocks.push(block)
+  }
 }
 
 // The end of a text is the end of a sentence.
 pub fn Builder.end_text(edit self) {
-  edit block = @blocks.last() else return
-  if block.numbers.last() != cut {
-    block.numbers.push(cut)
+  block = @blocks.last() else return
+  if block.number(block.size - 1) != 0 {
+    @blocks.push(Block.new(block.scanner, [0], 1))
     @size += 1
   }
 }
@@ -58,7 +92,7 @@ pub fn Builder.end_text(edit self) {
 pub fn Builder.finish(take self, take scanners: List<Scanner>, min_count: Threshold) -> Corpus {
   var all = Spellings.new(), merged = List.filled(scanners.size, List<u32>())
   for scanner in take scanners {
-    Scanner { id, spellings } = take scanner
+    Scanner { id, spellings, .. } = take scanner
     if all.limit() == 1 {
       merged[id] = List.filled_by(spellings.limit(), number => u32(number))
       all = spellings
@@ -72,12 +106,89 @@ pub fn Builder.finish(take self, take scanners: List<Scanner>, min_count: Thresh
     for edit number in numbers { number = word_of[number] }
   })
 
-  var text = List.filled(@size, cut), bounds: List<Int> = [0]
-  for block in @blocks { bounds.push(bounds[bounds.size - 1] + block.numbers.size) }
-  parallel.parts(edit text, bounds, (index, edit part) => {
-    block = @blocks[index]
-    for at, number in block.numbers { part[at] = merged[block.scanner][number] }
-  })
+  // There are enough parts to keep the cores busy, unless the text is short.
+  part_size = min(max(@size / 64, @min_part_size), max_part_units / codes.max_units - max_words)
+  sizes = @blocks.map(block => block.size)
+  var drafts = List<Draft>(), blocks = take @blocks, following = List<Word>()
+  for range in reverse ranges.divide(sizes, part_size) {
+    draft = Draft { blocks: blocks.split_off(range.from), following }
+    following = draft.first_words(merged)
+    drafts.push(draft)
+  }
 
-  Corpus { text, vocabulary: numbered, min_count }
+  drafts.reverse()
+  packed = parallel.map(merged, words => words.map(pack))
+  parts = parallel.map_parts(
+    edit drafts,
+    List.filled_by(drafts.size + 1, k => k),
+    (_, edit draft) => {
+      encode(draft[0].blocks.take(), draft[0].following, merged, packed)
+    },
+  )
+
+  Corpus { parts, vocabulary: numbered, min_count }
+}
+
+// The blocks of a part, and the words after them that a phrase could reach.
+data Draft { blocks: List<Block>, following: List<Word> }
+
+// `words` has each scanner's word for each of its numbers.
+fn Draft.first_words(self, words: [List<Word>]) -> List<Word> {
+  var first = List<Word>()
+  for block in @blocks.first_items(max_words) {
+    for at in 0..min(block.size, max_words) { first.push(words[block.scanner][block.number(at)]) }
+  }
+
+  copy (first + @following).first_items(max_words - 1)
+}
+
+const long_code = u32.max_value()
+
+// A word's one or two units, with the first in the low half, or else `long_code`.
+fn pack(word: Word) -> u32 {
+  code = codes.code_of(word)
+  if code.size > 2 { long_code } else { u32(code.units[0]) | (u32(code.units[1]) << 16) }
+}
+
+fn encode(
+  take blocks: List<Block>,
+  following: [Word],
+  words: [List<Word>],
+  packed: [List<u32>],
+) -> Part {
+  var units = List<Unit>(), scratch = List<Unit>()
+  units.reserve(2 * blocks.sum(block => block.size))
+  for block in take blocks {
+    scratch.grow_to(codes.max_units * block.size, 0)
+    size = block.encode(words[block.scanner], packed[block.scanner], edit scratch)
+    units.extend(scratch[..size])
+  }
+
+  size = units.size
+  for word in following {
+    code = codes.code_of(word)
+    units.extend(code.units[..code.size])
+  }
+
+  units.grow_by(padding, 0)
+  Part { units, size }
+}
+
+// Returns the number of units.
+simd fn Block.encode(self, words: [Word], packed: [u32], edit units: [Unit]) -> Size {
+  var size: Size = 0
+  for at in 0..@size {
+    code = packed[@number(at)]
+    if code == long_code {
+      long = codes.code_of(words[@number(at)])
+      units[size..size + codes.max_units].copy_from(long.units)
+      size += long.size
+    } else {
+      edit pair = units[size..size + 2]
+      (pair[0], pair[1]) = (Unit.wrap(code), Unit(code >> 16))
+      size += 1 + Int(code > 0xffff)
+    }
+  }
+
+  size
 }

@@ -1,5 +1,7 @@
 import ./samples { corpus_of }
 
+fn Corpus.all_units(self) -> List<Unit> { @parts.flat_map(part => copy part.units[..part.size]) }
+
 fn words_of(text: Str) -> Text { corpus_of(text).vocabulary.texts[1..].join(" ") }
 
 test "words are numbered by frequency, and then alphabetically" {
@@ -7,16 +9,16 @@ test "words are numbered by frequency, and then alphabetically" {
   expect numbered.vocabulary.texts == ["", "z", "c", "a", "b"]
   expect numbered.vocabulary.counts == [0, 3, 2, 1, 1]
   expect numbered.vocabulary.alphabetical_ranks[1..] == [3, 2, 0, 1]
-  expect numbered.text == [1, 4, 1, 3, 0, 2, 1, 2, 0]
+  expect numbered.all_units() == [1, 4, 1, 3, 0, 2, 1, 2, 0]
 }
 
 test "a rare word cuts the text, and one at the threshold doesn't" {
-  expect corpus_of("a b a c b a", min_count: 2).text == [1, 2, 1, 0, 2, 1, 0]
+  expect corpus_of("a b a c b a", min_count: 2).all_units() == [1, 2, 1, 0, 2, 1, 0]
 }
 
 test "the forms of a word count together toward the threshold" {
   text = each("DON'T Don’t don't", "Café CAFE\u{301} ca\u{ad}fé", "ΟΔΟΣ Οδος οδος", "AB Ab aB")
-  expect corpus_of(text, min_count: 3).text == [1, 1, 1, 0]
+  expect corpus_of(text, min_count: 3).all_units() == [1, 1, 1, 0]
 }
 
 test "a word is shown in its standard form" {
@@ -34,7 +36,7 @@ test "long words are in alphabetical order too" {
 }
 
 test "a text with too many words is refused" {
-  var builder = Builder { max_size: 4 }, scanner = Scanner.new(0)
+  var builder = Builder { max_size: 4, min_part_size: 1 }, scanner = Scanner.new(0)
   builder.add(scanner.scan(copy "a b c".bytes, :is_space))
   builder.end_text()
   expect builder.add(scanner.scan(copy "d".bytes, :is_space)) fails TooLong {}
@@ -45,19 +47,33 @@ test "a text with too many words is refused" {
 
 test "the size of a piece makes no difference, and nor does the scanner that gets it" {
   text = "Don't go,\n \ndon't GO.  3.5 intercontinental é intercontinentally\ngo"
-  piece_size = each(1..20)
-  var builder = Builder.new(), scanners = List.filled_by(3, id => Scanner.new(2 - id))
-  for _ in 0..2 {
-    var start = 0
-    for end in 1..=text.size {
-      if end == text.size or (end - start >= piece_size and words.can_divide(text, end)) {
-        builder.add(scanners[end % 3].scan(copy text.bytes[start..end], :is_space))
-        start = end
-      }
-    }
+  twice = "{text}\n\n{text}"
+  expect corpus_of(twice, piece_size: each(1..20)).all_units()
+    == corpus_of(text).all_units().repeat(2)
+}
 
-    builder.end_text()
+test "each part has the five words that follow it" {
+  numbered = corpus_of("a b c d e f g h. i j k", piece_size: each(1, 3, 7))
+  var end = 0
+  for part in numbered.parts {
+    end += part.size
+    following = numbered.all_units()[end..].first_items(5).list()
+    expect part.units[part.size..] == following + List.filled(padding, 0)
   }
+}
 
-  expect builder.finish(scanners, 1).text == corpus_of(text).text.repeat(2)
+test "a block keeps numbers of every width" {
+  highest = u32(each(1, 0xff, 0x100, 0xffff, 0x1_0000, 0xff_ffff, 0x100_0000, 0xffff_ffff))
+  block = Block.new(0, [highest, 0, highest, 1], Int(highest) + 1)
+  expect [0, 1, 2, 3].map(at => block.number(at)) == [highest, 0, highest, 1]
+}
+
+test "a block is written in codes of every size" {
+  words: List<Word> = [0, 7, 60_000, 2_000_000, 100_000_000]
+  numbers: List<u32> = [4, 1, 3, 0, 2, 2, 4]
+  part = encode([Block.new(0, numbers, 5)], [], [words], [words.map(pack)])
+  expect part.units[..part.size] == numbers.flat_map(number => {
+    code = codes.code_of(words[number])
+    copy code.units[..code.size]
+  })
 }

@@ -1,78 +1,53 @@
 // Writes a line for each frequent phrase of a corpus.
-import parallel
+import cores
+import ./buckets { Plan, Positions, position_bytes }
 import ./continuations { Continuation }
-import ./corpus { Corpus }
+import ./corpus { Corpus, max_words }
 import ./phrases { Phrase }
 import ./ranges
-import ./suffixes { Length, max_words }
-import ./vocabulary { Threshold, Vocabulary, Word, cut }
+import ./suffixes { Length, Sorter }
+import ./vocabulary { Vocabulary, cut }
 
 pub data Settings {
   max_length: Length = max_words,
   max_continuations: Size = 3,
   memory: Size = 1 << 30,  // This many bytes may be used for sorting and counting.
-  cores: Int where it >= 1 = 1,
-  lines_per_job: Int where it >= 1 = 8192,
+  bucket_size: u32 = 1 << 15,
 }
 
-const jobs_per_write = 32
+// Passes the listing to `print`, a piece at a time. The calls are in order, but on any core.
+pub fn write<E: Copy>(text: Corpus, settings: Settings, print: concurrent fn([u8]) fails E) {
+  plan = Plan.new(text, settings.bucket_size)
+  sizes = List.filled_by(plan.buckets.size, bucket => plan.size(bucket, bucket + 1))
 
-// Passes the listing to `print`, a piece at a time.
-pub fn write<E>(corpus: Corpus, settings: Settings, print: fn([u8]) fails E) {
-  needs = corpus.vocabulary.counts[1..].map(count => {
-    bytes_needed(count, corpus.min_count, settings.max_length)
-  })
+  // Each range of first words takes a pass over the text. A quarter of the memory is for the jobs.
+  rounds = ranges.divide(sizes, settings.memory / 4 * 3 / position_bytes)
+  var positions = Positions.new(rounds.map(round => round.total).max() else 0)
+  for round in rounds {
+    positions.collect(text, plan, round.from, round.to)
+    jobs = ranges.divide(sizes[round.from..round.to], 4 * Int(settings.bucket_size))
+    _ = cores.fold(
+      jobs,
+      :in_order,
+      0,
+      job => {
+        var sorter = Sorter.new(text, settings.max_length), out = List<u8>()
+        for bucket in round.from + job.from..round.from + job.to {
+          found = phrases.count(sorter.sort(plan, positions, bucket))
+          add_lines(text.vocabulary, found, settings.max_continuations, edit out)
+        }
 
-  // Each range takes a pass over the text, so it's as large as one core's share allows. A round
-  // is as many ranges as fit in memory together.
-  word_ranges = ranges.divide(needs, min(settings.memory, needs.sum()).ceil_div(settings.cores))
-  for round in ranges.divide(word_ranges.map(range => range.total), settings.memory) {
-    counted = parallel.map(word_ranges[round.from..round.to], range => {
-      sorted = suffixes.sort(corpus, range.from + 1, range.to + 1, settings.max_length)
-      phrases.count(corpus.text, sorted)
-    })
-
-    for found in counted { write_lines(corpus.vocabulary, found, settings, print) }
-  }
-}
-
-// The memory that it can take to sort and count the suffixes of a word that occurs `count` times.
-fn bytes_needed(count: u32, min_count: Threshold, max_length: Length) -> Size {
-  suffix_bytes = 18  // This is an entry, a spare one for the radix sort, and an extent.
-  phrase_bytes = 12
-
-  // Each phrase of one length accounts for at least `min_count` of the suffixes.
-  most_phrases = 1 + (max_length - 1) * (Int(count) / min_count)
-  Int(count) * suffix_bytes + most_phrases * phrase_bytes
-}
-
-// The lines of the phrases in `from..to`. `words` are those of the phrase before them.
-data Job { from: Size, to: Size, words: [Word; max_words] }
-
-fn write_lines<E>(
-  vocabulary: Vocabulary,
-  found: [Phrase],
-  settings: Settings,
-  print: fn([u8]) fails E,
-) {
-  var jobs = List<Job>(), words = [cut; max_words]
-  for part in found.chunks(settings.lines_per_job) {
-    from = jobs.last()?.to else 0
-    jobs.push(Job { from, to: from + part.size, words })
-    for phrase in part { words[phrase.length - 1] = phrase.last_word }
-  }
-
-  for batch in jobs.chunks(jobs_per_write) {
-    pieces = parallel.map(batch, job => lines(vocabulary, found, job, settings.max_continuations))
-    for piece in pieces { print(piece) }
+        out
+      },
+      (edit _, take lines) => print(lines),
+    )
   }
 }
 
 // A line has a count, a phrase and its continuations, with tabs between them.
-fn lines(vocabulary: Vocabulary, found: [Phrase], job: Job, max_continuations: Size) -> List<u8> {
-  var out = List<u8>(), words = job.words, best = List<Continuation>()
-  for index in job.from..job.to {
-    phrase = found[index]
+fn add_lines(vocabulary: Vocabulary, found: [Phrase], max_continuations: Size, edit out: List<u8>) {
+  var words = [cut; max_words], best = List<Continuation>()
+  for index, phrase in found {
     words[phrase.length - 1] = phrase.last_word
     out.extend_number(phrase.count, 10)
     for at, word in words[..phrase.length] {
@@ -91,6 +66,4 @@ fn lines(vocabulary: Vocabulary, found: [Phrase], job: Job, max_continuations: S
 
     out.push('\n')
   }
-
-  out
 }

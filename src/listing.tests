@@ -2,10 +2,19 @@ import random
 import ./model
 import ./samples { corpus_of }
 
+locked type Printed { bytes: List<u8> = [] }
+
+fn Printed.add(edit self, piece: [u8]) { @bytes.extend(piece) }
+
+fn Printed.text(self) -> Text { @bytes.utf8_lossy() }
+
+locked port Output = Printed { add, text }
+
 fn listing_of(text: Str, min_count: Int, settings: Settings) -> Text {
-  var out = List<u8>()
-  write(corpus_of(text, min_count), settings, piece => out.extend(piece))
-  out.utf8_lossy()
+  with Output = Printed {} {
+    write(corpus_of(text, min_count, piece_size: 10), settings, piece => Output.add(piece))
+    Output.text()
+  }
 }
 
 fn expect_as_model(sentences: [List<Text>], min_count: Int, settings: Settings) {
@@ -32,7 +41,7 @@ test "it lists what the model does for a longer text, with common and rare words
     List.filled_by(rng.below(16), _ => "w{rng.below(1 << rng.below(8))}")
   })
 
-  settings = Settings { memory: each(0, 4000, 1 << 30), cores: 3, lines_per_job: 7 }
+  settings = Settings { memory: each(0, 4000, 1 << 30), bucket_size: 40 }
   expect_as_model(sentences, each(1, 2, 5), settings)
 }
 

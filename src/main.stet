@@ -46,10 +46,9 @@ fn run(options: Options) {
     max_length: options.max_words,
     max_continuations: options.top,
     memory: options.memory << 20,
-    cores: cores.count(),
   }
 
-  io.with_stdout(print => listing.write(numbered, settings, print)) catch e {
+  listing.write(numbered, settings, lines => io.with_stdout(print => print(lines))) catch e {
     fail Failure.write_failed("the output is incomplete: {e.text()}")
   }
 }

@@ -1,33 +1,33 @@
 // Counts the phrases of every length in one scan over the sorted suffixes.
-import ./suffixes { Sorted, max_words }
+import ./corpus { max_words }
+import ./suffixes { Run }
 import ./vocabulary { Word }
 
 // In a list of phrases, each is followed by all those that begin with it. So a phrase needs only
 // its last word: the rest are those of the nearest earlier phrase that's one word shorter.
-pub data Phrase { last_word: Word, length: u8, count: u32 }
+// `family` is the number of phrases that begin with it, including itself.
+pub data Phrase { last_word: Word = 0, count: u32 = 0, family: Size = 0, length: u8 = 0 }
 
-// A phrase that the latest suffix begins with. `first_suffix` is the first one that did.
-data Open { phrase: Size = 0, first_suffix: Size = 0 }
+data Total { suffixes: u32 = 0, phrases: Size = 0 }
 
-pub fn count(text: [Word], sorted: Sorted) -> List<Phrase> {
-  extents = sorted.extents
-  var phrases = List<Phrase>(), stack = [Open {}; max_words], depth = 0
-  for at, extent in extents {
-    // No later suffix begins with a phrase that this one doesn't share, so its total is final.
-    close(edit phrases, stack[extent.shared..depth], at)
-
-    depth = extent.length
-    for level in Int(extent.shared)..depth {
-      stack[level] = Open { phrase: phrases.size, first_suffix: at }
-      last_word = text[sorted.entries[at].position + level]
-      phrases.push(Phrase { last_word, length: u8(level + 1), count: 0 })
+// The scan goes backward, so a phrase's total is complete when it reaches the phrase's own run.
+// Item n of the stack adds up the runs since the last one of n or fewer words.
+pub fn count(runs: [Run]) -> List<Phrase> {
+  var phrases = List.filled(runs.size, Phrase {}), stack = [Total {}; max_words + 1]
+  for at, run in reverse runs {
+    longer = replace(edit stack[run.length], Total {})
+    phrase = Phrase {
+      last_word: run.last_word,
+      count: run.size + longer.suffixes,
+      family: 1 + longer.phrases,
+      length: run.length,
     }
+
+    edit prefix = stack[run.length - 1]
+    prefix.suffixes += phrase.count
+    prefix.phrases += phrase.family
+    phrases[at] = phrase
   }
 
-  close(edit phrases, stack[..depth], extents.size)
   phrases
-}
-
-fn close(edit phrases: [Phrase], finished: [Open], end: Size) {
-  for open in finished { phrases[open.phrase].count = u32(end - open.first_suffix) }
 }

@@ -21,7 +21,7 @@ pub fn read(take paths: List<Path?>, line_break: LineBreak, min_count: Threshold
       Builder.new(),
       (take piece) => scan(piece, line_break),
       (edit builder, take scanned) => {
-        builder.add(take scanned.block)
+        builder.add(take scanned.blocks)
         if scanned.is_last { builder.end_text() }
       },
     )
@@ -70,16 +70,16 @@ fn last_division(bytes: [u8]) -> Size {
   0
 }
 
-data Scanned { block: Block, is_last: Bool }
+data Scanned { blocks: List<Block>, is_last: Bool }
 
 fn scan(take piece: Piece, line_break: LineBreak) -> Scanned {
   var scanner = Scanners.lend()
-  block = scanner.scan(take piece.bytes, line_break) catch NotUtf8(bad) {
+  blocks = scanner.scan(take piece.bytes, line_break) catch NotUtf8(bad) {
     fail BadByte { file: piece.file, offset: piece.offset + bad.offset }
   }
 
   Scanners.put_back(scanner)
-  Scanned { block, is_last: piece.is_last }
+  Scanned { blocks, is_last: piece.is_last }
 }
 
 // The scanners that no core is using. A core nearly always gets back the one that it just had.

@@ -2,12 +2,22 @@
 import random
 import ./corpus { Builder, Corpus, Scanner }
 import ./vocabulary { Threshold }
+import ./words
 
-pub fn corpus_of(text: Str, min_count: Threshold = 1) -> Corpus {
-  var builder = Builder.new(), scanner = Scanner.new(0)
-  builder.add(scanner.scan(copy text.bytes, :is_space))
+// The pieces go to different scanners, and the parts are as short as a few pieces.
+pub fn corpus_of(text: Str, min_count: Threshold = 1, piece_size: Size = 1 << 20) -> Corpus {
+  var builder = Builder.new(min_part_size: 1)
+  var scanners = List.filled_by(3, id => Scanner.new(2 - id))
+  var start = 0
+  for end in 1..=text.size {
+    if end == text.size or (end - start >= piece_size and words.can_divide(text, end)) {
+      builder.add(scanners[end % 3].scan(copy text.bytes[start..end], :is_space))
+      start = end
+    }
+  }
+
   builder.end_text()
-  builder.finish([scanner], min_count)
+  builder.finish(scanners, min_count)
 }
 
 // The parts have every kind of byte that matters to where a word or a sentence ends.

@@ -79,10 +79,9 @@ pub fn Spellings.merge(edit self, other: Spellings) -> List<u32> {
   numbers
 }
 
-// Counts each word and sentence end of a text, and returns their numbers.
-pub fn Spellings.add_all(edit self, text: Chunks) -> List<u32> {
-  var numbers = List<u32>(), batch = Batch {}
-  numbers.reserve(text.text.size / 4)
+// Counts each word and sentence end of a text, and adds their numbers to `numbers`.
+pub fn Spellings.add_all(edit self, text: Chunks, edit numbers: List<u32>) {
+  var batch = Batch {}
   for row in 0..text.starts.size by rows_at_once {
     size = @guess_numbers(text, row, edit batch)
     var done = 0
@@ -95,8 +94,6 @@ pub fn Spellings.add_all(edit self, text: Chunks) -> List<u32> {
       done = wrong + 1
     }
   }
-
-  numbers
 }
 
 // Scratch space for the chunks of `rows_at_once` rows, with some room to write past the last.

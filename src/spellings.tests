@@ -5,7 +5,9 @@ fn Spellings.text_of(self, number: Int) -> Text {
 }
 
 fn Spellings.add_text(edit self, text: [u8]) -> List<u32> {
-  @add_all(chunks.find(copy text, :is_space))
+  var numbers = List<u32>()
+  @add_all(chunks.find(copy text, :is_space), edit numbers)
+  numbers
 }
 
 // These spellings differ only in their sizes and their last bytes, on both sides of a key's end.

@@ -1,35 +1,34 @@
 import ./samples { corpus_of }
 
-// Shows each truncated suffix, with a bar after the words that it shares with the one before it.
-fn shown(text: Str, min_count: Int = 1, max_length: Length = max_words) -> List<Text> {
+// Shows each run of truncated suffixes as its words and its size.
+fn shown(text: Str, min_count: Int = 1, max_length: Length = max_words) -> Text {
   numbered = corpus_of(text, min_count)
-  sorted = sort(numbered, 1, numbered.vocabulary.counts.size, max_length)
-  List.filled_by(sorted.entries.size, at => {
-    extent = sorted.extents[at]
-    letters = numbered.text[sorted.entries[at].position..][..extent.length].map(
-      word => copy numbered.vocabulary.texts[word]
-    )
-    letters[..extent.shared].join("") + "|" + letters[extent.shared..].join("")
-  })
+  plan = Plan.new(numbered, 1 << 15)
+  if plan.buckets.is_empty() { return "" }
+
+  var positions = Positions.new(plan.size(0, 1)), sorter = Sorter.new(numbered, max_length)
+  positions.collect(numbered, plan, 0, 1)
+  var letters = "", runs = List<Text>()
+  for run in sorter.sort(plan, positions, 0) {
+    letters.truncate(run.length - 1)
+    letters.add(numbered.vocabulary.texts[run.last_word])
+    runs.push("{letters}{run.size}")
+  }
+
+  runs.join(" ")
 }
 
 test "suffixes are sorted by word number, and stop at a sentence end" {
-  expect shown("").is_empty()
-  expect shown("b a b. b c") == ["|b", "b|ab", "b|c", "|ab", "|c"]
+  expect shown("") == ""
+  expect shown("b a b. b c") == "b1 ba0 bab1 bc1 a0 ab1 c1"
 }
 
 test "suffixes stop at the greatest length" {
-  expect shown("a a a a", max_length: 2) == ["|a", "a|a", "aa|", "aa|"]
-  expect shown("a b a", max_length: 1) == ["|a", "a|", "|b"]
-  expect shown("a b c d e f g")[0] == "|abcdef"
+  expect shown("a a a a", max_length: 2) == "a1 aa3"
+  expect shown("a b a", max_length: 1) == "a2 b1"
+  expect shown("a b c d e f g").starts_with("a0 ab0 abc0 abcd0 abcde0 abcdef1 b0")
 }
 
 test "suffixes stop where too few begin the same way" {
-  expect shown("a b a. a b b. a a", min_count: 2)
-    == ["|a", "a|", "a|", "a|b", "ab|", "|b", "b|", "b|"]
-}
-
-test "only the suffixes in the range are sorted" {
-  sorted = sort(corpus_of("a b a c b a d"), 2, 4, max_words)
-  expect sorted.entries.map(entry => entry.position) == [1, 4, 3]
+  expect shown("a b a. a b b. a a", min_count: 2) == "a3 ab2 b3"
 }
