@@ -5,9 +5,8 @@ import ./vocabulary { Vocabulary, Word }
 // `count` is how often the word follows the phrase.
 pub data Continuation { word: Word, count: u32, alphabetical_rank: u32 }
 
-// Replaces `best` with the likeliest continuations of the first of `found`.
-pub fn find(found: [Phrase], vocabulary: Vocabulary, limit: Size, edit best: List<Continuation>) {
-  best.clear()
+// Adds all the continuations of the first of `found`.
+pub fn add_all(found: [Phrase], vocabulary: Vocabulary, edit best: List<Continuation>) {
   var at = 1
   while at < found[0].family {
     word = found[at].last_word
@@ -15,15 +14,13 @@ pub fn find(found: [Phrase], vocabulary: Vocabulary, limit: Size, edit best: Lis
     best.push(Continuation { word, count: found[at].count, alphabetical_rank })
     at += found[at].family
   }
-
-  keep_likeliest(edit best, limit)
 }
 
-spec fn may_precede(a: Continuation, b: Continuation) -> Bool {
+pub spec fn may_precede(a: Continuation, b: Continuation) -> Bool {
   a.count > b.count or (a.count == b.count and a.alphabetical_rank <= b.alphabetical_rank)
 }
 
-fn keep_likeliest(edit candidates: List<Continuation>, limit: Size) {
+pub fn keep_likeliest(edit candidates: List<Continuation>, limit: Size) {
   // They rank by count, with ties in alphabetical order.
   claim every i in 0..candidates.size {
     every j in i + 1..candidates.size { may_precede(candidates[i], candidates[j]) }

@@ -1,12 +1,12 @@
 // Writes a line for each frequent phrase of a corpus.
 import cores
-import ./buckets { Plan, Positions, position_bytes }
+import ./buckets { Group, Plan, Positions, position_bytes }
 import ./continuations { Continuation }
 import ./corpus { Corpus, max_words }
 import ./phrases { Phrase }
 import ./ranges
 import ./suffixes { Length, Sorter }
-import ./vocabulary { Vocabulary, cut }
+import ./vocabulary { Vocabulary, Word, cut }
 
 pub data Settings {
   max_length: Length = max_words,
@@ -18,52 +18,148 @@ pub data Settings {
 // Passes the listing to `print`, a piece at a time. The calls are in order, but on any core.
 pub fn write<E: Copy>(text: Corpus, settings: Settings, print: concurrent fn([u8]) fails E) {
   plan = Plan.new(text, settings.bucket_size)
-  sizes = List.filled_by(plan.buckets.size, bucket => plan.size(bucket, bucket + 1))
 
   // Each range of first words takes a pass over the text. A quarter of the memory is for the jobs.
+  sizes = plan.groups.map(group => plan.size(group.from, group.to))
   rounds = ranges.divide(sizes, settings.memory / 4 * 3 / position_bytes)
   var positions = Positions.new(rounds.map(round => round.total).max() else 0)
   for round in rounds {
-    positions.collect(text, plan, round.from, round.to)
-    jobs = ranges.divide(sizes[round.from..round.to], 4 * Int(settings.bucket_size))
+    groups = plan.groups[round.from..round.to]
+    positions.collect(text, plan, groups[0].from, groups[groups.size - 1].to)
     _ = cores.fold(
-      jobs,
+      jobs_for(groups, plan, 4 * Int(settings.bucket_size)),
       :in_order,
-      0,
-      job => {
-        var sorter = Sorter.new(text, settings.max_length), out = List<u8>()
-        for bucket in round.from + job.from..round.from + job.to {
-          found = phrases.count(sorter.sort(plan, positions, bucket))
-          add_lines(text.vocabulary, found, settings.max_continuations, edit out)
-        }
-
-        out
+      Waiting {},
+      job => run(job, text, plan, positions, settings),
+      (edit waiting, take done) => {
+        for ready in waiting.add(done, text, settings.max_continuations) { print(ready) }
       },
-      (edit _, take lines) => print(lines),
     )
   }
 }
 
-// A line has a count, a phrase and its continuations, with tabs between them.
-fn add_lines(vocabulary: Vocabulary, found: [Phrase], max_continuations: Size, edit out: List<u8>) {
+// The buckets `from..to`, which are either whole groups or a share of one common word's.
+data Job { from: Size, to: Size, share: Share? = none }
+
+// `largest_later` is the size of the word's largest bucket in any later job.
+data Share { word: Word, is_first: Bool, largest_later: Size }
+
+fn jobs_for(groups: [Group], plan: Plan, job_size: Size) -> List<Job> {
+  var jobs = List<Job>()
+  for alike in groups.chunks_by(group => if group.to - group.from > 1 { group.from } else { -1 }) {
+    // Nothing follows a common word in its first bucket, so that needs no sorting.
+    is_shared = alike[0].to - alike[0].from > 1
+    from = alike[0].from + Int(is_shared)
+    sizes =
+      List.filled_by(alike[alike.size - 1].to - from, at => plan.size(from + at, from + at + 1))
+    for range in ranges.divide(sizes, job_size) {
+      share = Share {
+        word: Word(plan.buckets[from].from),
+        is_first: range.from == 0,
+        largest_later: sizes[range.to..].max() else 0,
+      }
+
+      jobs.push(Job {
+        from: from + range.from,
+        to: from + range.to,
+        share: if is_shared { share } else { none },
+      })
+    }
+  }
+
+  jobs
+}
+
+// A share's lines leave out that of the common word itself, whose candidates are in `best`.
+data Done { lines: List<u8>, share: Share?, best: List<Continuation> }
+
+fn run(job: Job, text: Corpus, plan: Plan, positions: Positions, settings: Settings) -> Done {
+  var sorter = Sorter.new(text, settings.max_length), out = List<u8>(), best = List<Continuation>()
+  for bucket in job.from..job.to {
+    found = phrases.count(sorter.sort(plan, positions, bucket))
+    is_shared = job.share is not none
+    if is_shared { continuations.add_all(found, text.vocabulary, edit best) }
+    add_lines(text.vocabulary, found, Int(is_shared), settings.max_continuations, edit out)
+  }
+
+  continuations.keep_likeliest(edit best, settings.max_continuations)
+  Done { lines: out, share: job.share, best }
+}
+
+// A common word's line comes before those of its phrases, so they wait until it can be written.
+type Waiting {
+  is_waiting: Bool = false,
+  pieces: List<List<u8>> = [],
+  best: List<Continuation> = [],
+}
+
+// Returns the pieces that are ready to print.
+fn Waiting.add(
+  edit self,
+  take done: Done,
+  text: Corpus,
+  max_continuations: Size,
+) -> List<List<u8>> {
+  @pieces.push(take done.lines)
+  share = done.share else return @pieces.take()
+  if share.is_first { (@is_waiting, @best) = (true, []) }
+  if not @is_waiting { return @pieces.take() }
+
+  @best.extend(done.best)
+  continuations.keep_likeliest(edit @best, max_continuations)
+
+  // No continuation is more frequent than its bucket is large.
+  is_settled = share.largest_later < text.min_count
+    or (@best.size == max_continuations and @best.all(next => next.count > share.largest_later))
+  if not is_settled { return [] }
+
+  var line = List<u8>()
+  add_line(text.vocabulary, text.vocabulary.counts[share.word], [share.word], @best, edit line)
+  @pieces.insert(0, line)
+  @is_waiting = false
+  @pieces.take()
+}
+
+// Adds the lines of the phrases from `first` on.
+fn add_lines(
+  vocabulary: Vocabulary,
+  found: [Phrase],
+  first: Size,
+  max_continuations: Size,
+  edit out: List<u8>,
+) {
   var words = [cut; max_words], best = List<Continuation>()
   for index, phrase in found {
     words[phrase.length - 1] = phrase.last_word
-    out.extend_number(phrase.count, 10)
-    for at, word in words[..phrase.length] {
-      out.push(if at == 0 { '\t' } else { ' ' })
-      out.extend(vocabulary.texts[word])
-    }
-
-    out.push('\t')
-    continuations.find(found[index..], vocabulary, max_continuations, edit best)
-    for at, next in best {
-      if at > 0 { out.push(' ') }
-      out.extend(vocabulary.texts[next.word])
-      out.push(':')
-      out.extend_number(next.count, 10)
-    }
-
-    out.push('\n')
+    if index < first { continue }
+    best.clear()
+    continuations.add_all(found[index..], vocabulary, edit best)
+    continuations.keep_likeliest(edit best, max_continuations)
+    add_line(vocabulary, phrase.count, words[..phrase.length], best, edit out)
   }
+}
+
+// A line has a count, a phrase and its continuations, with tabs between them.
+fn add_line(
+  vocabulary: Vocabulary,
+  count: u32,
+  words: [Word],
+  best: [Continuation],
+  edit out: List<u8>,
+) {
+  out.extend_number(count, 10)
+  for at, word in words {
+    out.push(if at == 0 { '\t' } else { ' ' })
+    out.extend(vocabulary.texts[word])
+  }
+
+  out.push('\t')
+  for at, next in best {
+    if at > 0 { out.push(' ') }
+    out.extend(vocabulary.texts[next.word])
+    out.push(':')
+    out.extend_number(next.count, 10)
+  }
+
+  out.push('\n')
 }

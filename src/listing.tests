@@ -41,8 +41,18 @@ test "it lists what the model does for a longer text, with common and rare words
     List.filled_by(rng.below(16), _ => "w{rng.below(1 << rng.below(8))}")
   })
 
-  settings = Settings { memory: each(0, 4000, 1 << 30), bucket_size: 40 }
+  settings = Settings { memory: each(0, 4000, 1 << 30), bucket_size: each(u32(1), 40) }
   expect_as_model(sentences, each(1, 2, 5), settings)
+}
+
+test "a common word's line waits for a likelier or tied continuation in a later bucket" {
+  var sentences = List<List<Text>>()
+  for (word, count) in [("z", 9), ("y", 9), ("x", 7), ("b", each(8, 9, 10))] {
+    sentences.grow_by(count, ["go", word])
+    sentences.grow_by(if word == "b" { 0 } else { 10 }, [word])
+  }
+
+  expect_as_model(sentences, 2, Settings { max_continuations: each(0..5), bucket_size: 1 })
 }
 
 test "occurrences may overlap, and no phrase has more than six words" {
