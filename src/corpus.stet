@@ -178,6 +178,7 @@ fn encode(
 simd fn Block.encode(self, words: [Word], packed: [u32], edit units: [Unit]) -> Size {
   var size: Size = 0
   for at in 0..@size {
+    if at + 32 < @size { packed.prefetch(@number(at + 32)) }
     code = packed[@number(at)]
     if code == long_code {
       long = codes.code_of(words[@number(at)])

@@ -1,10 +1,12 @@
 // Writes a line for each frequent phrase of a corpus.
 import cores
-import ./buckets { Group, Plan, Positions, position_bytes }
+import parallel
+import ./buckets { Bucket, Plan }
 import ./continuations { Continuation }
 import ./corpus { Corpus, max_words }
 import ./phrases { Phrase }
-import ./ranges
+import ./ranges { Range }
+import ./rows { Rows, row_bytes }
 import ./suffixes { Length, Sorter }
 import ./vocabulary { Vocabulary, Word, cut }
 
@@ -12,71 +14,73 @@ pub data Settings {
   max_length: Length = max_words,
   max_continuations: Size = 3,
   memory: Size = 1 << 30,  // This many bytes may be used for sorting and counting.
-  bucket_size: u32 = 1 << 15,
+  bucket_size: u32 = 1 << 14,
 }
 
 // Passes the listing to `print`, a piece at a time. The calls are in order, but on any core.
 pub fn write<E: Copy>(text: Corpus, settings: Settings, print: concurrent fn([u8]) fails E) {
   plan = Plan.new(text, settings.bucket_size)
+  sizes = parallel.filled_by(plan.buckets.size, bucket => plan.size(bucket))
 
-  // Each range of first words takes a pass over the text. A quarter of the memory is for the jobs.
-  sizes = plan.groups.map(group => plan.size(group.from, group.to))
-  rounds = ranges.divide(sizes, settings.memory / 4 * 3 / position_bytes)
-  var positions = Positions.new(rounds.map(round => round.total).max() else 0)
+  // Each range of first words takes a pass over the text. An eighth of the memory is for the jobs.
+  rounds = ranges.divide(sizes, settings.memory / 8 * 7 / row_bytes)
+  var collected = Rows.new(rounds.map(round => round.total).max() else 0), waiting = Waiting {}
   for round in rounds {
-    groups = plan.groups[round.from..round.to]
-    positions.collect(text, plan, groups[0].from, groups[groups.size - 1].to)
-    _ = cores.fold(
-      jobs_for(groups, plan, 4 * Int(settings.bucket_size)),
+    collected.collect(text, plan, round.from, round.to)
+    waiting = cores.fold(
+      jobs_for(plan, sizes, round, 8 * Int(settings.bucket_size)),
       :in_order,
-      Waiting {},
-      job => run(job, text, plan, positions, settings),
-      (edit waiting, take done) => {
-        for ready in waiting.add(done, text, settings.max_continuations) { print(ready) }
+      waiting,
+      job => run(job, text, plan, collected, settings),
+      (edit so_far, take done) => {
+        for ready in so_far.add(done, text, settings.max_continuations) { print(ready) }
       },
     )
   }
 }
 
-// The buckets `from..to`, which are either whole groups or a share of one common word's.
+// The buckets `from..to`, which have either whole first words or a share of one common word.
 data Job { from: Size, to: Size, share: Share? = none }
 
 // `largest_later` is the size of the word's largest bucket in any later job.
 data Share { word: Word, is_first: Bool, largest_later: Size }
 
-fn jobs_for(groups: [Group], plan: Plan, job_size: Size) -> List<Job> {
-  var jobs = List<Job>()
-  for alike in groups.chunks_by(group => if group.to - group.from > 1 { group.from } else { -1 }) {
-    // Nothing follows a common word in its first bucket, so that needs no sorting.
-    is_shared = alike[0].to - alike[0].from > 1
-    from = alike[0].from + Int(is_shared)
-    sizes =
-      List.filled_by(alike[alike.size - 1].to - from, at => plan.size(from + at, from + at + 1))
-    for range in ranges.divide(sizes, job_size) {
-      share = Share {
-        word: Word(plan.buckets[from].from),
-        is_first: range.from == 0,
-        largest_later: sizes[range.to..].max() else 0,
-      }
-
-      jobs.push(Job {
-        from: from + range.from,
-        to: from + range.to,
-        share: if is_shared { share } else { none },
-      })
+fn jobs_for(plan: Plan, sizes: [Size], round: Range, job_size: Size) -> List<Job> {
+  var jobs = List<Job>(), start = round.from
+  for alike in plan.buckets[round.from..round.to].chunks_by(bucket => if bucket.is_shared {
+    bucket.from
+  } else {
+    0
+  }) {
+    for range in ranges.divide(sizes[start..start + alike.size], job_size) {
+      (from, to) = (start + range.from, start + range.to)
+      jobs.push(Job { from, to, share: share_of(plan.buckets, sizes, from, to) })
     }
+
+    start += alike.size
   }
 
   jobs
 }
 
+fn share_of(buckets: [Bucket], sizes: [Size], from: Size, to: Size) -> Share? {
+  word = buckets[from].from
+  if not buckets[from].is_shared { return none }
+
+  Share {
+    word: Word(word),
+    is_first: from == 0 or buckets[from - 1].from != word,
+    largest_later: sizes[to..buckets.partition_point(bucket => bucket.from <= word)].max() else 0,
+  }
+}
+
 // A share's lines leave out that of the common word itself, whose candidates are in `best`.
 data Done { lines: List<u8>, share: Share?, best: List<Continuation> }
 
-fn run(job: Job, text: Corpus, plan: Plan, positions: Positions, settings: Settings) -> Done {
+fn run(job: Job, text: Corpus, plan: Plan, collected: Rows, settings: Settings) -> Done {
   var sorter = Sorter.new(text, settings.max_length), out = List<u8>(), best = List<Continuation>()
   for bucket in job.from..job.to {
-    found = phrases.count(sorter.sort(plan, positions, bucket))
+    found = phrases.count(sorter.sort(plan, collected, bucket))
     is_shared = job.share is not none
     if is_shared { continuations.add_all(found, text.vocabulary, edit best) }
     add_lines(text.vocabulary, found, Int(is_shared), settings.max_continuations, edit out)

@@ -1,5 +1,6 @@
 // A hash table that numbers each distinct spelling, in the order of their first use, and counts it.
 import parallel
+import ./bits
 import ./chunks { Chunks }
 import ./words { NotUtf8 }
 
@@ -97,7 +98,7 @@ pub fn Spellings.add_all(edit self, text: Chunks, edit numbers: List<u32>) {
 }
 
 // Scratch space for the chunks of `rows_at_once` rows, with some room to write past the last.
-const batch_size = 64 * rows_at_once + 16
+const batch_size = 64 * rows_at_once + bits.overrun
 
 data Batch {
   starts: [u16; batch_size] = [0; batch_size],
@@ -110,21 +111,8 @@ data Batch {
 // Rare words aren't in the cache, so each loop asks for what the next will read.
 simd fn Spellings.guess_numbers(self, text: Chunks, first_row: Size, edit batch: Batch) -> Size {
   var size: Size = 0
-  for row, bits in text.starts[first_row..].first_items(rows_at_once) {
-    // A fixed number at a time is quicker than a loop whose end can't be predicted.
-    var left = bits, at = size
-    loop {
-      edit starts = batch.starts[at..at + 12]
-      for k in 0..12 {
-        starts[k] = u16(64 * row + left.trailing_zeros())
-        left &= left -% 1
-      }
-
-      if left == 0 { break }
-      at += 12
-    }
-
-    size += bits.count_ones()
+  for row, mask in text.starts[first_row..].first_items(rows_at_once) {
+    size += bits.list<12>(mask, 64 * row, edit batch.starts[size..])
   }
 
   slots = @slots[..]

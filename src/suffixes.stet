@@ -4,26 +4,17 @@
 // phrase, and as soon as too few others begin the same way, since no listed phrase needs the rest.
 // That last rule spares most of the sorting.
 import sorted/numbers
-import ./buckets { Plan, Positions, position_at, position_bytes }
+import ./buckets { Plan }
 import ./codes { Partial, Unit, unit_count }
 import ./corpus { Corpus, Part, max_words }
-import ./vocabulary { Word }
+import ./rows { Row, Rows, last_column, position_of, row_at }
+import ./vocabulary { Word, cut }
 
 pub type Length = Int where 1 <= it <= max_words
 
 // A run of `size` equal truncated suffixes, of `length` words. It shares all but its last word with
 // the run before it, so there's an empty run for a phrase that every suffix goes past.
 pub data Run { last_word: Word, size: u32, length: u8 }
-
-// A position, and the next five units from it, so that sorting seldom goes back to the text. Items
-// 1 to 5 are the units, item 0 is the part, and 6 and 7 are the halves of the position of unit 0.
-type Row = [Unit; 8]
-const row_units = 5
-
-inline fn row_at(units: [Unit], part: u16, position: u32, edit row: Row) {
-  row.copy_from(units[position..][..8])
-  (row[0], row[6], row[7]) = (part, Unit.wrap(position), Unit(position >> 16))
-}
 
 // Scratch space for sorting one bucket after another.
 pub type Sorter { rows: List<Row> = [], spare: List<Row> = [], state: State }
@@ -32,28 +23,33 @@ pub fn Sorter.new(text: Corpus, max_length: Length) -> Sorter {
   Sorter { state: State { parts: text.parts, min_count: text.min_count, max_length } }
 }
 
-// Returns the runs in order.
-pub fn Sorter.sort(edit self, plan: Plan, positions: Positions, number: Size) -> List<Run> {
+// Returns the runs in order. A shared bucket's first run has only the suffixes that are in it.
+pub fn Sorter.sort(edit self, plan: Plan, collected: Rows, number: Size) -> List<Run> {
   bucket = plan.buckets[number]
-  size = plan.size(number, number + 1)
+  counts = if bucket.is_shared {
+    [plan.size(number)].list()
+  } else {
+    copy plan.unit_counts[bucket.from..bucket.to]
+  }
+
+  size = counts.sum()
   if @rows.size < size {
     (@rows, @spare) = (List.filled(size, [0; 8]), List.filled(size, [0; 8]))
   }
 
-  // The first unit needs no counting, as the plan has the counts.
-  var places = copy plan.unit_counts[bucket.from..bucket.to], start: Size = 0
-  for edit place in places { (place, start) = (start, start + place) }
-  parts = @state.parts
-  for index, part in parts {
-    if index + 1 < parts.size {
-      next = positions.in_part(plan, number, index + 1)
-      next.prefetch(0)
-    }
+  @state.ranks.grow_to(size, 0)
+  @state.found.grow_to(min(size / @state.min_count, unit_count) + 1, 0)
 
-    load_rows(
-      part.units,
-      u16(index),
-      positions.in_part(plan, number, index),
+  // The first unit needs no counting, as the plan has the counts.
+  var places = copy counts, start: Size = 0
+  for edit place in places { (place, start) = (start, start + place) }
+  parts = @state.parts.size
+  for part in 0..parts {
+    following = collected.in_part(plan, number, min(part + 1, parts - 1))
+    group_by_first_unit(
+      collected.in_part(plan, number, part),
+      following,
+      u16(part),
       bucket.from,
       edit places,
       edit @rows,
@@ -62,53 +58,45 @@ pub fn Sorter.sort(edit self, plan: Plan, positions: Positions, number: Size) ->
 
   start = 0
   for offset, end in places {
+    first_run = @state.runs.size
     first = Partial {}.then(Unit(bucket.from + offset))
     _ = @state.sort_group(first, 1, 1, edit @rows[start..end], edit @spare[start..end])
-    start = end
+
+    // The rest of the word's suffixes end right after it, and have no rows.
+    start += counts[offset]
+    @state.runs[first_run].size += u32(start - end)
   }
 
   @state.runs.take()
 }
 
-const lookahead = 32 * position_bytes
-
-// Nearly every position is a cache miss, so this asks for each well before it reads it.
-simd fn load_rows(
-  units: [Unit],
+// From here on, a row has the number of its part in place of its first unit. `following` is what
+// the next call will read.
+simd fn group_by_first_unit(
+  from: [Row],
+  following: [Row],
   part: u16,
-  positions: [u8],
   first_unit: Size,
   edit places: [Size],
-  edit rows: [Row],
+  edit to: [Row],
 ) {
-  end = positions.size - 1
-  for at in 0..min(lookahead, end) by position_bytes {
-    prefetch_row(units, position_at(positions, at))
-  }
-
-  for at in 0..end by position_bytes {
-    if at + lookahead < end { prefetch_row(units, position_at(positions, at + lookahead)) }
-    position = position_at(positions, at)
-    edit place = places[units[position] - first_unit]
-    row_at(units, part, position, edit rows[place])
+  for at, row in from {
+    following.prefetch(at)
+    edit place = places[row[0] - first_unit]
+    to[place] = [part, row[1], row[2], row[3], row[4], row[5], row[6], row[7]]
     place += 1
   }
 }
 
-inline fn prefetch_row(units: [Unit], position: u32) {
-  units.prefetch(position)
-  units.prefetch(Int(position) + 7)
-}
-
-// `tallies` has a number for each unit. They're never cleared: each use starts above `floor`, which
-// is as high as any of them. `frequent` is a stack of the units that each open group is split by.
+// `tallies` has a number for each unit, which is 0 between passes. `frequent` is a stack of the
+// units that the unfinished groups were split by, with how many rows each has.
 type State {
   parts: [Part],
   min_count: Int,
   max_length: Length,
-  tallies: List<Int> = List.filled(unit_count, 0),
-  floor: Int = 0,
-  found: List<u32> = List.filled(unit_count + 1, 0),
+  tallies: List<u32> = List.filled(unit_count, 0),
+  ranks: List<u32> = [],
+  found: List<u32> = [],
   frequent: List<(Unit, u32)> = [],
   runs: List<Run> = [],
 }
@@ -145,36 +133,40 @@ simd fn State.split(
   edit spare: [Row],
 ) -> Size {
   var column = next_column
-  if column > row_units {
+  if column > last_column {
     reload(@parts, edit rows)
     column = 1
   }
 
-  floor = @floor
-  @floor += 3 * rows.size + @min_count
-  count = find_frequent(rows, column, floor, @min_count, edit @tallies[..unit_count], edit @found)
-  if count == 0 { return 0 }
+  edit tallies = @tallies[..unit_count]
+  edit ranks = @ranks[..rows.size]
+  count = find_frequent(rows, column, u32(@min_count), edit tallies, edit ranks, edit @found)
+  if count == 0 {
+    clear(rows, column, edit tallies)
+    return 0
+  }
 
   first_unit = Unit(@found[0])
-  if @tallies[first_unit] - floor == rows.size {
+  if tallies[first_unit] == rows.size {
+    tallies[first_unit] = 0
     return @sort_group(last.then(first_unit), length, column + 1, edit rows, edit spare)
   }
 
-  // The frequent rows go at the end of `spare`, and the others all land on its first item.
+  // A frequent unit's tally becomes the end of its rows, which is still at least `min_count`.
   edit units = @found[..count]
-  numbers.sort_u32s(edit units)
+  if count > 1 { numbers.sort_u32s(edit units) }
   base = @frequent.size
-  origin = @floor - rows.size
-  var start = rows.size
-  for unit in reverse units {
-    size = @tallies[unit] - floor
-    start -= size
-    @tallies[unit] = origin + start
-    @frequent.push((Unit(unit), u32(size)))
+  for unit in reverse units { @frequent.push((Unit(unit), tallies[unit])) }
+  var total: u32 = 0
+  for unit in units {
+    total += tallies[unit]
+    tallies[unit] = total
   }
 
-  distribute(rows, column, origin, edit @tallies[..unit_count], edit spare)
+  distribute(rows, column, u32(@min_count), tallies, ranks, edit spare)
+  clear(rows, column, edit tallies)
 
+  var start = 0
   var longer = 0
   while @frequent.size > base {
     (unit, size) = @frequent.pop() else panic("the stack isn't empty")
@@ -193,45 +185,62 @@ simd fn State.split(
 }
 
 // Counts the units in a column, lists those that reach `min_count`, and returns how many did.
+// Each row's rank is how many rows up to it have its unit.
 inline fn find_frequent(
   rows: [Row],
   column: Int,
-  floor: Int,
-  min_count: Int,
-  edit tallies: [Int],
+  min_count: u32,
+  edit tallies: [u32],
+  edit ranks: [u32],
   edit found: [u32],
 ) -> Size {
-  require tallies.size == unit_count, 1 <= column <= row_units
+  require tallies.size == unit_count, 1 <= column <= last_column, ranks.size == rows.size
 
-  enough = floor + min_count
-  tallies[0] = enough  // The cut starts past the mark, and so never reaches it.
   var count: Size = 0
-  for row in rows {
+  for at, row in rows {
     unit = row[column]
-    tally = max(tallies[unit], floor) + 1
-    tallies[unit] = tally
-    found[count] = unit
-    count += Int(tally == enough)
+    tally = tallies[unit] + 1
+    (tallies[unit], ranks[at]) = (tally, tally)
+    if tally == min_count {
+      found[count] = unit
+      count += Int(unit != cut)
+    }
   }
 
+  tallies[cut] = 0
   count
 }
 
-inline fn distribute(rows: [Row], column: Int, origin: Int, edit places: [Int], edit to: [Row]) {
-  require places.size == unit_count, 1 <= column <= row_units
+// The other rows all land on the last item of `to`, which is free if there are any. Ranks spare
+// this loop from updating `ends`, which would make each row wait for the one before it.
+inline fn distribute(
+  rows: [Row],
+  column: Int,
+  min_count: u32,
+  ends: [u32],
+  ranks: [u32],
+  edit to: [Row],
+) {
+  require ends.size == unit_count, 1 <= column <= last_column, ranks.size == rows.size
 
-  for row in rows {
-    edit place = places[row[column]]
-    to[max(place - origin, 0)] = row
-    place += 1
+  for at, row in rows {
+    end = ends[row[column]]
+    place = Int(end) - ranks[at]
+    to[if end >= min_count { place } else { to.size - 1 }] = row
   }
+}
+
+inline fn clear(rows: [Row], column: Int, edit tallies: [u32]) {
+  require tallies.size == unit_count, 1 <= column <= last_column
+
+  for row in rows { tallies[row[column]] = 0 }
 }
 
 // Moves each row on to the next five units.
 fn reload(parts: [Part], edit rows: [Row]) {
   for edit row in rows {
-    position = (u32(row[6]) | (u32(row[7]) << 16)) + row_units
     part = row[0]
-    row_at(parts[part].units, part, position, edit row)
+    row = row_at(parts[part].units, position_of(row) + last_column)
+    row[0] = part
   }
 }

@@ -6,10 +6,10 @@ fn shown(text: Str, min_count: Int = 1, max_length: Length = max_words) -> Text 
   plan = Plan.new(numbered, 1 << 15)
   if plan.buckets.is_empty() { return "" }
 
-  var positions = Positions.new(plan.size(0, 1)), sorter = Sorter.new(numbered, max_length)
-  positions.collect(numbered, plan, 0, 1)
+  var collected = Rows.new(plan.size(0)), sorter = Sorter.new(numbered, max_length)
+  collected.collect(numbered, plan, 0, 1)
   var letters = "", runs = List<Text>()
-  for run in sorter.sort(plan, positions, 0) {
+  for run in sorter.sort(plan, collected, 0) {
     letters.truncate(run.length - 1)
     letters.add(numbered.vocabulary.texts[run.last_word])
     runs.push("{letters}{run.size}")
