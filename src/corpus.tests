@@ -2,13 +2,17 @@ import ./samples { corpus_of }
 
 fn Corpus.all_units(self) -> List<Unit> { @parts.flat_map(part => copy part.units[..part.size]) }
 
-fn words_of(text: Str) -> Text { corpus_of(text).vocabulary.texts[1..].join(" ") }
+fn Vocabulary.texts(self) -> List<Text> {
+  List.filled_by(@counts.size, word => @text(Word(word)).utf8_lossy())
+}
+
+fn words_of(text: Str) -> Text { corpus_of(text).vocabulary.texts()[1..].join(" ") }
 
 test "words are numbered by frequency, and then alphabetically" {
   numbered = corpus_of("z b z a. c z c")
-  expect numbered.vocabulary.texts == ["", "z", "c", "a", "b"]
+  expect numbered.vocabulary.texts() == ["", "z", "c", "a", "b"]
   expect numbered.vocabulary.counts == [0, 3, 2, 1, 1]
-  expect numbered.vocabulary.alphabetical_ranks[1..] == [3, 2, 0, 1]
+  expect numbered.vocabulary.labels[1..].map(label => label.alphabetical_rank) == [3, 2, 0, 1]
   expect numbered.all_units() == [1, 4, 1, 3, 0, 2, 1, 2, 0]
 }
 

@@ -4,11 +4,12 @@ import parallel
 import ./buckets { Bucket, Plan }
 import ./continuations { Continuation }
 import ./corpus { Corpus, max_words }
-import ./phrases { Phrase }
+import ./lines
+import ./phrases
 import ./ranges { Range }
 import ./rows { Rows, row_bytes }
 import ./suffixes { Length, Sorter }
-import ./vocabulary { Vocabulary, Word, cut }
+import ./vocabulary { Word }
 
 pub data Settings {
   max_length: Length = max_words,
@@ -78,16 +79,26 @@ fn share_of(buckets: [Bucket], sizes: [Size], from: Size, to: Size) -> Share? {
 data Done { lines: List<u8>, share: Share?, best: List<Continuation> }
 
 fn run(job: Job, text: Corpus, plan: Plan, collected: Rows, settings: Settings) -> Done {
-  var sorter = Sorter.new(text, settings.max_length), out = List<u8>(), best = List<Continuation>()
-  for bucket in job.from..job.to {
-    found = phrases.count(sorter.sort(plan, collected, bucket))
-    is_shared = job.share is not none
-    if is_shared { continuations.add_all(found, text.vocabulary, edit best) }
-    add_lines(text.vocabulary, found, Int(is_shared), settings.max_continuations, edit out)
+  var sorter = Sorter.new(text, settings.max_length), best = List<Continuation>()
+  for bucket in job.from..job.to { sorter.sort(plan, collected, bucket) }
+  found = phrases.count(sorter.runs())
+
+  if job.share is not none {
+    var at = 0
+    while at < found.size {
+      continuations.add_all(found[at..], text.vocabulary, edit best)
+      at += found[at].family
+    }
+
+    continuations.keep_likeliest(edit best, settings.max_continuations)
   }
 
-  continuations.keep_likeliest(edit best, settings.max_continuations)
-  Done { lines: out, share: job.share, best }
+  min_length = if job.share is none { 1 } else { 2 }
+  Done {
+    lines: lines.of_phrases(found, min_length, text.vocabulary, settings.max_continuations),
+    share: job.share,
+    best,
+  }
 }
 
 // A common word's line comes before those of its phrases, so they wait until it can be written.
@@ -117,53 +128,7 @@ fn Waiting.add(
     or (@best.size == max_continuations and @best.all(next => next.count > share.largest_later))
   if not is_settled { return [] }
 
-  var line = List<u8>()
-  add_line(text.vocabulary, text.vocabulary.counts[share.word], [share.word], @best, edit line)
-  @pieces.insert(0, line)
+  @pieces.insert(0, lines.of_word(share.word, @best, text.vocabulary))
   @is_waiting = false
   @pieces.take()
-}
-
-// Adds the lines of the phrases from `first` on.
-fn add_lines(
-  vocabulary: Vocabulary,
-  found: [Phrase],
-  first: Size,
-  max_continuations: Size,
-  edit out: List<u8>,
-) {
-  var words = [cut; max_words], best = List<Continuation>()
-  for index, phrase in found {
-    words[phrase.length - 1] = phrase.last_word
-    if index < first { continue }
-    best.clear()
-    continuations.add_all(found[index..], vocabulary, edit best)
-    continuations.keep_likeliest(edit best, max_continuations)
-    add_line(vocabulary, phrase.count, words[..phrase.length], best, edit out)
-  }
-}
-
-// A line has a count, a phrase and its continuations, with tabs between them.
-fn add_line(
-  vocabulary: Vocabulary,
-  count: u32,
-  words: [Word],
-  best: [Continuation],
-  edit out: List<u8>,
-) {
-  out.extend_number(count, 10)
-  for at, word in words {
-    out.push(if at == 0 { '\t' } else { ' ' })
-    out.extend(vocabulary.texts[word])
-  }
-
-  out.push('\t')
-  for at, next in best {
-    if at > 0 { out.push(' ') }
-    out.extend(vocabulary.texts[next.word])
-    out.push(':')
-    out.extend_number(next.count, 10)
-  }
-
-  out.push('\n')
 }

@@ -23,8 +23,11 @@ pub fn Sorter.new(text: Corpus, max_length: Length) -> Sorter {
   Sorter { state: State { parts: text.parts, min_count: text.min_count, max_length } }
 }
 
-// Returns the runs in order. A shared bucket's first run has only the suffixes that are in it.
-pub fn Sorter.sort(edit self, plan: Plan, collected: Rows, number: Size) -> List<Run> {
+// The runs of all the buckets that have been sorted, in order.
+pub fn Sorter.runs(self) -> [Run] { @state.runs }
+
+// A shared bucket's first run has only the suffixes that are in it.
+pub fn Sorter.sort(edit self, plan: Plan, collected: Rows, number: Size) {
   bucket = plan.buckets[number]
   counts = if bucket.is_shared {
     [plan.size(number)].list()
@@ -66,8 +69,6 @@ pub fn Sorter.sort(edit self, plan: Plan, collected: Rows, number: Size) -> List
     start += counts[offset]
     @state.runs[first_run].size += u32(start - end)
   }
-
-  @state.runs.take()
 }
 
 // From here on, a row has the number of its part in place of its first unit. `following` is what

@@ -9,9 +9,10 @@ fn shown(text: Str, min_count: Int = 1, max_length: Length = max_words) -> Text 
   var collected = Rows.new(plan.size(0)), sorter = Sorter.new(numbered, max_length)
   collected.collect(numbered, plan, 0, 1)
   var letters = "", runs = List<Text>()
-  for run in sorter.sort(plan, collected, 0) {
+  sorter.sort(plan, collected, 0)
+  for run in sorter.runs() {
     letters.truncate(run.length - 1)
-    letters.add(numbered.vocabulary.texts[run.last_word])
+    letters.add(numbered.vocabulary.text(run.last_word).utf8_lossy())
     runs.push("{letters}{run.size}")
   }
 

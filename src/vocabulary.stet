@@ -12,11 +12,30 @@ pub const cut: Word = 0
 // How often a word or a phrase must occur to be listed.
 pub type Threshold = Int where it >= 1
 
-// A word's number indexes each list. The cut has no text, and a count of 0.
+pub const label_size = 16
+
+// All that's needed to rank and print a word, in one place. If the word is too long for `bytes`,
+// its `size` is one more than that, and they hold its place in the vocabulary's `long`.
+pub data Label {
+  bytes: [u8; label_size] = [0; label_size],
+  size: u8 = 0,
+  alphabetical_rank: u32 = 0,
+}
+
+// A word's number indexes `labels` and `counts`. The cut has no text, and a count of 0.
 pub type Vocabulary {
-  pub readonly texts: List<Text>,
+  pub readonly labels: List<Label>,
   pub readonly counts: List<u32>,
-  pub readonly alphabetical_ranks: List<u32>,
+  long: List<List<u8>>,
+}
+
+pub fn Vocabulary.text(self, word: Word) -> [u8] {
+  size = @labels[word].size
+  if size > label_size {
+    @long[@labels[word].bytes.load_le32(0)]
+  } else {
+    @labels[word].bytes[..size]
+  }
 }
 
 // Spellings that differ only in form, such as "Été" and "été", are one word. Also returns the word
@@ -37,19 +56,33 @@ pub fn number_words(take spellings: Spellings, min_count: Threshold) -> (Vocabul
   var ranked = parallel.filled_by(frequent.size, rank => (totals[frequent[rank]], u32(rank)))
   ranked.sort_by_int(((total, _)) => -Int(total))
 
-  var vocabulary = Vocabulary { texts: [""], counts: [0], alphabetical_ranks: [0] }
-  var words = List.filled(totals.size, cut)
+  var words = List.filled(totals.size, cut), word_counts: List<u32> = [0]
   for (total, rank) in ranked {
-    words[frequent[rank]] = u32(vocabulary.counts.size)
-    vocabulary.counts.push(total)
-    vocabulary.alphabetical_ranks.push(rank)
+    words[frequent[rank]] = u32(word_counts.size)
+    word_counts.push(total)
   }
 
-  vocabulary.texts.append(parallel.map(ranked, ((_, rank)) => {
-    spellings.with_spelling(frequent[rank], spelling => copy text_of(spelling))
-  }))
+  var labels = parallel.filled_by(word_counts.size, word => {
+    if word == cut { return Label {} }
+    (_, rank) = ranked[word - 1]
+    spellings.with_spelling(frequent[rank], spelling => label_of(spelling, rank))
+  })
 
-  (vocabulary, standard.map(number => words[number]))
+  var long = List<List<u8>>()
+  for word, edit label in labels {
+    if label.size > label_size {
+      label.bytes.store_le32(0, u32(long.size))
+      long.push(spellings.with_spelling(frequent[ranked[word - 1].1], spelling => spelling.list()))
+    }
+  }
+
+  (Vocabulary { labels, counts: word_counts, long }, standard.map(number => words[number]))
+}
+
+fn label_of(spelling: [u8], alphabetical_rank: u32) -> Label {
+  var label = Label { size: u8(min(spelling.size, label_size + 1)), alphabetical_rank }
+  if spelling.size <= label_size { label.bytes[..spelling.size].copy_from(spelling) }
+  label
 }
 
 // Returns the number of each spelling's standard form, and adds the forms that aren't there yet.
