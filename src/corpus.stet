@@ -90,7 +90,13 @@ pub fn Builder.end_text(edit self) {
 
 // `scanners` are those that made the blocks, in any order.
 pub fn Builder.finish(take self, take scanners: List<Scanner>, min_count: Threshold) -> Corpus {
-  var all = Spellings.new(), merged = List.filled(scanners.size, List<u32>())
+  var counts = List.filled(scanners.size, List<u32>())
+  var merged = List.filled(scanners.size, List<u32>())
+  for at, found in parallel.map(scanners, scanner => scanner.spellings.counts()) {
+    counts[scanners[at].id] = found
+  }
+
+  var all = Spellings.new()
   for scanner in take scanners {
     Scanner { id, spellings, .. } = take scanner
     if all.limit() == 1 {
@@ -101,7 +107,12 @@ pub fn Builder.finish(take self, take scanners: List<Scanner>, min_count: Thresh
     }
   }
 
-  (numbered, word_of) = vocabulary.number_words(all, min_count)
+  var totals = List.filled(all.limit(), u32(0))
+  for id, numbers in merged {
+    for theirs in 1..numbers.size { totals[numbers[theirs]] += counts[id][theirs] }
+  }
+
+  (numbered, word_of) = vocabulary.number_words(all, totals, min_count)
   merged.parallel_each((_, edit numbers) => {
     for edit number in numbers { number = word_of[number] }
   })

@@ -26,12 +26,14 @@ test "it numbers spellings as a plain list does" (words: List<(Padding, Bool)>) 
   expect table.limit() == seen.size + 1
 }
 
-test "numbers stay the same as the table grows" {
+test "numbers and counts stay the same as the table grows" {
   prefix = each("", "internationalization")
   var table = Spellings.new()
   for _ in 0..2 {
     for n in 1..=2000 { expect table.add("{prefix}{n}", 1) == n }
   }
+
+  expect table.counts()[1..].all(count => count == 2)
 }
 
 test "many spellings are found at once, up to the end of the text" {
@@ -54,7 +56,7 @@ test "a text's numbers and counts are those of the plain splitter's tokens" (see
     numbers = table.add_text(text)
     expect numbers.map(number => table.text_of(number)) == tokens
     for number in 1..table.limit() {
-      expect table.count(number) == round * tokens.count(token => token == table.text_of(number))
+      expect table.counts()[number] == round * tokens.count(token => token == table.text_of(number))
     }
   }
 }
@@ -72,10 +74,10 @@ test "any bytes are counted, or refused at the first that isn't UTF-8" (
   }
 }
 
-test "merging adds the counts, and gives new spellings the next numbers" {
+test "merging gives new spellings the next numbers" {
   var ours = Spellings.new(), theirs = Spellings.new()
   _ = ours.add_text("a intercontinentally a")
   _ = theirs.add_text("uncharacteristically b. intercontinentally a")
   expect ours.merge(theirs) == [0, 3, 4, 2, 1]
-  expect [1, 2, 3, 4].map(number => ours.count(number)) == [3, 2, 1, 1]
+  expect ours.counts()[1..] == [2, 1, 0, 0]
 }

@@ -38,12 +38,18 @@ pub fn Vocabulary.text(self, word: Word) -> [u8] {
   }
 }
 
-// Spellings that differ only in form, such as "Été" and "été", are one word. Also returns the word
-// of each spelling, which is the cut if it's rare.
-pub fn number_words(take spellings: Spellings, min_count: Threshold) -> (Vocabulary, List<Word>) {
+// `counts` says how often each spelling occurs. Spellings that differ only in form, such as "Été"
+// and "été", are one word. Also returns the word of each spelling, which is the cut if it's rare.
+pub fn number_words(
+  take spellings: Spellings,
+  counts: [u32],
+  min_count: Threshold,
+) -> (Vocabulary, List<Word>) {
+  require counts.size == spellings.limit()
+
   standard = add_standard_spellings(edit spellings)
   var totals = List.filled(spellings.limit(), u32(0))
-  for number in 1..standard.size { totals[standard[number]] += u32(spellings.count(number)) }
+  for number in 1..counts.size { totals[standard[number]] += counts[number] }
 
   var frequent = List<u32>()
   for number in 1..totals.size {
