@@ -30,34 +30,71 @@ pub fn read(take paths: List<Path?>, line_break: LineBreak, min_count: Threshold
   }
 }
 
-// `reader` is open while there's more of the file before `paths[opened]`.
-type Input { paths: List<Path?>, opened: Size = 0, reader: io.Reader? = none }
+// A long file is read straight into each piece, which spares two copies.
+type Source = long_file(io.File, size: Size) | stream(io.Reader)
 
-data Piece { bytes: List<u8>, file: Text, offset: Int, is_last: Bool }
+fn open(path: Path?) -> Source {
+  file = if path is some(name) {
+    io.open(name)
+  } else {
+    io.open_stdin() else return :stream(io.stdin())
+  }
+
+  stat = file.stat()
+  if stat.kind is :file and stat.size > piece_size {
+    :long_file(file, stat.size)
+  } else {
+    :stream(file.into_reader())
+  }
+}
+
+fn Source.name(self) -> Str {
+  match self {
+    :long_file(file, _) => file.name
+    :stream(reader) => reader.name
+  }
+}
+
+// Returns fewer bytes than are wanted only at the end. `offset` can't be less than it was last
+// time.
+fn Source.read(edit self, offset: Size, wanted: Size) -> List<u8> {
+  match edit self {
+    :long_file(file, size) =>
+      file.read_exact(offset, min(wanted, size - offset)) else fail file.error(:busy)
+    :stream(reader) => {
+      reader.skip(offset - reader.position())
+      _ = reader.fill(wanted)
+      copy reader.buffered().first_items(wanted)
+    }
+  }
+}
+
+// `source` is the file before `paths[opened]`, if that goes on past `offset`.
+type Input { paths: List<Path?>, opened: Size = 0, source: Source? = none, offset: Size = 0 }
+
+data Piece { bytes: List<u8>, file: Text, offset: Size, is_last: Bool }
 
 fn Input.next(edit self) -> Piece? {
-  var reader = @reader.take() else {
+  var source = @source.take() else {
     if @opened == @paths.size { return none }
-    @opened += 1
-    io.reader_or_stdin(@paths[@opened - 1])
+    (@opened, @offset) = (@opened + 1, 0)
+    open(@paths[@opened - 1])
   }
 
   var wanted = piece_size
   loop {
-    is_last = reader.fill(wanted) < wanted
-    buffered = reader.buffered()
-    end = if is_last { buffered.size } else { last_division(buffered) }
+    var bytes = source.read(@offset, wanted)
+    is_last = bytes.size < wanted
+    end = if is_last { bytes.size } else { last_division(bytes[..wanted - chunks.max_padding]) }
     if is_last or end > 0 {
-      var bytes = List<u8>()
-      bytes.reserve_exact(end + chunks.max_padding)
-      bytes.extend(buffered[..end])
-      piece = Piece { bytes, file: reader.name, offset: reader.position(), is_last }
-      reader.skip(end)
-      if not is_last { @reader = reader }
+      bytes.truncate(end)
+      piece = Piece { bytes, file: source.name(), offset: @offset, is_last }
+      @offset += end
+      if not is_last { @source = source }
       return piece
     }
 
-    wanted = 2 * buffered.size
+    wanted *= 2
   }
 }
 

@@ -23,3 +23,13 @@ printf '5000000\ta\ta:4999999\n4999999\ta a\t\n' > expected
 tr , b < in > word
 { printf '1\t'; cat word; printf '\t\n'; } > expected
 "$PROGRAM" -c 1 word | cmp - expected
+
+# A long file may be standard input too, and a bad byte in it has the same offset.
+{ cat in; printf ' \377'; } > bad
+for input in bad -; do
+  code=0
+  "$PROGRAM" "$input" < bad > out 2> err || code=$?
+  test "$code" = 1
+  test ! -s out
+  grep -q "not UTF-8 at byte 10000001\$" err
+done
