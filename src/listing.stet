@@ -6,6 +6,7 @@ import ./continuations { Continuation }
 import ./corpus { Corpus, max_words }
 import ./lines
 import ./phrases
+import ./pool
 import ./ranges { Range }
 import ./rows { Rows, row_bytes }
 import ./suffixes { Length, Sorter }
@@ -25,20 +26,26 @@ pub fn write<E: Copy>(text: Corpus, settings: Settings, print: concurrent fn([u8
 
   // Each range of first words takes a pass over the text. An eighth of the memory is for the jobs.
   rounds = ranges.divide(sizes, settings.memory / 8 * 7 / row_bytes)
-  var collected = Rows.new(rounds.map(round => round.total).max() else 0), waiting = Waiting {}
-  for round in rounds {
-    collected.collect(text, plan, round.from, round.to)
-    waiting = cores.fold(
-      jobs_for(plan, sizes, round, 8 * Int(settings.bucket_size)),
-      :in_order,
-      waiting,
-      job => run(job, text, plan, collected, settings),
-      (edit so_far, take done) => {
-        for ready in so_far.add(done, text, settings.max_continuations) { print(ready) }
-      },
-    )
+  var collected = Rows.new(rounds.map(round => round.total).max() else 0), queue = Queue {}
+  with Sorters = pool.new() {
+    for round in rounds {
+      collected.collect(text, plan, round.from, round.to)
+
+      // Jobs may finish in any order, so that one large bucket doesn't hold up the other cores.
+      queue = cores.fold(
+        jobs_for(plan, sizes, round, 4 * Int(settings.bucket_size)),
+        :any_order,
+        queue,
+        job => run(job, text, plan, collected, settings),
+        (edit so_far, take done) => {
+          for ready in so_far.add(done, text, settings.max_continuations) { print(ready) }
+        },
+      )
+    }
   }
 }
+
+locked port Sorters = pool.Pool<Sorter>
 
 // The buckets `from..to`, which have either whole first words or a share of one common word.
 data Job { from: Size, to: Size, share: Share? = none }
@@ -76,13 +83,16 @@ fn share_of(buckets: [Bucket], sizes: [Size], from: Size, to: Size) -> Share? {
 }
 
 // A share's lines leave out that of the common word itself, whose candidates are in `best`.
-data Done { lines: List<u8>, share: Share?, best: List<Continuation> }
+data Done { job: Job, lines: List<u8>, best: List<Continuation> }
 
 fn run(job: Job, text: Corpus, plan: Plan, collected: Rows, settings: Settings) -> Done {
-  var sorter = Sorter.new(text, settings.max_length), best = List<Continuation>()
-  for bucket in job.from..job.to { sorter.sort(plan, collected, bucket) }
-  found = phrases.count(sorter.runs())
+  found = pool.borrow(
+    Sorters,
+    _ => Sorter.new(text.min_count, settings.max_length),
+    (edit sorter) => phrases.count(sorter.sort(text.parts, plan, collected, job.from, job.to)),
+  )
 
+  var best = List<Continuation>()
   if job.share is not none {
     var at = 0
     while at < found.size {
@@ -95,30 +105,41 @@ fn run(job: Job, text: Corpus, plan: Plan, collected: Rows, settings: Settings) 
 
   min_length = if job.share is none { 1 } else { 2 }
   Done {
+    job,
     lines: lines.of_phrases(found, min_length, text.vocabulary, settings.max_continuations),
-    share: job.share,
     best,
   }
 }
 
-// A common word's line comes before those of its phrases, so they wait until it can be written.
-type Waiting {
-  is_waiting: Bool = false,
-  pieces: List<List<u8>> = [],
+// Puts the lines in order. `early` has the jobs that finished before the one at `next_bucket`. A
+// common word's line comes before those of its phrases, so they're `held` until it can be written.
+type Queue {
+  next_bucket: Size = 0,
+  early: Map<Size, Done> = Map(),
+  is_holding: Bool = false,
+  held: List<List<u8>> = [],
   best: List<Continuation> = [],
 }
 
 // Returns the pieces that are ready to print.
-fn Waiting.add(
-  edit self,
-  take done: Done,
-  text: Corpus,
-  max_continuations: Size,
-) -> List<List<u8>> {
-  @pieces.push(take done.lines)
-  share = done.share else return @pieces.take()
-  if share.is_first { (@is_waiting, @best) = (true, []) }
-  if not @is_waiting { return @pieces.take() }
+fn Queue.add(edit self, take done: Done, text: Corpus, max_continuations: Size) -> List<List<u8>> {
+  var ready = List<List<u8>>()
+  first_bucket = done.job.from
+  @early[first_bucket] = done
+  while @early.swap_remove(@next_bucket) is some(next) {
+    @next_bucket = next.job.to
+    @hold(next, text, max_continuations)
+    if not @is_holding { ready.append(@held.take()) }
+  }
+
+  ready
+}
+
+fn Queue.hold(edit self, take done: Done, text: Corpus, max_continuations: Size) {
+  @held.push(take done.lines)
+  share = done.job.share else return
+  if share.is_first { (@is_holding, @best) = (true, []) }
+  if not @is_holding { return }
 
   @best.extend(done.best)
   continuations.keep_likeliest(edit @best, max_continuations)
@@ -126,9 +147,8 @@ fn Waiting.add(
   // No continuation is more frequent than its bucket is large.
   is_settled = share.largest_later < text.min_count
     or (@best.size == max_continuations and @best.all(next => next.count > share.largest_later))
-  if not is_settled { return [] }
-
-  @pieces.insert(0, lines.of_word(share.word, @best, text.vocabulary))
-  @is_waiting = false
-  @pieces.take()
+  if is_settled {
+    @held.insert(0, lines.of_word(share.word, @best, text.vocabulary))
+    @is_holding = false
+  }
 }

@@ -3,17 +3,20 @@ import cores
 import io
 import ./chunks
 import ./corpus { Block, Builder, Corpus, Scanner }
+import ./pool
 import ./vocabulary { Threshold }
 import ./words { LineBreak, NotUtf8 }
 
 const piece_size = 256 << 10  // A piece and the commonest spellings fit in a core's own cache.
+
+locked port Scanners = pool.Pool<Scanner>
 
 // A byte that isn't part of a UTF-8 character.
 pub data BadByte { file: Text, offset: Int }
 
 // Reads the files in order. A path of none is standard input.
 pub fn read(take paths: List<Path?>, line_break: LineBreak, min_count: Threshold) -> Corpus {
-  with Scanners = Pool {} {
+  with Scanners = pool.new() {
     (builder, _) = cores.fold_stream(
       Input { paths },
       Input.next,
@@ -110,33 +113,15 @@ fn last_division(bytes: [u8]) -> Size {
 data Scanned { blocks: List<Block>, is_last: Bool }
 
 fn scan(take piece: Piece, line_break: LineBreak) -> Scanned {
-  var scanner = Scanners.lend()
-  blocks = scanner.scan(take piece.bytes, line_break) catch NotUtf8(bad) {
-    fail BadByte { file: piece.file, offset: piece.offset + bad.offset }
+  Piece { bytes, file, offset, is_last } = take piece
+  var text = bytes
+  blocks = pool.borrow(
+    Scanners,
+    Scanner.new,
+    (edit scanner) => scanner.scan(text.take(), line_break),
+  ) catch NotUtf8(bad) {
+    fail BadByte { file, offset: offset + bad.offset }
   }
 
-  Scanners.put_back(scanner)
-  Scanned { blocks, is_last: piece.is_last }
-}
-
-// The scanners that no core is using. A core nearly always gets back the one that it just had.
-port Scanners {
-  lend() -> Scanner
-  put_back(take scanner: Scanner)
-  take_all() -> List<Scanner>
-}
-
-locked type Pool { idle: List<Scanner> = [], made: Size = 0 }
-
-Pool is Scanners {
-  fn lend(edit self) -> Scanner {
-    @idle.pop() else {
-      @made += 1
-      Scanner.new(@made - 1)
-    }
-  }
-
-  fn put_back(edit self, take scanner: Scanner) { @idle.push(scanner) }
-
-  fn take_all(edit self) -> List<Scanner> { @idle.take() }
+  Scanned { blocks, is_last }
 }

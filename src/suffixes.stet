@@ -6,9 +6,9 @@
 import sorted/numbers
 import ./buckets { Plan }
 import ./codes { Partial, Unit, unit_count }
-import ./corpus { Corpus, Part, max_words }
+import ./corpus { Part, max_words }
 import ./rows { Row, Rows, last_column, position_of, row_at }
-import ./vocabulary { Word, cut }
+import ./vocabulary { Threshold, Word, cut }
 
 pub type Length = Int where 1 <= it <= max_words
 
@@ -17,17 +17,30 @@ pub type Length = Int where 1 <= it <= max_words
 pub data Run { last_word: Word, size: u32, length: u8 }
 
 // Scratch space for sorting one bucket after another.
-pub type Sorter { rows: List<Row> = [], spare: List<Row> = [], state: State }
+pub unique type Sorter { rows: List<Row> = [], spare: List<Row> = [], state: State }
 
-pub fn Sorter.new(text: Corpus, max_length: Length) -> Sorter {
-  Sorter { state: State { parts: text.parts, min_count: text.min_count, max_length } }
+pub fn Sorter.new(min_count: Threshold, max_length: Length) -> Sorter {
+  Sorter { state: State { min_count, max_length } }
 }
 
-// The runs of all the buckets that have been sorted, in order.
-pub fn Sorter.runs(self) -> [Run] { @state.runs }
+const max_idle_rows = 1 << 16  // The space for a larger bucket is given back afterward.
+
+// Returns the runs of the buckets `from..to`, in order.
+pub fn Sorter.sort(
+  edit self,
+  parts: [Part],
+  plan: Plan,
+  collected: Rows,
+  from: Size,
+  to: Size,
+) -> List<Run> {
+  for bucket in from..to { @sort_bucket(parts, plan, collected, bucket) }
+  if @rows.size > max_idle_rows { (@rows, @spare, @state.ranks) = ([], [], []) }
+  @state.runs.take()
+}
 
 // A shared bucket's first run has only the suffixes that are in it.
-pub fn Sorter.sort(edit self, plan: Plan, collected: Rows, number: Size) {
+fn Sorter.sort_bucket(edit self, parts: [Part], plan: Plan, collected: Rows, number: Size) {
   bucket = plan.buckets[number]
   counts = if bucket.is_shared {
     [plan.size(number)].list()
@@ -46,9 +59,8 @@ pub fn Sorter.sort(edit self, plan: Plan, collected: Rows, number: Size) {
   // The first unit needs no counting, as the plan has the counts.
   var places = copy counts, start: Size = 0
   for edit place in places { (place, start) = (start, start + place) }
-  parts = @state.parts.size
-  for part in 0..parts {
-    following = collected.in_part(plan, number, min(part + 1, parts - 1))
+  for part in 0..parts.size {
+    following = collected.in_part(plan, number, min(part + 1, parts.size - 1))
     group_by_first_unit(
       collected.in_part(plan, number, part),
       following,
@@ -63,7 +75,7 @@ pub fn Sorter.sort(edit self, plan: Plan, collected: Rows, number: Size) {
   for offset, end in places {
     first_run = @state.runs.size
     first = Partial {}.then(Unit(bucket.from + offset))
-    _ = @state.sort_group(first, 1, 1, edit @rows[start..end], edit @spare[start..end])
+    _ = @state.sort_group(parts, first, 1, 1, edit @rows[start..end], edit @spare[start..end])
 
     // The rest of the word's suffixes end right after it, and have no rows.
     start += counts[offset]
@@ -92,7 +104,6 @@ simd fn group_by_first_unit(
 // `tallies` has a number for each unit, which is 0 between passes. `frequent` is a stack of the
 // units that the unfinished groups were split by, with how many rows each has.
 type State {
-  parts: [Part],
   min_count: Int,
   max_length: Length,
   tallies: List<u32> = List.filled(unit_count, 0),
@@ -106,18 +117,21 @@ type State {
 // only partly read. Returns how many of the suffixes are truncated after that word or later.
 fn State.sort_group(
   edit self,
+  parts: [Part],
   last: Partial,
   length: Int,
   column: Int,
   edit rows: [Row],
   edit spare: [Row],
 ) -> Size {
-  if last.missing > 0 { return @split(last, length, column, edit rows, edit spare) }
+  if last.missing > 0 {
+    return @split(parts, last, length, column, edit rows, edit spare)
+  }
 
   run = @runs.size
   @runs.push(Run { last_word: last.word, size: u32(rows.size), length: u8(length) })
   if length < @max_length {
-    longer = @split(last, length + 1, column, edit rows, edit spare)
+    longer = @split(parts, last, length + 1, column, edit rows, edit spare)
     @runs[run].size = u32(rows.size - longer)
   }
 
@@ -127,6 +141,7 @@ fn State.sort_group(
 // One pass of the sort, by the next unit. It drops the rows where that's rare, or is the cut.
 simd fn State.split(
   edit self,
+  parts: [Part],
   last: Partial,
   length: Int,
   next_column: Int,
@@ -135,7 +150,7 @@ simd fn State.split(
 ) -> Size {
   var column = next_column
   if column > last_column {
-    reload(@parts, edit rows)
+    reload(parts, edit rows)
     column = 1
   }
 
@@ -150,7 +165,7 @@ simd fn State.split(
   first_unit = Unit(@found[0])
   if tallies[first_unit] == rows.size {
     tallies[first_unit] = 0
-    return @sort_group(last.then(first_unit), length, column + 1, edit rows, edit spare)
+    return @sort_group(parts, last.then(first_unit), length, column + 1, edit rows, edit spare)
   }
 
   // A frequent unit's tally becomes the end of its rows, which is still at least `min_count`.
@@ -173,6 +188,7 @@ simd fn State.split(
     (unit, size) = @frequent.pop() else panic("the stack isn't empty")
     end = start + size
     longer += @sort_group(
+      parts,
       last.then(unit),
       length,
       column + 1,
