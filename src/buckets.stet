@@ -7,7 +7,7 @@ import ./codes { Unit, unit_count }
 import ./corpus { Corpus, Part }
 import ./ranges
 
-const max_buckets = 20_000  // There are at most about three times this many, so a u16 numbers them.
+const max_buckets = 1 << 14  // There are at most about three times this many, so a u16 numbers them.
 
 // Has the suffixes whose first units are in `from..to`. If it `is_shared`, that's one common word,
 // and it has only a range of the words that follow.

@@ -16,7 +16,7 @@ pub data Settings {
   max_length: Length = max_words,
   max_continuations: Size = 3,
   memory: Size = 1 << 30,  // This many bytes may be used for sorting and counting.
-  bucket_size: u32 = 1 << 14,
+  bucket_size: u32 = 1 << 15,
 }
 
 // Passes the listing to `print`, a piece at a time. The calls are in order, but on any core.

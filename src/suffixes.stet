@@ -23,7 +23,7 @@ pub fn Sorter.new(min_count: Threshold, max_length: Length) -> Sorter {
   Sorter { state: State { min_count, max_length } }
 }
 
-const max_idle_rows = 1 << 16  // The space for a larger bucket is given back afterward.
+const max_idle_rows = 1 << 17  // The space for a larger bucket is given back afterward.
 
 // Returns the runs of the buckets `from..to`, in order.
 pub fn Sorter.sort(
