@@ -7,7 +7,8 @@ import ./codes { Unit, unit_count }
 import ./corpus { Corpus, Part }
 import ./ranges
 
-const max_buckets = 1 << 14  // There are at most about three times this many, so a u16 numbers them.
+// There are at most about three times this many, so a u16 numbers them.
+const max_buckets = 1 << 14
 
 // Has the suffixes whose first units are in `from..to`. If it `is_shared`, that's one common word,
 // and it has only a range of the words that follow.

@@ -1,8 +1,8 @@
 // Turns text into word numbers, which are cut at sentence ends and rare words.
 import parallel
+import ./blocks { Block, Layout, max_block_size }
 import ./chunks
 import ./codes { Unit }
-import ./ranges
 import ./spellings { Spellings }
 import ./vocabulary { Threshold, Vocabulary, Word }
 import ./words { LineBreak }
@@ -12,8 +12,7 @@ pub const max_tokens = 0xffff_ffff
 
 pub type TooLong {}
 
-pub const max_words = 6             // No phrase is longer.
-pub const max_part_units = 1 << 24  // A position in a part fits in three bytes.
+pub const max_words = 6  // No phrase is longer.
 pub const padding = 64
 
 // A stretch of the text, as `size` units of its words' codes. The next `max_words - 1` words are
@@ -37,12 +36,6 @@ pub unique type Scanner {
 
 pub fn Scanner.new(id: Size) -> Scanner { Scanner { id } }
 
-// Some of the text, as the numbers that one scanner gave its spellings, with 0 for a sentence end.
-// Each of them takes `width` bytes, and there are enough more to read the last as a u32.
-pub type Block { scanner: Size, size: Size, width: Int where 1 <= it <= 4, bytes: List<u8> }
-
-const max_block_size = 1 << 16
-
 // A piece has to end where `words.can_divide` allows or the text does.
 pub fn Scanner.scan(edit self, take piece: List<u8>, line_break: LineBreak) -> List<Block> {
   @numbers.clear()
@@ -50,60 +43,92 @@ pub fn Scanner.scan(edit self, take piece: List<u8>, line_break: LineBreak) -> L
   @numbers.chunks(max_block_size).map(numbers => Block.new(@id, numbers, @spellings.limit()))
 }
 
-fn Block.new(scanner: Size, numbers: [u32], limit: Size) -> Block {
-  width = max((limit - 1).bit_width().ceil_div(8), 1)
-  var bytes = List.filled(numbers.size * width + 3, u8(0))
-  for at, number in numbers { bytes.store_le32(at * width, number) }
-  Block { scanner, size: numbers.size, width, bytes }
-}
+// The blocks that will make one part. They're in one long list, so that the system gets it back.
+data Draft { max_bytes: Size = 0, size: Size = 0, layouts: List<Layout> = [], bytes: List<u8> = [] }
 
-inline fn Block.number(self, at: Int) -> u32 {
-  @bytes.load_le32(at * @width) & (u32.max_value() >> (32 - 8 * @width))
-}
+const max_draft_bytes = 10 << 20
 
 // The text that has been read so far. `size` counts its words and sentence ends.
 pub type Builder {
   max_size: Size = max_tokens,
-  min_part_size: Size,
-  blocks: List<Block> = [],
+  min_draft_bytes: Size,
+  drafts: List<Draft> = [],
   size: Size = 0,
+  is_in_sentence: Bool = false,
 }
 
-pub fn Builder.new(min_part_size: Size = 1 << 16) -> Builder { Builder { min_part_size } }
+pub fn Builder.new(min_draft_bytes: Size = 256 << 10) -> Builder { Builder { min_draft_bytes } }
 
-pub fn Builder.add(edit self, take blocks: List<Block>) {
-  for block in take blocks {
-    if @size + block.size >= @max_size { fail TooLong {} }
-    @size += block.size
-    @blocks.push(block)
+pub fn Builder.add(edit self, blocks: [Block]) {
+  for block in blocks {
+    if @size + block.layout.size >= @max_size { fail TooLong {} }
+    @add_block(block)
   }
 }
 
 // The end of a text is the end of a sentence.
 pub fn Builder.end_text(edit self) {
-  block = @blocks.last() else return
-  if block.number(block.size - 1) != 0 {
-    @blocks.push(Block.new(block.scanner, [0], 1))
-    @size += 1
+  if @is_in_sentence { @add_block(Block.new(0, [0], 1)) }
+}
+
+fn Builder.add_block(edit self, block: Block) {
+  layout = block.layout
+  if not (@drafts.last() is some(last) and last.bytes.size + block.bytes.size <= last.max_bytes) {
+    // Parts grow with the text, so that there are soon enough to keep the cores busy.
+    var draft = Draft { max_bytes: min(max(@size / 4, @min_draft_bytes), max_draft_bytes) }
+    draft.bytes.reserve_exact(draft.max_bytes)
+    @drafts.push(draft)
   }
+
+  edit draft = @drafts[@drafts.size - 1]
+  draft.size += layout.size
+  draft.layouts.push(layout)
+  draft.bytes.extend(block.bytes)
+  @size += layout.size
+  @is_in_sentence = layout.number(block.bytes, layout.size - 1) != 0
 }
 
 // `scanners` are those that made the blocks, in any order.
 pub fn Builder.finish(take self, take scanners: List<Scanner>, min_count: Threshold) -> Corpus {
-  var counts = List.filled(scanners.size, List<u32>())
-  var merged = List.filled(scanners.size, List<u32>())
-  for at, found in parallel.map(scanners, scanner => scanner.spellings.counts()) {
-    counts[scanners[at].id] = found
+  (numbered, words) = number_words(scanners, min_count)
+  var drafts = take @drafts, following = List.filled(drafts.size, List<Word>())
+  for at in reverse 1..drafts.size {
+    following[at - 1] =
+      copy (drafts[at].first_words(words) + following[at]).first_items(max_words - 1)
   }
 
-  var all = Spellings.new()
+  packed = parallel.map(words, list => list.map(pack))
+  all_units = @size + trails_in(numbered)
+  one_each = List.filled_by(drafts.size + 1, at => at)
+  parts = parallel.map_parts(edit drafts, one_each, (at, edit draft) => {
+    likely_units = draft[0].size * all_units / @size
+    replace(edit draft[0], Draft {}).encode(likely_units, following[at], words, packed)
+  })
+
+  Corpus { parts, vocabulary: numbered, min_count }
+}
+
+fn trails_in(numbered: Vocabulary) -> Size {
+  var trails = 0
+  for word, count in numbered.counts { trails += Int(count) * (codes.code_of(Word(word)).size - 1) }
+  trails
+}
+
+// Also returns each scanner's word for each of its numbers.
+fn number_words(
+  take scanners: List<Scanner>,
+  min_count: Threshold,
+) -> (Vocabulary, List<List<Word>>) {
+  scanners.sort_by(scanner => scanner.id)
+  counts = parallel.map(scanners, scanner => scanner.spellings.counts())
+
+  var all = Spellings.new(), merged = List<List<u32>>()
   for scanner in take scanners {
-    Scanner { id, spellings, .. } = take scanner
-    if all.limit() == 1 {
-      merged[id] = List.filled_by(spellings.limit(), number => u32(number))
-      all = spellings
+    if merged.is_empty() {
+      all = take scanner.spellings
+      merged.push(List.filled_by(all.limit(), number => u32(number)))
     } else {
-      merged[id] = all.merge(spellings)
+      merged.push(all.merge(scanner.spellings))
     }
   }
 
@@ -117,40 +142,21 @@ pub fn Builder.finish(take self, take scanners: List<Scanner>, min_count: Thresh
     for edit number in numbers { number = word_of[number] }
   })
 
-  // There are enough parts to keep the cores busy, unless the text is short.
-  part_size = min(max(@size / 64, @min_part_size), max_part_units / codes.max_units - max_words)
-  sizes = @blocks.map(block => block.size)
-  var drafts = List<Draft>(), blocks = take @blocks, following = List<Word>()
-  for range in reverse ranges.divide(sizes, part_size) {
-    draft = Draft { blocks: blocks.split_off(range.from), following }
-    following = draft.first_words(merged)
-    drafts.push(draft)
-  }
-
-  drafts.reverse()
-  packed = parallel.map(merged, words => words.map(pack))
-  parts = parallel.map_parts(
-    edit drafts,
-    List.filled_by(drafts.size + 1, k => k),
-    (_, edit draft) => {
-      encode(draft[0].blocks.take(), draft[0].following, merged, packed)
-    },
-  )
-
-  Corpus { parts, vocabulary: numbered, min_count }
+  (numbered, merged)
 }
 
-// The blocks of a part, and the words after them that a phrase could reach.
-data Draft { blocks: List<Block>, following: List<Word> }
-
-// `words` has each scanner's word for each of its numbers.
+// At least as many as a phrase from the part before could reach, if there are that many.
 fn Draft.first_words(self, words: [List<Word>]) -> List<Word> {
-  var first = List<Word>()
-  for block in @blocks.first_items(max_words) {
-    for at in 0..min(block.size, max_words) { first.push(words[block.scanner][block.number(at)]) }
+  var first = List<Word>(), start = 0
+  for layout in @layouts.first_items(max_words) {
+    for at in 0..min(layout.size, max_words) {
+      first.push(words[layout.scanner][layout.number(@bytes[start..], at)])
+    }
+
+    start += layout.byte_count()
   }
 
-  copy (first + @following).first_items(max_words - 1)
+  first
 }
 
 const long_code = u32.max_value()
@@ -161,18 +167,26 @@ fn pack(word: Word) -> u32 {
   if code.size > 2 { long_code } else { u32(code.units[0]) | (u32(code.units[1]) << 16) }
 }
 
-fn encode(
-  take blocks: List<Block>,
+fn Draft.encode(
+  self,
+  likely_units: Size,
   following: [Word],
   words: [List<Word>],
   packed: [List<u32>],
 ) -> Part {
-  var units = List<Unit>(), scratch = List<Unit>()
-  units.reserve(2 * blocks.sum(block => block.size))
-  for block in take blocks {
-    scratch.grow_to(codes.max_units * block.size, 0)
-    size = block.encode(words[block.scanner], packed[block.scanner], edit scratch)
+  var units = List<Unit>(), scratch = List<Unit>(), start = 0
+  units.reserve_exact(likely_units + likely_units / 64 + 2 * padding)
+  for layout in @layouts {
+    scratch.grow_to(codes.max_units * (layout.size + 1), 0)
+    size = encode_block(
+      layout,
+      @bytes[start..],
+      words[layout.scanner],
+      packed[layout.scanner],
+      edit scratch,
+    )
     units.extend(scratch[..size])
+    start += layout.byte_count()
   }
 
   size = units.size
@@ -182,25 +196,54 @@ fn encode(
   }
 
   units.grow_by(padding, 0)
+  if units.size > likely_units + likely_units / 64 { units.shrink_to_fit() }
   Part { units, size }
 }
 
+// A rare word's code isn't in the cache, so it's asked for this many pairs early.
+const lookahead = 16
+
 // Returns the number of units.
-simd fn Block.encode(self, words: [Word], packed: [u32], edit units: [Unit]) -> Size {
+simd fn encode_block(
+  layout: Layout,
+  bytes: [u8],
+  words: [Word],
+  packed: [u32],
+  edit units: [Unit],
+) -> Size {
+  pairs = layout.size.ceil_div(2)
   var size: Size = 0
-  for at in 0..@size {
-    if at + 32 < @size { packed.prefetch(@number(at + 32)) }
-    code = packed[@number(at)]
-    if code == long_code {
-      long = codes.code_of(words[@number(at)])
-      units[size..size + codes.max_units].copy_from(long.units)
-      size += long.size
-    } else {
-      edit pair = units[size..size + 2]
-      (pair[0], pair[1]) = (Unit.wrap(code), Unit(code >> 16))
-      size += 1 + Int(code > 0xffff)
+  for at in 0..pairs {
+    if at + lookahead < pairs {
+      (later, next) = layout.pair(bytes, at + lookahead)
+      packed.prefetch(Int(later))
+      packed.prefetch(Int(next))
     }
+
+    (first, second) = layout.pair(bytes, at)
+    size = put_code(Int(first), words, packed, edit units, size)
+    size = put_code(Int(second), words, packed, edit units, size)
   }
 
-  size
+  size - layout.size % 2  // An odd block's last pair has added a cut.
+}
+
+// Writes the code for a scanner's number at `at`, and returns where it ends.
+inline fn put_code(
+  number: Int,
+  words: [Word],
+  packed: [u32],
+  edit units: [Unit],
+  at: Size,
+) -> Size {
+  code = packed[number]
+  if code == long_code {
+    long = codes.code_of(words[number])
+    units[at..at + codes.max_units].copy_from(long.units)
+    return at + long.size
+  }
+
+  edit two = units[at..at + 2]
+  (two[0], two[1]) = (Unit.wrap(code), Unit(code >> 16))
+  at + 1 + Int(code > 0xffff)
 }

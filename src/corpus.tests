@@ -40,7 +40,7 @@ test "long words are in alphabetical order too" {
 }
 
 test "a text with too many words is refused" {
-  var builder = Builder { max_size: 4, min_part_size: 1 }, scanner = Scanner.new(0)
+  var builder = Builder { max_size: 4, min_draft_bytes: 1 }, scanner = Scanner.new(0)
   builder.add(scanner.scan(copy "a b c".bytes, :is_space))
   builder.end_text()
   expect builder.add(scanner.scan(copy "d".bytes, :is_space)) fails TooLong {}
@@ -66,16 +66,12 @@ test "each part has the five words that follow it" {
   }
 }
 
-test "a block keeps numbers of every width" {
-  highest = u32(each(1, 0xff, 0x100, 0xffff, 0x1_0000, 0xff_ffff, 0x100_0000, 0xffff_ffff))
-  block = Block.new(0, [highest, 0, highest, 1], Int(highest) + 1)
-  expect [0, 1, 2, 3].map(at => block.number(at)) == [highest, 0, highest, 1]
-}
-
 test "a block is written in codes of every size" {
   words: List<Word> = [0, 7, 60_000, 2_000_000, 100_000_000]
   numbers: List<u32> = [4, 1, 3, 0, 2, 2, 4]
-  part = encode([Block.new(0, numbers, 5)], [], [words], [words.map(pack)])
+  var builder = Builder.new()
+  builder.add([Block.new(0, numbers, 5)])
+  part = builder.drafts[0].encode(0, [], [words], [words.map(pack)])
   expect part.units[..part.size] == numbers.flat_map(number => {
     code = codes.code_of(words[number])
     copy code.units[..code.size]

@@ -25,8 +25,10 @@ pub fn write<E: Copy>(text: Corpus, settings: Settings, print: concurrent fn([u8
   sizes = parallel.filled_by(plan.buckets.size, bucket => plan.size(bucket))
 
   // Each range of first words takes a pass over the text. An eighth of the memory is for the jobs.
-  rounds = ranges.divide(sizes, settings.memory / 8 * 7 / row_bytes)
-  var collected = Rows.new(rounds.map(round => round.total).max() else 0), queue = Queue {}
+  needs = sizes.map(size => bytes_needed(size, settings.memory))
+  rounds = ranges.divide(needs, settings.memory / 8 * 7)
+  most_rows = rounds.map(round => sizes[round.from..round.to].sum()).max() else 0
+  var collected = Rows.new(most_rows), queue = Queue {}
   with Sorters = pool.new() {
     for round in rounds {
       collected.collect(text, plan, round.from, round.to)
@@ -43,6 +45,12 @@ pub fn write<E: Copy>(text: Corpus, settings: Settings, print: concurrent fn([u8
       )
     }
   }
+}
+
+// A bucket needs room for its rows, and more while it's sorted. That only counts if it's a lot.
+fn bytes_needed(size: Size, memory: Size) -> Size {
+  scratch = size * suffixes.scratch_bytes
+  size * row_bytes + if scratch > memory / 32 { scratch } else { 0 }
 }
 
 locked port Sorters = pool.Pool<Sorter>

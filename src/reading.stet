@@ -1,8 +1,9 @@
 // Reads the input a piece at a time, and scans the pieces on all cores.
 import cores
 import io
+import ./blocks { Block }
 import ./chunks
-import ./corpus { Block, Builder, Corpus, Scanner }
+import ./corpus { Builder, Corpus, Scanner }
 import ./pool
 import ./vocabulary { Threshold }
 import ./words { LineBreak, NotUtf8 }
@@ -24,7 +25,7 @@ pub fn read(take paths: List<Path?>, line_break: LineBreak, min_count: Threshold
       Builder.new(),
       (take piece) => scan(piece, line_break),
       (edit builder, take scanned) => {
-        builder.add(take scanned.blocks)
+        builder.add(scanned.blocks)
         if scanned.is_last { builder.end_text() }
       },
     )

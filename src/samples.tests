@@ -6,7 +6,7 @@ import ./words
 
 // The pieces go to different scanners, and the parts are as short as a few pieces.
 pub fn corpus_of(text: Str, min_count: Threshold = 1, piece_size: Size = 1 << 20) -> Corpus {
-  var builder = Builder.new(min_part_size: 1)
+  var builder = Builder.new(min_draft_bytes: 1)
   var scanners = List.filled_by(3, id => Scanner.new(2 - id))
   var start = 0
   for end in 1..=text.size {

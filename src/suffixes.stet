@@ -7,7 +7,7 @@ import sorted/numbers
 import ./buckets { Plan }
 import ./codes { Partial, Unit, unit_count }
 import ./corpus { Part, max_words }
-import ./rows { Row, Rows, last_column, position_of, row_at }
+import ./rows { Row, Rows, last_column, position_of, row_at, row_bytes }
 import ./vocabulary { Threshold, Word, cut }
 
 pub type Length = Int where 1 <= it <= max_words
@@ -23,6 +23,7 @@ pub fn Sorter.new(min_count: Threshold, max_length: Length) -> Sorter {
   Sorter { state: State { min_count, max_length } }
 }
 
+pub const scratch_bytes = 2 * row_bytes + 4  // For each row: a copy, a spare one and a rank.
 const max_idle_rows = 1 << 17  // The space for a larger bucket is given back afterward.
 
 // Returns the runs of the buckets `from..to`, in order.
