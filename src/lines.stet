@@ -1,7 +1,6 @@
 // Formats the listing. A line has a count, a phrase and its continuations, with tabs between them.
 //
 // Short fields are copied at a fixed size, and whatever is too much is written over by the next.
-import hint
 import ./continuations { Continuation }
 import ./corpus { max_words }
 import ./phrases { Phrase }
@@ -121,7 +120,6 @@ inline fn put_number(edit out: List<u8>, at: Size, number: u32) -> Size {
 }
 
 fn put_bytes(edit out: List<u8>, at: Size, bytes: [u8]) -> Size {
-  hint.no_inline()
   end = at + bytes.size
   make_room(edit out, end)
   out[at..end].copy_from(bytes)
@@ -132,7 +130,4 @@ inline fn make_room(edit out: List<u8>, at: Size) {
   if at + slack > out.size { grow(edit out, at + slack) }
 }
 
-fn grow(edit out: List<u8>, size: Size) {
-  hint.no_inline()
-  out.grow_to(size + size / 4, 0)
-}
+fn grow(edit out: List<u8>, size: Size) { out.grow_to(size + size / 4, 0) }

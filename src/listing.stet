@@ -10,7 +10,7 @@ import ./pool
 import ./ranges { Range }
 import ./rows { Rows, row_bytes }
 import ./suffixes { Length, Sorter }
-import ./vocabulary { Word }
+import ./vocabulary { Word, cut }
 
 pub data Settings {
   max_length: Length = max_words,
@@ -28,6 +28,9 @@ pub fn write<E: Copy>(text: Corpus, settings: Settings, print: concurrent fn([u8
   needs = sizes.map(size => bytes_needed(size, settings.memory))
   rounds = ranges.divide(needs, settings.memory / 8 * 7)
   most_rows = rounds.map(round => sizes[round.from..round.to].sum()).max() else 0
+
+  // If every phrase is listed, a bucket's lines are many times as large as its rows.
+  job_size = Int(settings.bucket_size) * if text.min_count == 1 { 1 } else { 4 }
   var collected = Rows.new(most_rows), queue = Queue {}
   with Sorters = pool.new() {
     for round in rounds {
@@ -35,7 +38,7 @@ pub fn write<E: Copy>(text: Corpus, settings: Settings, print: concurrent fn([u8
 
       // Jobs may finish in any order, so that one large bucket doesn't hold up the other cores.
       queue = cores.fold(
-        jobs_for(plan, sizes, round, 4 * Int(settings.bucket_size)),
+        jobs_for(plan, sizes, round, job_size),
         :any_order,
         queue,
         job => run(job, text, plan, collected, settings),
@@ -63,11 +66,7 @@ data Share { word: Word, is_first: Bool, largest_later: Size }
 
 fn jobs_for(plan: Plan, sizes: [Size], round: Range, job_size: Size) -> List<Job> {
   var jobs = List<Job>(), start = round.from
-  for alike in plan.buckets[round.from..round.to].chunks_by(bucket => if bucket.is_shared {
-    bucket.from
-  } else {
-    0
-  }) {
+  for alike in plan.buckets[round.from..round.to].chunks_by(common_word) {
     for range in ranges.divide(sizes[start..start + alike.size], job_size) {
       (from, to) = (start + range.from, start + range.to)
       jobs.push(Job { from, to, share: share_of(plan.buckets, sizes, from, to) })
@@ -77,6 +76,10 @@ fn jobs_for(plan: Plan, sizes: [Size], round: Range, job_size: Size) -> List<Job
   }
 
   jobs
+}
+
+fn common_word(bucket: Bucket) -> Word {
+  if bucket.is_shared { Word(bucket.from) } else { cut }
 }
 
 fn share_of(buckets: [Bucket], sizes: [Size], from: Size, to: Size) -> Share? {

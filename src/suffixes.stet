@@ -163,15 +163,22 @@ simd fn State.split(
     return 0
   }
 
-  first_unit = Unit(@found[0])
-  if tallies[first_unit] == rows.size {
-    tallies[first_unit] = 0
-    return @sort_group(parts, last.then(first_unit), length, column + 1, edit rows, edit spare)
+  if count == 1 {
+    unit = Unit(@found[0])
+    size = keep_only(unit, column, edit rows, edit tallies)
+    return @sort_group(
+      parts,
+      last.then(unit),
+      length,
+      column + 1,
+      edit rows[..size],
+      edit spare[..size],
+    )
   }
 
   // A frequent unit's tally becomes the end of its rows, which is still at least `min_count`.
   edit units = @found[..count]
-  if count > 1 { numbers.sort_u32s(edit units) }
+  numbers.sort_u32s(edit units)
   base = @frequent.size
   for unit in reverse units { @frequent.push((Unit(unit), tallies[unit])) }
   var total: u32 = 0
@@ -183,8 +190,7 @@ simd fn State.split(
   distribute(rows, column, u32(@min_count), tallies, ranks, edit spare)
   clear(rows, column, edit tallies)
 
-  var start = 0
-  var longer = 0
+  var start = 0, longer = 0
   while @frequent.size > base {
     (unit, size) = @frequent.pop() else panic("the stack isn't empty")
     end = start + size
@@ -246,6 +252,24 @@ inline fn distribute(
     place = Int(end) - ranks[at]
     to[if end >= min_count { place } else { to.size - 1 }] = row
   }
+}
+
+// Moves the rows that have one unit to the front, clears the tallies, and returns how many it
+// moved.
+inline fn keep_only(unit: Unit, column: Int, edit rows: [Row], edit tallies: [u32]) -> Size {
+  require tallies.size == unit_count, 1 <= column <= last_column
+
+  if replace(edit tallies[unit], 0) == rows.size { return rows.size }
+
+  var kept: Size = 0
+  for at in 0..rows.size {
+    next = rows[at][column]
+    tallies[next] = 0
+    rows[kept] = rows[at]
+    kept += Int(next == unit)
+  }
+
+  kept
 }
 
 inline fn clear(rows: [Row], column: Int, edit tallies: [u32]) {
