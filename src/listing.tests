@@ -1,6 +1,7 @@
 import random
 import ./model
 import ./samples { corpus_of }
+import ./words
 
 locked type Printed { bytes: List<u8> = [] }
 
@@ -23,6 +24,8 @@ fn expect_as_model(sentences: [List<Text>], min_count: Int, settings: Settings) 
     == model.listing(sentences, min_count, settings.max_length, settings.max_continuations)
 }
 
+const prose: [u8] = embed "../SPEC.md"
+
 type Sample = a | ab | b | z
 type Small = Int where 1 <= it <= 4
 
@@ -43,6 +46,29 @@ test "it lists what the model does for a longer text, with common and rare words
 
   settings = Settings { memory: each(0, 4000, 1 << 30), bucket_size: each(u32(1), 40) }
   expect_as_model(sentences, each(1, 2, 5), settings)
+}
+
+test "it lists what the model does for real prose" {
+  var sentences: List<List<Text>> = [[]]
+  for token in words.split(prose, :is_space) {
+    if token.is_sentence_end() {
+      sentences.push([])
+    } else {
+      sentences[sentences.size - 1].push(token.bytes_in(prose).utf8_lossy().lower_ascii())
+    }
+  }
+
+  min_count = each(1, 2)
+  expect listing_of(prose.utf8_lossy(), min_count, Settings { bucket_size: each(u32(4), 1000) })
+    == model.listing(sentences, min_count, max_words, 3)
+}
+
+test "the order in which jobs finish makes no difference" {
+  text = "a b a c a a. b a d a b. c c a b. d a"
+  expected = listing_of(text, 1, Settings {})
+  simulate(() => {
+    expect listing_of(text, 1, Settings { bucket_size: 1 }) == expected
+  })
 }
 
 test "a common word's line waits for a likelier or tied continuation in a later bucket" {

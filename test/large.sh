@@ -10,6 +10,9 @@ awk 'BEGIN {
     word = rand() < 0.6 ? (word * 7 + int(rand() * 2)) % 50 : int(exp(rand() * 11))
     printf "w%d%s", word, rand() < 0.1 ? ".\n" : " "
   }
+
+  # These make a common word, and more words than there are codes of one unit.
+  for (i = 0; i < 180000; i++) printf "the w%d w%d.\n", 100000 + i % 60000, i % 7 ? 1 : i % 50
 }' > in
 
 tr -d . < in | awk '{

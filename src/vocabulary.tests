@@ -1,0 +1,27 @@
+import ./samples { corpus_of, tricky_text }
+import ./words
+
+test "words, counts and ranks are those of a plain count and sort" (seed: Int, is_pruned: Bool) {
+  text = tricky_text(seed)
+  min_count = 1 + Int(is_pruned)
+  var counts = Map<Text, Int>()
+  for token in words.split(text, :is_space) {
+    if not token.is_sentence_end() {
+      counts.increment(standard_form(text_of(token.bytes_in(text))))
+    }
+  }
+
+  in_order = counts.entry_list()
+    .filter(entry => entry.value >= min_count)
+    .sorted_by(entry => alphabetical_key(entry.key))
+  expected =
+    List.filled_by(in_order.size, rank => (-in_order[rank].value, rank, copy in_order[rank].key))
+
+  numbered = corpus_of(text, min_count, piece_size: 20).vocabulary
+  found = List.filled_by(numbered.counts.size, word => {
+    rank = numbered.labels[word].alphabetical_rank
+    (-Int(numbered.counts[word]), Int(rank), numbered.text(Word(word)).utf8_lossy())
+  })
+
+  expect found[1..] == expected.sorted()
+}
