@@ -22,25 +22,25 @@ pub spec fn may_precede(a: Continuation, b: Continuation) -> Bool {
 
 pub fn keep_likeliest(edit candidates: List<Continuation>, limit: Size) {
   // They rank by count, with ties in alphabetical order.
-  tested claim every i in 0..candidates.size {
+  claim every i in 0..candidates.size {
     every j in i + 1..candidates.size { may_precede(candidates[i], candidates[j]) }
   }
 
   // No place is left empty, and nothing is made up or shown twice.
-  tested claim candidates.size == min(limit, (old candidates).size)
-  tested claim every kept in candidates {
+  claim candidates.size == min(limit, (old candidates).size)
+  claim every kept in candidates {
     candidates.count(each => each == kept) <= (old candidates).count(each => each == kept)
   }
 
   // A word is never passed over for a less likely one.
-  tested claim every offered in old candidates {
+  claim every offered in old candidates {
     candidates.has(offered) or every kept in candidates { may_precede(kept, offered) }
   }
 
   if limit > max_insertions {
     candidates.sort_by(each => (-Int(each.count), each.alphabetical_rank))
-  } else {
-    for next in 1..candidates.size { insert(edit candidates, next, limit) }
+  } else if limit > 0 {
+    move_likeliest_first(edit candidates, limit)
   }
 
   candidates.truncate(limit)
@@ -48,13 +48,62 @@ pub fn keep_likeliest(edit candidates: List<Continuation>, limit: Size) {
 
 const max_insertions = 16
 
-// Moves a candidate to its place among the first `limit`, which are in order, if it has one.
-inline fn insert(edit candidates: [Continuation], next: Size, limit: Size) {
-  var at = next, before = min(next, limit)
-  while before > 0 and is_likelier(candidates[at], candidates[before - 1]) {
-    before -= 1
-    candidates.swap(at, before)
-    at = before
+spec fn is_in_order(candidates: [Continuation], size: Int) -> Bool {
+  every i in 0..size {
+    every j in i + 1..size { may_precede(candidates[i], candidates[j]) }
+  }
+}
+
+spec fn has_same_items(a: [Continuation], b: [Continuation]) -> Bool {
+  every item: Continuation {
+    a.count(each => each == item) == b.count(each => each == item)
+  }
+}
+
+// An insertion sort of just the first `limit` places.
+inline fn move_likeliest_first(edit candidates: [Continuation], limit: Size) {
+  require limit > 0
+  claim has_same_items(candidates, old candidates)
+  claim is_in_order(candidates, min(limit, candidates.size))
+  claim every j in limit..candidates.size { may_precede(candidates[limit - 1], candidates[j]) }
+
+  for next in 0..candidates.size {
+    invariant has_same_items(candidates, old candidates)
+    invariant is_in_order(candidates, min(limit, next))
+    invariant every j in limit..next { may_precede(candidates[limit - 1], candidates[j]) }
+
+    if next < limit {
+      insert(edit candidates, next)
+    } else if is_likelier(candidates[next], candidates[limit - 1]) {
+      candidates.swap(next, limit - 1)
+      insert(edit candidates, limit - 1)
+    }
+  }
+}
+
+// Moves the candidate at `last` to its place among those before it.
+inline fn insert(edit candidates: [Continuation], last: Size) {
+  require last < candidates.size
+  proved require is_in_order(candidates, last)
+  claim has_same_items(candidates, old candidates), is_in_order(candidates, last + 1)
+  claim every j in last + 1..candidates.size { candidates[j] == (old candidates)[j] }
+  claim candidates[last] == (old candidates)[last]
+    or (last > 0 and candidates[last] == (old candidates)[last - 1])
+
+  var at = last
+  while at > 0 and is_likelier(candidates[at], candidates[at - 1]) {
+    invariant 0 <= at <= last, has_same_items(candidates, old candidates)
+    invariant candidates[at] == (old candidates)[last]
+    invariant every j in 0..candidates.size {
+      if j < at or j > last { candidates[j] == (old candidates)[j] }
+    }
+
+    invariant every j in at + 1..=last {
+      candidates[j] == (old candidates)[j - 1] and may_precede(candidates[at], candidates[j])
+    }
+
+    candidates.swap(at, at - 1)
+    at -= 1
   }
 }
 
