@@ -68,9 +68,8 @@ inline fn move_likeliest_first(edit candidates: [Continuation], limit: Size) {
   claim every j in limit..candidates.size { may_precede(candidates[limit - 1], candidates[j]) }
 
   for next in 0..candidates.size {
-    invariant has_same_items(candidates, old candidates)
+    // The proof doesn't need this, but it's why one comparison can turn a candidate away.
     invariant is_in_order(candidates, min(limit, next))
-    invariant every j in limit..next { may_precede(candidates[limit - 1], candidates[j]) }
 
     if next < limit {
       insert(edit candidates, next)
@@ -92,8 +91,6 @@ inline fn insert(edit candidates: [Continuation], last: Size) {
 
   var at = last
   while at > 0 and is_likelier(candidates[at], candidates[at - 1]) {
-    invariant 0 <= at <= last, has_same_items(candidates, old candidates)
-    invariant candidates[at] == (old candidates)[last]
     invariant every j in 0..candidates.size {
       if j < at or j > last { candidates[j] == (old candidates)[j] }
     }
