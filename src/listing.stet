@@ -19,14 +19,18 @@ pub data Settings {
   bucket_size: u32 = 1 << 15,
 }
 
+const few_passes = 8  // Fewer passes over the text would take more memory, and save almost no time.
+
 // Passes the listing to `print`, a piece at a time. The calls are in order, but on any core.
 pub fn write<E: Copy>(text: Corpus, settings: Settings, print: concurrent fn([u8]) fails E) {
   plan = Plan.new(text, settings.bucket_size)
   sizes = parallel.filled_by(plan.buckets.size, bucket => plan.size(bucket))
 
-  // Each range of first words takes a pass over the text. An eighth of the memory is for the jobs.
+  // Each range of first words takes a pass over the text. Ranges aren't filled exactly, so half a
+  // pass is allowed for that. An eighth of the memory is for the jobs.
   needs = sizes.map(size => bytes_needed(size, settings.memory))
-  rounds = ranges.divide(needs, settings.memory / 8 * 7)
+  most_useful = max(2 * needs.sum() / (2 * few_passes - 1), 64 << 20)
+  rounds = ranges.divide(needs, min(settings.memory / 8 * 7, most_useful))
   most_rows = rounds.map(round => sizes[round.from..round.to].sum()).max() else 0
 
   // If every phrase is listed, a bucket's lines are many times as large as its rows.
