@@ -9,8 +9,9 @@
 - **Whose alphabet?** One order serves every language: "é" goes with "e", "ø" with "o" and "ß" with
   "ss", and otherwise letters are in Unicode's order. A Swede would put "ä" after "z".
 - **What has to fit in memory?** The ranges of first words limit the memory for sorting and counting.
-  The numbered text and the vocabulary stay in memory throughout, and one first word is never split
-  between ranges, even if it needs more than `--memory` by itself.
+  The numbered text and the vocabulary stay in memory throughout. A common first word may be split
+  between ranges by its second words, but one pair of words never is, even if it needs more than
+  `--memory` by itself.
 
 ## Rules that must always hold
 1. Every phrase that meets the threshold is listed, once, and no other phrase is.
@@ -33,3 +34,5 @@
 - Words that are equally frequent are listed in alphabetical order. Digits come before letters, and
   are compared one at a time, so "10" is before "9".
 - A byte that isn't UTF-8 is reported with its file and its offset, counting from 0.
+- If several inputs have problems, the first in the order of the input is the one reported.
+- `--memory` is a ceiling: above 64 MiB, no more is used than eight passes over the text need.
