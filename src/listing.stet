@@ -5,10 +5,11 @@ import ./buckets { Bucket, Plan }
 import ./continuations { Continuation }
 import ./corpus { Corpus, max_words }
 import ./lines
+import ./passes { Pass }
 import ./phrases
 import ./pool
-import ./ranges { Range }
-import ./rows { Rows, row_bytes }
+import ./ranges
+import ./rows { Rows }
 import ./suffixes { Length, Sorter }
 import ./vocabulary { Word, cut }
 
@@ -19,30 +20,30 @@ pub data Settings {
   bucket_size: u32 = 1 << 15,
 }
 
-const few_passes = 8  // Fewer passes over the text would take more memory, and save almost no time.
-
 // Passes the listing to `print`, a piece at a time. The calls are in order, but on any core.
 pub fn write<E: Copy>(text: Corpus, settings: Settings, print: concurrent fn([u8]) fails E) {
+  // The rows are held as `passes.plan` allows for this much memory.
+  claim before passes.plan(_, memory) { memory == settings.memory }
+  claim before Rows.collect(_, _, _, from, to) {
+    last passes.plan returned planned
+      and last Rows.set_room(_, room) returned _
+      and planned.has(Pass { from, to, room })
+  }
+
   plan = Plan.new(text, settings.bucket_size)
   sizes = parallel.filled_by(plan.buckets.size, bucket => plan.size(bucket))
 
-  // Each range of first words takes a pass over the text. Ranges aren't filled exactly, so half a
-  // pass is allowed for that. An eighth of the memory is for the jobs.
-  needs = sizes.map(size => bytes_needed(size, settings.memory))
-  most_useful = max(2 * needs.sum() / (2 * few_passes - 1), 64 << 20)
-  rounds = ranges.divide(needs, min(settings.memory / 8 * 7, most_useful))
-  most_rows = rounds.map(round => sizes[round.from..round.to].sum()).max() else 0
-
   // If every phrase is listed, a bucket's lines are many times as large as its rows.
   job_size = Int(settings.bucket_size) * if text.min_count == 1 { 1 } else { 4 }
-  var collected = Rows.new(most_rows), queue = Queue {}
+  var collected = Rows.new(0), queue = Queue {}
   with Sorters = pool.new() {
-    for round in rounds {
-      collected.collect(text, plan, round.from, round.to)
+    for pass in passes.plan(sizes, settings.memory) {
+      collected.set_room(pass.room)
+      collected.collect(text, plan, pass.from, pass.to)
 
       // Jobs may finish in any order, so that one large bucket doesn't hold up the other cores.
       queue = cores.fold(
-        jobs_for(plan, sizes, round, job_size),
+        jobs_for(plan, sizes, pass, job_size),
         :any_order,
         queue,
         job => run(job, text, plan, collected, settings),
@@ -54,12 +55,6 @@ pub fn write<E: Copy>(text: Corpus, settings: Settings, print: concurrent fn([u8
   }
 }
 
-// A bucket needs room for its rows, and more while it's sorted. That only counts if it's a lot.
-fn bytes_needed(size: Size, memory: Size) -> Size {
-  scratch = size * suffixes.scratch_bytes
-  size * row_bytes + if scratch > memory / 32 { scratch } else { 0 }
-}
-
 locked port Sorters = pool.Pool<Sorter>
 
 // The buckets `from..to`, which have either whole first words or a share of one common word.
@@ -68,9 +63,9 @@ data Job { from: Size, to: Size, share: Share? = none }
 // `largest_later` is the size of the word's largest bucket in any later job.
 data Share { word: Word, is_first: Bool, largest_later: Size }
 
-fn jobs_for(plan: Plan, sizes: [Size], round: Range, job_size: Size) -> List<Job> {
-  var jobs = List<Job>(), start = round.from
-  for alike in plan.buckets[round.from..round.to].chunks_by(common_word) {
+fn jobs_for(plan: Plan, sizes: [Size], pass: Pass, job_size: Size) -> List<Job> {
+  var jobs = List<Job>(), start = pass.from
+  for alike in plan.buckets[pass.from..pass.to].chunks_by(common_word) {
     for range in ranges.divide(sizes[start..start + alike.size], job_size) {
       (from, to) = (start + range.from, start + range.to)
       jobs.push(Job { from, to, share: share_of(plan.buckets, sizes, from, to) })

@@ -30,7 +30,17 @@ Options is cli.Cli {
 // Each case holds the message for the user.
 type Failure = bad_input(Text) | read_failed(Text) | write_failed(Text)
 
+fn settings_from(options: Options) -> listing.Settings {
+  listing.Settings {
+    max_length: options.max_words,
+    max_continuations: options.top,
+    memory: options.memory << 20,
+  }
+}
+
 fn run(options: Options) {
+  claim before listing.write(_, settings, _) { settings.memory == options.memory * 1024 * 1024 }
+
   line_break: words.LineBreak = if options.lines { :ends_sentence } else { :is_space }
   paths = if options.files.is_empty() { [none] } else { options.files.map(file => file.path()) }
   numbered = reading.read(paths, line_break, options.min_count) catch e {
@@ -42,12 +52,7 @@ fn run(options: Options) {
     }
   }
 
-  settings = listing.Settings {
-    max_length: options.max_words,
-    max_continuations: options.top,
-    memory: options.memory << 20,
-  }
-
+  settings = settings_from(options)
   listing.write(numbered, settings, lines => io.with_stdout(print => print(lines))) catch e {
     fail Failure.write_failed("the output is incomplete: {e.text()}")
   }

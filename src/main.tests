@@ -54,3 +54,8 @@ test "a reader that goes away ends the tool with 141" with scenarios {
     expect process.wait_for_exit(1m) == 141
   })
 }
+
+test "the memory is in MiB, and is 1 GiB by default" {
+  expect settings_from(Options { files: [], lines: false, memory: 3 }).memory == 3_145_728
+  expect settings_from(Options { files: [], lines: false }).memory == 1_073_741_824
+}

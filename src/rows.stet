@@ -28,6 +28,13 @@ pub type Rows { first_bucket: Size = 0, rows: List<Row>, part_starts: List<Int> 
 // Makes room for `size` rows.
 pub fn Rows.new(size: Size) -> Rows { Rows { rows: List.filled(size, [0; 8]) } }
 
+// Drops the rows if the room has to change, so that two lists are never held at once.
+pub fn Rows.set_room(edit self, size: Size) {
+  if size == @rows.size { return }
+  @rows = []
+  @rows = List.filled(size, [0; 8])
+}
+
 pub fn Rows.in_part(self, plan: Plan, bucket: Size, part: Size) -> [Row] {
   starts = plan.starts[part]
   base = @part_starts[part] - starts[@first_bucket]
