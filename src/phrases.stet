@@ -1,6 +1,6 @@
 // Counts the phrases of every length in one scan over the sorted suffixes.
 import ./corpus { max_words }
-import ./suffixes { Run }
+import ./runs { Run, is_nested, next_of, size_of, total_at }
 import ./vocabulary { Word }
 
 // In a list of phrases, each is followed by all those that begin with it. So a phrase needs only
@@ -8,13 +8,56 @@ import ./vocabulary { Word }
 // `family` is the number of phrases that begin with it, including itself.
 pub data Phrase { last_word: Word = 0, count: u32 = 0, family: Size = 0, length: u8 = 0 }
 
+// Each phrase is at most one word longer than the one before it, and its family is all the longer
+// ones that come straight after it.
+pub spec fn has_families(found: [Phrase]) -> Bool {
+  every at, phrase in found {
+    end = at + phrase.family
+    at < end <= found.size
+      and (at == 0 or phrase.length <= found[at - 1].length + 1)
+      and (every longer in at + 1..end { found[longer].length > phrase.length })
+      and (end == found.size or found[end].length <= phrase.length)
+  }
+}
+
 data Total { suffixes: u32 = 0, phrases: Size = 0 }
 
 // The scan goes backward, so a phrase's total is complete when it reaches the phrase's own run.
 // Item n of the stack adds up the runs since the last one of n or fewer words.
 pub fn count(runs: [Run]) -> List<Phrase> {
+  claim result.size == runs.size
+  claim every at, run in runs {
+    result[at].last_word == run.last_word and result[at].length == run.length
+  }
+
+  // A phrase's count is the number of suffixes in its own run and in those that begin with it.
+  claim if is_nested(runs) {
+    has_families(result) and every at, phrase in result { phrase.count == total_at(runs, at) }
+  }
+
+  // A phrase never has a higher count than any of its prefixes.
+  claim if is_nested(runs) {
+    every at, prefix in result {
+      every longer in at..at + prefix.family { result[longer].count <= prefix.count }
+    }
+  }
+
   var phrases = List.filled(runs.size, Phrase {}), stack = [Total {}; max_words + 1]
   for at, run in reverse runs {
+    invariant if is_nested(runs) {
+      every n in 0..=max_words {
+        (from, to) = (next_of(runs, at, n + 1), next_of(runs, at, n))
+        stack[n].phrases == to - from and stack[n].suffixes == size_of(runs[from..to])
+      }
+    }
+
+    invariant if is_nested(runs) {
+      every done in at..runs.size {
+        phrases[done].count == total_at(runs, done)
+          and done + phrases[done].family == next_of(runs, done + 1, runs[done].length)
+      }
+    }
+
     longer = replace(edit stack[run.length], Total {})
     phrase = Phrase {
       last_word: run.last_word,
@@ -29,5 +72,21 @@ pub fn count(runs: [Run]) -> List<Phrase> {
     phrases[at] = phrase
   }
 
+  prove if is_nested(runs) {
+    every at, prefix in phrases {
+      every longer in at..at + prefix.family { phrases[longer].count <= prefix.count }
+    }
+  } by {
+    runs_within(runs)
+  }
+
   phrases
+}
+
+proof fn runs_within(runs: [Run]) {
+  claim every at, run in runs {
+    every longer in at..next_of(runs, at + 1, run.length) {
+      total_at(runs, longer) <= total_at(runs, at)
+    }
+  }
 }

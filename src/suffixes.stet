@@ -8,13 +8,10 @@ import ./buckets { Plan }
 import ./codes { Partial, Unit, unit_count }
 import ./corpus { Part, max_words }
 import ./rows { Row, Rows, last_column, position_of, row_at, row_bytes }
-import ./vocabulary { Threshold, Word, cut }
+import ./runs { Run }
+import ./vocabulary { Threshold, cut }
 
 pub type Length = Int where 1 <= it <= max_words
-
-// A run of `size` equal truncated suffixes, of `length` words. It shares all but its last word with
-// the run before it, so there's an empty run for a phrase that every suffix goes past.
-pub data Run { last_word: Word, size: u32, length: u8 }
 
 // Scratch space for sorting one bucket after another.
 pub unique type Sorter { rows: List<Row> = [], spare: List<Row> = [], state: State }
