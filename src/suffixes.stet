@@ -3,18 +3,25 @@
 // A suffix is the words from a position on. It's truncated at a cut, at the greatest length of a
 // phrase, and as soon as too few others begin the same way, since no listed phrase needs the rest.
 // That last rule spares most of the sorting.
+part proofs/suffixes
+
 import sorted/numbers
 import ./buckets { Plan }
-import ./codes { Partial, Unit, unit_count }
+import ./codes { Partial, Unit, read, unit_count }
 import ./corpus { Part, max_words }
+import ./frequent {
+  Query, are_counted, count_next_unit, count_own_phrase, longer_phrases, occurrences, phrases_from,
+  rare_units_add_nothing, words_of,
+}
 import ./rows { Row, Rows, last_column, position_of, row_at, row_bytes }
-import ./runs { Run }
+import ./runs { Run, size_of }
 import ./vocabulary { Threshold, cut }
 
 pub type Length = Int where 1 <= it <= max_words
 
 // Scratch space for sorting one bucket after another.
 pub unique type Sorter { rows: List<Row> = [], spare: List<Row> = [], state: State }
+  claim @state.tallies.size == unit_count, are_clear(@state.tallies), @state.min_count > 0
 
 pub fn Sorter.new(min_count: Threshold, max_length: Length) -> Sorter {
   Sorter { state: State { min_count, max_length } }
@@ -73,7 +80,15 @@ fn Sorter.sort_bucket(edit self, parts: [Part], plan: Plan, collected: Rows, num
   for offset, end in places {
     first_run = @state.runs.size
     first = Partial {}.then(Unit(bucket.from + offset))
-    _ = @state.sort_group(parts, first, 1, 1, edit @rows[start..end], edit @spare[start..end])
+    _ = @state.sort_group(
+      parts,
+      first,
+      1,
+      1,
+      edit @rows[start..end],
+      edit @spare[start..end],
+      proof_only(first_group(parts, @rows[start..end], Unit(bucket.from + offset), @state)),
+    )
 
     // The rest of the word's suffixes end right after it, and have no rows.
     start += counts[offset]
@@ -121,18 +136,33 @@ fn State.sort_group(
   column: Int,
   edit rows: [Row],
   edit spare: [Row],
+  group: ProofOnly<Group>,
 ) -> Size {
+  proved require @is_ready(group.query),
+    is_group(parts, rows, column, group),
+    spare.size == rows.size
+  proved require last.reading() == read(group.start)
+  proved require length == words_of(group.start).size + Int(last.missing > 0), length <= @max_length
+  claim @has_only_added_runs(old self), result == size_of(@runs[old @runs.size..])
+  claim are_counted(
+    @runs[old @runs.size..],
+    phrases_from(group.query, group.start),
+    group.query.suffixes,
+  )
+
   if last.missing > 0 {
-    return @split(parts, last, length, column, edit rows, edit spare)
+    return @split(parts, last, length, column, edit rows, edit spare, group)
   }
 
+  proof size_of_group(parts, rows, column, group)
   run = @runs.size
   @runs.push(Run { last_word: last.word, size: u32(rows.size), length: u8(length) })
   if length < @max_length {
-    longer = @split(parts, last, length + 1, column, edit rows, edit spare)
+    longer = @split(parts, last, length + 1, column, edit rows, edit spare, group)
     @runs[run].size = u32(rows.size - longer)
   }
 
+  proof count_own_phrase(group.query, group.start, @runs[run], @runs[run + 1..])
   rows.size
 }
 
@@ -145,52 +175,101 @@ simd fn State.split(
   next_column: Int,
   edit rows: [Row],
   edit spare: [Row],
+  group: ProofOnly<Group>,
 ) -> Size {
+  proved require @is_ready(group.query), is_group(parts, rows, next_column, group)
+  proved require spare.size == rows.size, last.reading() == read(group.start)
+  proved require length == words_of(group.start).size + 1, length <= @max_length
+  claim @has_only_added_runs(old self), result == size_of(@runs[old @runs.size..])
+  claim are_counted(
+    @runs[old @runs.size..],
+    longer_phrases(group.query, group.start, unit_count),
+    group.query.suffixes,
+  )
+
   var column = next_column
   if column > last_column {
     reload(parts, edit rows)
     column = 1
+    proof same_suffixes(parts, old rows, next_column, rows, column, group)
   }
 
+  spec all = rows
+  spec first_run = @runs.size
+  proof tallies_are_occurrences(parts, all, column, group)
   edit tallies = @tallies[..unit_count]
   edit ranks = @ranks[..rows.size]
   count = find_frequent(rows, column, u32(@min_count), edit tallies, edit ranks, edit @found)
   if count == 0 {
     clear(rows, column, edit tallies)
+    proof rare_units_add_nothing(group.query, group.start, 0, unit_count)
     return 0
   }
 
   if count == 1 {
     unit = Unit(@found[0])
+    prove every other: u32 {
+      (other == unit) == (other != cut and tally_of(all, column, other) >= @min_count)
+    } by {
+      prove @found[..count].count_of(other) == Int(other == unit)
+    }
+
     size = keep_only(unit, column, edit rows, edit tallies)
-    return @sort_group(
+    proof next_group(parts, all, column, group, unit, rows[..size])
+    longer = @sort_group(
       parts,
       last.then(unit),
       length,
       column + 1,
       edit rows[..size],
       edit spare[..size],
+      proof_only(group.then(unit)),
     )
+
+    proof rare_units_add_nothing(group.query, group.start, 0, unit)
+    proof count_next_unit(group.query, group.start, unit, [], @runs[first_run..])
+    proof rare_units_add_nothing(group.query, group.start, unit + 1, unit_count)
+    return longer
   }
 
-  // A frequent unit's tally becomes the end of its rows, which is still at least `min_count`.
   edit units = @found[..count]
+  spec unsorted = units
   numbers.sort_u32s(edit units)
+  proof sorted_frequent(unsorted, units, all, column, @min_count)
+  spec order = units
   base = @frequent.size
-  for unit in reverse units { @frequent.push((Unit(unit), tallies[unit])) }
-  var total: u32 = 0
-  for unit in units {
-    total += tallies[unit]
-    tallies[unit] = total
-  }
-
+  push_sizes(units, tallies, edit @frequent)
+  spec sizes = tallies
+  add_up(units, edit tallies)
+  proof ends_are_apart(all, column, @min_count, order, sizes, tallies)
   distribute(rows, column, u32(@min_count), tallies, ranks, edit spare)
   clear(rows, column, edit tallies)
 
+  spec stack = @frequent
+  spec var done = 0
+  proof rare_units_add_nothing(group.query, group.start, 0, order[0])
   var start = 0, longer = 0
   while @frequent.size > base {
+    invariant 0 <= done <= order.size and @frequent == stack[..stack.size - done]
+    invariant start == end_of(order[..done], sizes)
+    invariant every later in done..order.size {
+      spare[end_of(order[..later], sizes)..end_of(order[..later + 1], sizes)]
+        == having(all, column, order[later]).reversed()
+    }
+
+    invariant @is_ready(group.query) and (old @runs).is_prefix_of(@runs)
+    invariant longer == size_of(@runs[first_run..])
+    invariant are_counted(
+      @runs[first_run..],
+      longer_phrases(group.query, group.start, order.get(done) else unit_count),
+      group.query.suffixes,
+    )
+
     (unit, size) = @frequent.pop() else panic("the stack isn't empty")
     end = start + size
+    prove unit == order[done] and end == end_of(order[..done + 1], sizes)
+    proof next_group(parts, all, column, group, unit, spare[start..end])
+    spec middle = @runs.size
     longer += @sort_group(
       parts,
       last.then(unit),
@@ -198,11 +277,45 @@ simd fn State.split(
       column + 1,
       edit spare[start..end],
       edit rows[start..end],
+      proof_only(group.then(unit)),
     )
     start = end
+    spec done += 1
+    proof count_next_unit(group.query, group.start, unit, @runs[first_run..middle], @runs[middle..])
+    proof rare_units_add_nothing(
+      group.query,
+      group.start,
+      unit + 1,
+      order.get(done) else unit_count,
+    )
   }
 
   longer
+}
+
+// Pushes each unit with its tally, so that the first is on top.
+inline fn push_sizes(units: [u32], tallies: [u32], edit stack: List<(Unit, u32)>) {
+  claim stack.size == old stack.size + units.size and (old stack).is_prefix_of(stack)
+  claim every at, unit in units {
+    stack[stack.size - 1 - at].0 == unit and stack[stack.size - 1 - at].1 == tallies[unit]
+  }
+
+  for unit in reverse units { stack.push((Unit(unit), tallies[unit])) }
+}
+
+// A frequent unit's tally becomes the end of its rows, which is still at least `min_count`.
+inline fn add_up(units: [u32], edit tallies: [u32]) {
+  proved require is_rising(units), every unit in units { unit < tallies.size }
+  claim has_ends(units, old tallies, tallies)
+
+  var total: u32 = 0
+  for at, unit in units {
+    invariant total == end_of(units[..at], old tallies)
+      and has_ends(units[..at], old tallies, tallies)
+
+    total += tallies[unit]
+    tallies[unit] = total
+  }
 }
 
 // Counts the units in a column, lists those that reach `min_count`, and returns how many did.
@@ -216,9 +329,19 @@ inline fn find_frequent(
   edit found: [u32],
 ) -> Size {
   require tallies.size == unit_count, 1 <= column <= last_column, ranks.size == rows.size
+  proved require are_clear(tallies), min_count > 0
+  claim has_tallies(rows, column, tallies), has_ranks(rows, column, ranks)
+  claim result <= found.size, lists_frequent(found[..result], rows, column, min_count)
 
   var count: Size = 0
   for at, row in rows {
+    invariant every each in 0..unit_count { tallies[each] == tally_of(rows[..at], column, each) }
+    invariant every done in 0..at {
+      ranks[done] == tally_of(rows[..done + 1], column, rows[done][column])
+    }
+
+    invariant count <= found.size and lists_frequent(found[..count], rows[..at], column, min_count)
+
     unit = row[column]
     tally = tallies[unit] + 1
     (tallies[unit], ranks[at]) = (tally, tally)
@@ -243,8 +366,21 @@ inline fn distribute(
   edit to: [Row],
 ) {
   require ends.size == unit_count, 1 <= column <= last_column, ranks.size == rows.size
+  proved require has_ranks(rows, column, ranks), are_apart(rows, column, min_count, ends, to.size)
+  claim every unit, end in ends {
+    if end >= min_count {
+      to[end - tally_of(rows, column, unit)..end] == having(rows, column, unit).reversed()
+    }
+  }
 
   for at, row in rows {
+    invariant every unit, limit in ends {
+      if limit >= min_count {
+        to[limit - tally_of(rows[..at], column, unit)..limit]
+          == having(rows[..at], column, unit).reversed()
+      }
+    }
+
     end = ends[row[column]]
     place = Int(end) - ranks[at]
     to[if end >= min_count { place } else { to.size - 1 }] = row
@@ -255,11 +391,20 @@ inline fn distribute(
 // moved.
 inline fn keep_only(unit: Unit, column: Int, edit rows: [Row], edit tallies: [u32]) -> Size {
   require tallies.size == unit_count, 1 <= column <= last_column
+  proved require has_tallies(rows, column, tallies)
+  claim are_clear(tallies)
+  claim result <= rows.size, rows[..result] == having(old rows, column, unit)
 
   if replace(edit tallies[unit], 0) == rows.size { return rows.size }
 
   var kept: Size = 0
   for at in 0..rows.size {
+    invariant kept <= at and rows[..kept] == having((old rows)[..at], column, unit)
+    invariant rows[at..] == (old rows)[at..]
+    invariant every each in 0..unit_count {
+      tallies[each] == 0 or tally_of((old rows)[at..], column, each) > 0
+    }
+
     next = rows[at][column]
     tallies[next] = 0
     rows[kept] = rows[at]
@@ -271,12 +416,18 @@ inline fn keep_only(unit: Unit, column: Int, edit rows: [Row], edit tallies: [u3
 
 inline fn clear(rows: [Row], column: Int, edit tallies: [u32]) {
   require tallies.size == unit_count, 1 <= column <= last_column
+  proved require every unit, tally in tallies { tally == 0 or tally_of(rows, column, unit) > 0 }
+  claim are_clear(tallies)
 
   for row in rows { tallies[row[column]] = 0 }
 }
 
 // Moves each row on to the next five units.
 fn reload(parts: [Part], edit rows: [Row]) {
+  claim every at, row in rows {
+    suffix_of(parts, row, 1) == suffix_of(parts, (old rows)[at], last_column + 1)
+  }
+
   for edit row in rows {
     part = row[0]
     row = row_at(parts[part].units, position_of(row) + last_column)
