@@ -175,14 +175,17 @@ pub spec fn Pair.is_at_most(self, first: Int, second: Int) -> Bool {
   @first < first or (@first == first and @second <= second)
 }
 
-// The least pair that's in this bucket or a later one, which may be one past the last.
-pub fn Plan.least_pair(self, bucket: Size) -> Pair {
-  claim 1 <= result.first and result.is_at_most(@unit_counts.size, 0)
-  claim every unit in 1..@unit_counts.size {
+pub spec fn Plan.is_least_pair(self, pair: Pair, bucket: Int) -> Bool {
+  1 <= pair.first and pair.is_at_most(@unit_counts.size, 0) and every unit in 1..@unit_counts.size {
     every next in 0..unit_count {
-      result.is_at_most(unit, next) == (@router.bucket_for(Unit(unit), Unit(next)) >= bucket)
+      pair.is_at_most(unit, next) == (@router.bucket_for(Unit(unit), Unit(next)) >= bucket)
     }
   }
+}
+
+// The least pair that's in this bucket or a later one, which may be one past the last.
+pub fn Plan.least_pair(self, bucket: Size) -> Pair {
+  claim @is_least_pair(result, bucket)
 
   proof routes_stay_in_range(@router)
   if bucket == @buckets.size { return Pair { first: Unit(@unit_counts.size), second: 0 } }
