@@ -59,6 +59,8 @@ pub type Plan {
 }
   claim are_routed(@buckets, @router.routes, @unit_counts.size), are_shares(@router.shares)
 
+pub spec fn Plan.is_shared(self, unit: Unit) -> Bool { @router.routes[unit].count > 1 }
+
 // The plan has the right number of suffixes for each bucket of each part.
 pub spec fn Plan.is_for(self, parts: [Part]) -> Bool {
   @starts.size == parts.size

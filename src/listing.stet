@@ -64,9 +64,21 @@ data Job { from: Size, to: Size, share: Share? = none }
 data Share { word: Word, is_first: Bool, largest_later: Size }
 
 fn jobs_for(plan: Plan, sizes: [Size], pass: Pass, job_size: Size) -> List<Job> {
+  proved require pass.from <= pass.to
+
+  // Every bucket of the pass is in exactly one job.
+  claim are_in_turn(result, pass.from, pass.to)
+
   var jobs = List<Job>(), start = pass.from
-  for alike in plan.buckets[pass.from..pass.to].chunks_by(common_word) {
-    for range in ranges.divide(sizes[start..start + alike.size], job_size) {
+  alikes = plan.buckets[pass.from..pass.to].chunks_by(common_word)
+  for done, alike in alikes {
+    invariant start == pass.from + alikes[..done].sum(each => each.size)
+    invariant are_in_turn(jobs, pass.from, start)
+
+    divided = ranges.divide(sizes[start..start + alike.size], job_size)
+    for at, range in divided {
+      invariant are_in_turn(jobs, pass.from, start + if at == 0 { 0 } else { divided[at - 1].to })
+
       (from, to) = (start + range.from, start + range.to)
       jobs.push(Job { from, to, share: share_of(plan.buckets, sizes, from, to) })
     }
@@ -75,6 +87,12 @@ fn jobs_for(plan: Plan, sizes: [Size], pass: Pass, job_size: Size) -> List<Job> 
   }
 
   jobs
+}
+
+spec fn are_in_turn(jobs: [Job], from: Int, to: Int) -> Bool {
+  (if jobs.last() is some(last) { last.to } else { from }) == to and every at, job in jobs {
+    from <= job.from < job.to <= to and job.from == if at == 0 { from } else { jobs[at - 1].to }
+  }
 }
 
 fn common_word(bucket: Bucket) -> Word {
@@ -96,10 +114,14 @@ fn share_of(buckets: [Bucket], sizes: [Size], from: Size, to: Size) -> Share? {
 data Done { job: Job, lines: List<u8>, best: List<Continuation> }
 
 fn run(job: Job, text: Corpus, plan: Plan, collected: Rows, settings: Settings) -> Done {
+  proved require collected.has_buckets(text.parts, plan, job.from, job.to)
+
   found = pool.borrow(
     Sorters,
-    _ => Sorter.new(text.min_count, settings.max_length),
-    (edit sorter) => phrases.count(sorter.sort(text.parts, plan, collected, job.from, job.to)),
+    _ => Sorter.new(),
+    (edit sorter) => phrases.count(
+      sorter.sort(text, plan, collected, job.from, job.to, settings.max_length)
+    ),
   )
 
   var best = List<Continuation>()

@@ -8,14 +8,15 @@ part proofs/suffixes
 import sorted/numbers
 import ./buckets { Plan }
 import ./codes { Partial, Unit, read, unit_count }
-import ./corpus { Part, max_words }
+import ./corpus { Corpus, Part, max_words }
 import ./frequent {
   Query, are_counted, count_next_unit, count_own_phrase, longer_phrases, occurrences, phrases_from,
   rare_units_add_nothing, words_of,
 }
-import ./rows { Row, Rows, last_column, position_of, row_at, row_bytes }
+import ./listed { are_runs_of, phrases_in, phrases_of_units, query_for, suffixes_at, suffixes_in }
+import ./rows { Row, Rows, are_rows_at, last_column, position_of, row_at, row_bytes }
 import ./runs { Run, size_of }
-import ./vocabulary { Threshold, cut }
+import ./vocabulary { cut }
 
 pub type Length = Int where 1 <= it <= max_words
 
@@ -23,9 +24,7 @@ pub type Length = Int where 1 <= it <= max_words
 pub unique type Sorter { rows: List<Row> = [], spare: List<Row> = [], state: State }
   claim @state.tallies.size == unit_count, are_clear(@state.tallies), @state.min_count > 0
 
-pub fn Sorter.new(min_count: Threshold, max_length: Length) -> Sorter {
-  Sorter { state: State { min_count, max_length } }
-}
+pub fn Sorter.new() -> Sorter { Sorter { state: State {} } }
 
 pub const scratch_bytes = 2 * row_bytes + 4  // For each row: a copy, a spare one and a rank.
 const max_idle_rows = 1 << 17  // The space for a larger bucket is given back afterward.
@@ -33,20 +32,55 @@ const max_idle_rows = 1 << 17  // The space for a larger bucket is given back af
 // Returns the runs of the buckets `from..to`, in order.
 pub fn Sorter.sort(
   edit self,
-  parts: [Part],
+  text: Corpus,
   plan: Plan,
   collected: Rows,
   from: Size,
   to: Size,
+  max_length: Length,
 ) -> List<Run> {
-  for bucket in from..to { @sort_bucket(parts, plan, collected, bucket) }
+  proved require collected.has_buckets(text.parts, plan, from, to)
+  claim are_runs_of(result, phrases_in(text, plan, from, to, max_length), text.parts, plan)
+
+  (@state.min_count, @state.max_length, @state.runs) = (text.min_count, max_length, [])
+  for bucket in from..to {
+    invariant @state.min_count == text.min_count and @state.max_length == max_length
+    invariant are_runs_of(
+      @state.runs,
+      phrases_in(text, plan, from, bucket, max_length),
+      text.parts,
+      plan,
+    )
+
+    spec earlier = @state.runs
+    @sort_bucket(text, plan, collected, bucket)
+    proof listed.join_runs(
+      earlier,
+      phrases_in(text, plan, from, bucket, max_length),
+      @state.runs[earlier.size..],
+      phrases_in(text, plan, bucket, bucket + 1, max_length),
+      text.parts,
+      plan,
+    )
+  }
+
   if @rows.size > max_idle_rows { (@rows, @spare, @state.ranks) = ([], [], []) }
   @state.runs.take()
 }
 
 // A shared bucket's first run has only the suffixes that are in it.
-fn Sorter.sort_bucket(edit self, parts: [Part], plan: Plan, collected: Rows, number: Size) {
-  bucket = plan.buckets[number]
+fn Sorter.sort_bucket(edit self, text: Corpus, plan: Plan, collected: Rows, number: Size) {
+  proved require collected.has_buckets(text.parts, plan, number, number + 1)
+  proved require @state.min_count == text.min_count
+  claim @state.has_only_added_runs(old @state)
+  claim are_runs_of(
+    @state.runs[old @state.runs.size..],
+    phrases_in(text, plan, number, number + 1, @state.max_length),
+    text.parts,
+    plan,
+  )
+
+  (parts, bucket) = (text.parts[..], plan.buckets[number])
   counts = if bucket.is_shared {
     [plan.size(number)].list()
   } else {
@@ -60,26 +94,28 @@ fn Sorter.sort_bucket(edit self, parts: [Part], plan: Plan, collected: Rows, num
 
   @state.ranks.grow_to(size, 0)
   @state.found.grow_to(min(size / @state.min_count, unit_count) + 1, 0)
+  ends = gather(parts, plan, collected, number, counts, edit @rows)
 
-  // The first unit needs no counting, as the plan has the counts.
-  var places = copy counts, start: Size = 0
-  for edit place in places { (place, start) = (start, start + place) }
-  for part in 0..parts.size {
-    following = collected.in_part(plan, number, min(part + 1, parts.size - 1))
-    group_by_first_unit(
-      collected.in_part(plan, number, part),
-      following,
-      u16(part),
-      bucket.from,
-      edit places,
-      edit @rows,
+  spec query = query_for(text, plan, number, @state.max_length)
+  spec (gathered, first_run) = (@rows, @state.runs.size)
+  var start: Size = 0
+  for offset, end in ends {
+    invariant start == counts[..offset].sum() and fit(ends, counts, offset)
+    invariant @rows.size == gathered.size and @rows[start..] == gathered[start..]
+    invariant @state.has_only_added_runs(old @state)
+    invariant are_runs_of(
+      @state.runs[first_run..],
+      phrases_of_units(query, bucket.from, bucket.from + offset),
+      parts,
+      plan,
     )
-  }
 
-  start = 0
-  for offset, end in places {
-    first_run = @state.runs.size
-    first = Partial {}.then(Unit(bucket.from + offset))
+    // The rest of a word's suffixes end right after it, and have no rows.
+    without_rows = u32(start + counts[offset] - end)
+    (unit, run) = (Unit(bucket.from + offset), @state.runs.size)
+    first = Partial {}.then(unit)
+    prove fit(ends, counts, offset + 1)
+    prove @rows[start..end] == gathered[start..end]
     _ = @state.sort_group(
       parts,
       first,
@@ -87,13 +123,96 @@ fn Sorter.sort_bucket(edit self, parts: [Part], plan: Plan, collected: Rows, num
       1,
       edit @rows[start..end],
       edit @spare[start..end],
-      proof_only(first_group(parts, @rows[start..end], Unit(bucket.from + offset), @state)),
+      proof_only(Group { query, start: [unit] }),
     )
 
-    // The rest of the word's suffixes end right after it, and have no rows.
+    spec sorted = @state.runs[run..]
+    if first.missing == 0 { @state.runs[run].size += without_rows }
     start += counts[offset]
-    @state.runs[first_run].size += u32(start - end)
+    proof listed.count_in_text(
+      text,
+      plan,
+      number,
+      @state.max_length,
+      unit,
+      sorted,
+      @state.runs[run..],
+    )
+    proof listed.join_runs(
+      @state.runs[first_run..run],
+      phrases_of_units(query, bucket.from, unit),
+      @state.runs[run..],
+      phrases_from(query, [unit]),
+      parts,
+      plan,
+    )
   }
+}
+
+// Copies a bucket's rows from every part, in order of their first units, and returns where each
+// unit's rows end. That needs no counting, as the plan has the counts.
+inline fn gather(
+  parts: [Part],
+  plan: Plan,
+  collected: Rows,
+  number: Size,
+  counts: [Size],
+  edit rows: [Row],
+) -> List<Size> {
+  proved require collected.has_buckets(parts, plan, number, number + 1), counts.sum() <= rows.size
+  proved require number < plan.buckets.size
+    and plan.buckets[number].from + counts.size <= unit_count
+  claim are_gathered(
+    parts,
+    rows,
+    result,
+    counts,
+    plan.buckets[number].from,
+    suffixes_in(parts, plan.router, number),
+  )
+
+  first_unit = plan.buckets[number].from
+  var places = copy counts, start: Size = 0
+  for at, edit place in places {
+    invariant start == counts[..at].sum() and places[at..] == counts[at..]
+    invariant every done in 0..at { places[done] == counts[..done].sum() }
+
+    (place, start) = (start, start + place)
+  }
+
+  for part in 0..parts.size {
+    invariant are_gathered(
+      parts,
+      rows,
+      places,
+      counts,
+      first_unit,
+      suffixes_in(parts[..part], plan.router, number),
+    )
+
+    following = collected.in_part(plan, number, min(part + 1, parts.size - 1))
+    added = collected.in_part(plan, number, part)
+    spec (earlier, earlier_ends) = (rows, places)
+    group_by_first_unit(
+      added,
+      following,
+      u16(part),
+      first_unit,
+      edit places,
+      edit rows,
+      proof_only(counts),
+    )
+    spec positions = plan.router.positions(parts[part].units, number, parts[part].size)
+    prove every offset in 0..counts.size {
+      unit = Unit(first_unit + offset)
+      suffixes_of(parts, from_part(added, unit, u16(part)), 1, [unit])
+        == starting_with(suffixes_at(parts[part].units, positions), [unit])
+    } by {
+      rows_are_suffixes(parts, u16(part), added, positions, Unit(first_unit + offset))
+    }
+  }
+
+  places
 }
 
 // From here on, a row has the number of its part in place of its first unit. `following` is what
@@ -105,8 +224,14 @@ simd fn group_by_first_unit(
   first_unit: Size,
   edit places: [Size],
   edit to: [Row],
+  counts: ProofOnly<List<Size>>,
 ) {
+  proved require are_ends(places, counts, to.size)
+  claim have_grown(old to, old places, to, places, counts, from, first_unit, part)
+
   for at, row in from {
+    invariant have_grown(old to, old places, to, places, counts, from[..at], first_unit, part)
+
     following.prefetch(at)
     edit place = places[row[0] - first_unit]
     to[place] = [part, row[1], row[2], row[3], row[4], row[5], row[6], row[7]]
@@ -117,8 +242,8 @@ simd fn group_by_first_unit(
 // `tallies` has a number for each unit, which is 0 between passes. `frequent` is a stack of the
 // units that the unfinished groups were split by, with how many rows each has.
 type State {
-  min_count: Int,
-  max_length: Length,
+  min_count: Int = 1,
+  max_length: Length = max_words,
   tallies: List<u32> = List.filled(unit_count, 0),
   ranks: List<u32> = [],
   found: List<u32> = [],

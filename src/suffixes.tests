@@ -6,10 +6,10 @@ fn shown(text: Str, min_count: Int = 1, max_length: Length = max_words) -> Text 
   plan = Plan.new(numbered, 1 << 15)
   if plan.buckets.is_empty() { return "" }
 
-  var collected = Rows.new(plan.size(0)), sorter = Sorter.new(min_count, max_length)
+  var collected = Rows.new(plan.size(0)), sorter = Sorter.new()
   collected.collect(numbered, plan, 0, 1)
   var letters = "", runs = List<Text>()
-  for run in sorter.sort(numbered.parts, plan, collected, 0, 1) {
+  for run in sorter.sort(numbered, plan, collected, 0, 1, max_length) {
     letters.truncate(run.length - 1)
     letters.add(numbered.vocabulary.text(run.last_word).utf8_lossy())
     runs.push("{letters}{run.size}")

@@ -284,14 +284,73 @@ proof fn end_counts_rows(rows: [Row], column: Int, units: [u32], sizes: [u32]) {
     == rows.count(row => earlier.has(row[column])) + tally_of(rows, column, last)
 }
 
-// The group of some rows that all have this first unit.
-spec fn first_group(parts: [Part], rows: [Row], unit: Unit, state: State) -> Group {
-  claim is_group(parts, rows, 1, result)
+// Each first unit has a stretch of as many places as its count, which is filled up to its end.
+spec fn are_ends(ends: [Size], counts: [Size], size: Int) -> Bool {
+  ends.size == counts.size and every offset, end in ends { counts[..offset].sum() <= end <= size }
+}
 
-  suffixes = suffixes_of(parts, rows, 1, [unit])
-  prove starting_with(suffixes, [unit]) == suffixes
-  Group {
-    query: Query { suffixes, min_count: state.min_count, max_length: state.max_length },
-    start: [unit],
-  }
+// None of the first `units` has overrun its stretch. The sort checks that, as it's only so if the
+// vocabulary's counts are right.
+spec fn fit(ends: [Size], counts: [Size], units: Int) -> Bool {
+  units <= min(ends.size, counts.size)
+    and every offset in 0..units { ends[offset] <= counts[..offset + 1].sum() }
+}
+
+spec fn from_part(rows: [Row], unit: Int, part: u16) -> [Row] {
+  having(rows, 0, unit).map(row => in_part(row, part))
+}
+
+spec fn in_part(row: Row, part: u16) -> Row {
+  [part, row[1], row[2], row[3], row[4], row[5], row[6], row[7]]
+}
+
+spec fn have_grown(
+  old_rows: [Row],
+  old_ends: [Size],
+  rows: [Row],
+  ends: [Size],
+  counts: [Size],
+  added: [Row],
+  first_unit: Int,
+  part: u16,
+) -> Bool {
+  are_ends(old_ends, counts, old_rows.size)
+    and are_ends(ends, counts, rows.size)
+    and (every offset, end in ends { old_ends[offset] <= end })
+    and every offset, end in ends {
+      start = counts[..offset].sum()
+      not fit(ends, counts, offset + 1)
+        or rows[start..end]
+          == old_rows[start..old_ends[offset]] + from_part(added, first_unit + offset, part)
+    }
+}
+
+spec fn are_gathered(
+  parts: [Part],
+  rows: [Row],
+  ends: [Size],
+  counts: [Size],
+  first_unit: Size,
+  suffixes: [List<Unit>],
+) -> Bool {
+  first_unit + counts.size <= unit_count
+    and are_ends(ends, counts, rows.size)
+    and every offset, end in ends {
+      start = [Unit(first_unit + offset)]
+      not fit(ends, counts, offset + 1)
+        or suffixes_of(parts, rows[counts[..offset].sum()..end], 1, start)
+          == starting_with(suffixes, start)
+    }
+}
+
+proof fn rows_are_suffixes(parts: [Part], part: u16, rows: [Row], positions: [Int], unit: Unit) {
+  require part < parts.size, are_rows_at(rows, parts[part].units, positions)
+  decreases rows.size
+  claim suffixes_of(parts, from_part(rows, unit, part), 1, [unit])
+    == starting_with(suffixes_at(parts[part].units, positions), [unit])
+
+  last = rows.last() else return
+  at = rows.size - 1
+  rows_are_suffixes(parts, part, rows[..at], positions[..at], unit)
+  prove [last[0]] + suffix_of(parts, in_part(last, part), 1) == parts[part].units[positions[at]..]
 }
