@@ -6,6 +6,7 @@ import ./corpus { Corpus, Part }
 import ./frequent {
   Query, are_counted, follow_on, is_whole, longer_phrases, occurrences, phrases_from, words_of,
 }
+import ./phrases { Phrase, has_families, words_at }
 import ./runs { Run, next_of, size_of, total_at }
 
 // How often some units are in the text. Each occurrence belongs to the part where it starts.
@@ -88,6 +89,27 @@ pub spec fn are_runs_of(runs: [Run], phrases: [List<Unit>], parts: [Part], plan:
       and runs[at].last_word == read(phrase).word
       and is_count(total_at(runs, at), phrase, parts, plan)
   }
+}
+
+// What was found is these phrases, each with its words and its count.
+pub spec fn are_found(found: [Phrase], expected: [List<Unit>], parts: [Part], plan: Plan) -> Bool {
+  found.size == expected.size and has_families(found) and every at, phrase in expected {
+    words_at(found, at) == words_of(phrase)
+      and found[at].length == words_of(phrase).size
+      and is_count(found[at].count, phrase, parts, plan)
+  }
+}
+
+pub proof fn have_their_words(found: [Phrase], expected: [List<Unit>], end: Int) {
+  require 0 <= end <= found.size == expected.size, follow_on(expected, [])
+  require every at, phrase in expected {
+    found[at].length == words_of(phrase).size and found[at].last_word == read(phrase).word
+  }
+
+  decreases end
+  claim every at in 0..end { words_at(found, at) == words_of(expected[at]) }
+
+  if end > 0 { have_their_words(found, expected, end - 1) }
 }
 
 // Each frequent phrase of several units is listed once, by its own bucket, and no other is.

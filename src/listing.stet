@@ -5,8 +5,9 @@ import ./buckets { Bucket, Plan }
 import ./continuations { Continuation }
 import ./corpus { Corpus, max_words }
 import ./lines
+import ./listed { are_found, phrases_in }
 import ./passes { Pass }
-import ./phrases
+import ./phrases { Phrase }
 import ./pool
 import ./ranges
 import ./rows { Rows }
@@ -116,14 +117,7 @@ data Done { job: Job, lines: List<u8>, best: List<Continuation> }
 fn run(job: Job, text: Corpus, plan: Plan, collected: Rows, settings: Settings) -> Done {
   proved require collected.has_buckets(text.parts, plan, job.from, job.to)
 
-  found = pool.borrow(
-    Sorters,
-    _ => Sorter.new(),
-    (edit sorter) => phrases.count(
-      sorter.sort(text, plan, collected, job.from, job.to, settings.max_length)
-    ),
-  )
-
+  found = phrases_of(job, text, plan, collected, settings.max_length)
   var best = List<Continuation>()
   if job.share is not none {
     var at = 0
@@ -141,6 +135,33 @@ fn run(job: Job, text: Corpus, plan: Plan, collected: Rows, settings: Settings) 
     lines: lines.of_phrases(found, min_length, text.vocabulary, settings.max_continuations),
     best,
   }
+}
+
+fn phrases_of(
+  job: Job,
+  text: Corpus,
+  plan: Plan,
+  collected: Rows,
+  max_length: Length,
+) -> List<Phrase> {
+  proved require collected.has_buckets(text.parts, plan, job.from, job.to)
+
+  // It finds the frequent phrases of its buckets, with their exact counts.
+  claim are_found(result, phrases_in(text, plan, job.from, job.to, max_length), text.parts, plan)
+
+  runs = pool.borrow(
+    Sorters,
+    _ => Sorter.new(),
+    (edit sorter) => sorter.sort(text, plan, collected, job.from, job.to, max_length),
+  )
+
+  found = phrases.count(runs)
+  proof listed.have_their_words(
+    found,
+    phrases_in(text, plan, job.from, job.to, max_length),
+    found.size,
+  )
+  found
 }
 
 // Puts the lines in order. `early` has the jobs that finished before the one at `next_bucket`. A

@@ -20,42 +20,44 @@ pub spec fn has_families(found: [Phrase]) -> Bool {
   }
 }
 
+// All the words of a phrase, which shares all but the last with the one before it.
+pub spec fn words_at(found: [Phrase], at: Int) -> [Int] {
+  decreases max(at + 1, 0)
+
+  phrase = found.get(at) else return []
+  words_at(found, at - 1).first_items(max(phrase.length - 1, 0)) + [Int(phrase.last_word)]
+}
+
 data Total { suffixes: u32 = 0, phrases: Size = 0 }
 
 // The scan goes backward, so a phrase's total is complete when it reaches the phrase's own run.
 // Item n of the stack adds up the runs since the last one of n or fewer words.
 pub fn count(runs: [Run]) -> List<Phrase> {
-  claim result.size == runs.size
-  claim every at, run in runs {
-    result[at].last_word == run.last_word and result[at].length == run.length
-  }
+  proved require is_nested(runs)
+  claim result.size == runs.size and has_families(result)
 
   // A phrase's count is the number of suffixes in its own run and in those that begin with it.
-  claim if is_nested(runs) {
-    has_families(result) and every at, phrase in result { phrase.count == total_at(runs, at) }
+  claim every at, run in runs {
+    result[at].last_word == run.last_word
+      and result[at].length == run.length
+      and result[at].count == total_at(runs, at)
   }
 
   // A phrase never has a higher count than any of its prefixes.
-  claim if is_nested(runs) {
-    every at, prefix in result {
-      every longer in at..at + prefix.family { result[longer].count <= prefix.count }
-    }
+  claim every at, prefix in result {
+    every longer in at..at + prefix.family { result[longer].count <= prefix.count }
   }
 
   var phrases = List.filled(runs.size, Phrase {}), stack = [Total {}; max_words + 1]
   for at, run in reverse runs {
-    invariant if is_nested(runs) {
-      every n in 0..=max_words {
-        (from, to) = (next_of(runs, at, n + 1), next_of(runs, at, n))
-        stack[n].phrases == to - from and stack[n].suffixes == size_of(runs[from..to])
-      }
+    invariant every n in 0..=max_words {
+      (from, to) = (next_of(runs, at, n + 1), next_of(runs, at, n))
+      stack[n].phrases == to - from and stack[n].suffixes == size_of(runs[from..to])
     }
 
-    invariant if is_nested(runs) {
-      every done in at..runs.size {
-        phrases[done].count == total_at(runs, done)
-          and done + phrases[done].family == next_of(runs, done + 1, runs[done].length)
-      }
+    invariant every done in at..runs.size {
+      phrases[done].count == total_at(runs, done)
+        and done + phrases[done].family == next_of(runs, done + 1, runs[done].length)
     }
 
     longer = replace(edit stack[run.length], Total {})
@@ -72,14 +74,7 @@ pub fn count(runs: [Run]) -> List<Phrase> {
     phrases[at] = phrase
   }
 
-  prove if is_nested(runs) {
-    every at, prefix in phrases {
-      every longer in at..at + prefix.family { phrases[longer].count <= prefix.count }
-    }
-  } by {
-    runs_within(runs)
-  }
-
+  proof runs_within(runs)
   phrases
 }
 
