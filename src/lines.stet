@@ -1,9 +1,9 @@
 // Formats the listing. A line has a count, a phrase and its continuations, with tabs between them.
 //
 // Short fields are copied at a fixed size, and whatever is too much is written over by the next.
-import ./continuations { Continuation }
+import ./continuations { Continuation, Likeliest }
 import ./corpus { max_words }
-import ./phrases { Phrase }
+import ./phrases { Phrase, has_families }
 import ./vocabulary { Vocabulary, Word, label_size }
 
 const slack = 64  // This much room is kept past a field, for its fixed size and a separator.
@@ -15,7 +15,10 @@ pub simd fn of_phrases(
   vocabulary: Vocabulary,
   max_continuations: Size,
 ) -> List<u8> {
-  var out = List.filled(32 * found.size + slack, u8(0)), size: Size = 0, best = List<Continuation>()
+  proved require has_families(found)
+
+  var out = List.filled(32 * found.size + slack, u8(0)), size: Size = 0
+  var likeliest = Likeliest.new(max_continuations)
 
   // A phrase of n words starts with `prefix[..prefix_sizes[n - 1]]`.
   var prefix = List.filled(2 * slack, u8('\t'))
@@ -28,10 +31,8 @@ pub simd fn of_phrases(
       size = put_prefix(edit out, size, prefix, prefix_size)
       size = put_word(edit out, size, phrase.last_word, vocabulary, '\t')
       if phrase.family > 1 {
-        best.clear()
-        continuations.add_all(found[index..], vocabulary, edit best)
-        continuations.keep_likeliest(edit best, max_continuations)
-        size = put_continuations(edit out, size, best, vocabulary)
+        likeliest.find(found[index..], vocabulary)
+        size = put_continuations(edit out, size, likeliest.best, vocabulary)
       }
 
       out[size] = '\n'

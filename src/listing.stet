@@ -2,17 +2,17 @@
 import cores
 import parallel
 import ./buckets { Bucket, Plan }
-import ./continuations { Continuation }
+import ./continuations { Likeliest, continuations_in }
 import ./corpus { Corpus, max_words }
 import ./lines
 import ./listed { are_found, phrases_in }
 import ./passes { Pass }
-import ./phrases { Phrase }
+import ./phrases { Phrase, has_families }
 import ./pool
 import ./ranges
 import ./rows { Rows }
 import ./suffixes { Length, Sorter }
-import ./vocabulary { Word, cut }
+import ./vocabulary { Vocabulary, Word, cut }
 
 pub data Settings {
   max_length: Length = max_words,
@@ -36,7 +36,8 @@ pub fn write<E: Copy>(text: Corpus, settings: Settings, print: concurrent fn([u8
 
   // If every phrase is listed, a bucket's lines are many times as large as its rows.
   job_size = Int(settings.bucket_size) * if text.min_count == 1 { 1 } else { 4 }
-  var collected = Rows.new(0), queue = Queue {}
+  var collected = Rows.new(0)
+  var queue = Queue { next_words: Likeliest.new(settings.max_continuations) }
   with Sorters = pool.new() {
     for pass in passes.plan(sizes, settings.memory) {
       collected.set_room(pass.room)
@@ -49,7 +50,7 @@ pub fn write<E: Copy>(text: Corpus, settings: Settings, print: concurrent fn([u8
         queue,
         job => run(job, text, plan, collected, settings),
         (edit so_far, take done) => {
-          for ready in so_far.add(done, text, settings.max_continuations) { print(ready) }
+          for ready in so_far.add(done, text) { print(ready) }
         },
       )
     }
@@ -111,30 +112,38 @@ fn share_of(buckets: [Bucket], sizes: [Size], from: Size, to: Size) -> Share? {
   }
 }
 
-// A share's lines leave out that of the common word itself, whose candidates are in `best`.
-data Done { job: Job, lines: List<u8>, best: List<Continuation> }
+// A share's lines leave out that of the common word itself, whose candidates are in `next_words`.
+data Done { job: Job, lines: List<u8>, next_words: Likeliest }
 
 fn run(job: Job, text: Corpus, plan: Plan, collected: Rows, settings: Settings) -> Done {
   proved require collected.has_buckets(text.parts, plan, job.from, job.to)
 
   found = phrases_of(job, text, plan, collected, settings.max_length)
-  var best = List<Continuation>()
-  if job.share is not none {
-    var at = 0
-    while at < found.size {
-      continuations.add_all(found[at..], text.vocabulary, edit best)
-      at += found[at].family
-    }
-
-    continuations.keep_likeliest(edit best, settings.max_continuations)
-  }
-
-  min_length = if job.share is none { 1 } else { 2 }
+  (vocabulary, limit) = (text.vocabulary, settings.max_continuations)
   Done {
     job,
-    lines: lines.of_phrases(found, min_length, text.vocabulary, settings.max_continuations),
-    best,
+    lines: lines.of_phrases(found, if job.share is none { 1 } else { 2 }, vocabulary, limit),
+    next_words: second_words(if job.share is none { [] } else { found }, vocabulary, limit),
   }
+}
+
+// A common word is found once for each of its buckets, with that bucket's continuations.
+fn second_words(found: [Phrase], vocabulary: Vocabulary, limit: Size) -> Likeliest {
+  proved require has_families(found), found.is_empty() or found[0].length == 1
+  proved require every phrase in found { phrase.length >= 1 }
+  claim result.limit == limit and result.offered == continuations_in(found, 2, vocabulary)
+
+  var all = Likeliest.new(limit), in_bucket = Likeliest.new(limit), at = 0
+  while at < found.size {
+    invariant 0 <= at <= found.size and (at == found.size or found[at].length == 1)
+    invariant all.offered == continuations_in(found[..at], 2, vocabulary)
+
+    in_bucket.find(found[at..], vocabulary)
+    all.merge(in_bucket)
+    at += found[at].family
+  }
+
+  all
 }
 
 fn phrases_of(
@@ -171,37 +180,35 @@ type Queue {
   early: Map<Size, Done> = Map(),
   is_holding: Bool = false,
   held: List<List<u8>> = [],
-  best: List<Continuation> = [],
+  next_words: Likeliest,
 }
 
 // Returns the pieces that are ready to print.
-fn Queue.add(edit self, take done: Done, text: Corpus, max_continuations: Size) -> List<List<u8>> {
+fn Queue.add(edit self, take done: Done, text: Corpus) -> List<List<u8>> {
   var ready = List<List<u8>>()
   first_bucket = done.job.from
   @early[first_bucket] = done
   while @early.swap_remove(@next_bucket) is some(next) {
     @next_bucket = next.job.to
-    @hold(next, text, max_continuations)
+    @hold(next, text)
     if not @is_holding { ready.append(@held.take()) }
   }
 
   ready
 }
 
-fn Queue.hold(edit self, take done: Done, text: Corpus, max_continuations: Size) {
+fn Queue.hold(edit self, take done: Done, text: Corpus) {
   @held.push(take done.lines)
   share = done.job.share else return
-  if share.is_first { (@is_holding, @best) = (true, []) }
+  if share.is_first {
+    (@is_holding, @next_words) = (true, Likeliest.new(@next_words.limit))
+  }
+
   if not @is_holding { return }
 
-  @best.extend(done.best)
-  continuations.keep_likeliest(edit @best, max_continuations)
-
-  // No continuation is more frequent than its bucket is large.
-  is_settled = share.largest_later < text.min_count
-    or (@best.size == max_continuations and @best.all(next => next.count > share.largest_later))
-  if is_settled {
-    @held.insert(0, lines.of_word(share.word, @best, text.vocabulary))
+  @next_words.merge(done.next_words)
+  if @next_words.is_settled(text.min_count, share.largest_later) {
+    @held.insert(0, lines.of_word(share.word, @next_words.best, text.vocabulary))
     @is_holding = false
   }
 }
