@@ -167,7 +167,17 @@ simd fn count_suffixes(part: Part, router: Router, edit counts: [u32]) {
 
 // The number of suffixes in a bucket.
 pub fn Plan.size(self, bucket: Size) -> Size {
+  claim result == @size_of(bucket)
+
   @starts.sum(starts => Int(starts[bucket + 1] - starts[bucket]))
+}
+
+pub spec fn Plan.size_of(self, bucket: Int) -> Int {
+  @starts.sum(starts => size_in(starts, bucket))
+}
+
+pub spec fn size_in(starts: [u32], bucket: Int) -> Int {
+  (starts.get(bucket + 1) else 0) - (starts.get(bucket) else 0)
 }
 
 // The first two units of a suffix.
@@ -210,4 +220,32 @@ pub proof fn Plan.routes_every_word(self, unit: Unit, next: Unit) {
   }
 
   routes_stay_in_range(@router)
+}
+
+// The buckets are in order of their first units, and a shared word's have no other.
+pub proof fn Plan.buckets_are_in_order(self) {
+  claim every j, later in @buckets {
+    every i in 0..j { @buckets[i].from <= later.from }
+  }
+
+  claim every bucket in @buckets {
+    every other in @buckets {
+      if bucket.is_shared and other.from <= bucket.from < other.to { other == bucket }
+    }
+  }
+
+  prove every j, later in @buckets {
+    every i in 0..j { @buckets[i].from <= later.from }
+  } by {
+    route = @router.routes[later.from]
+    prove j < route.first + route.count
+  }
+
+  prove every bucket in @buckets {
+    every other in @buckets {
+      if bucket.is_shared and other.from <= bucket.from < other.to { other == bucket }
+    }
+  } by {
+    prove @router.routes[bucket.from].count > 1
+  }
 }

@@ -1,6 +1,6 @@
 // Says which phrases each bucket lists, and shows that they're the frequent phrases of the whole
 // text. None of this is built.
-import ./buckets { Plan, Router }
+import ./buckets { Plan, Router, are_starts, size_in }
 import ./codes { Unit, first_lead, read, unit_count }
 import ./corpus { Corpus, Part }
 import ./frequent {
@@ -204,6 +204,42 @@ proof fn part_has_occurrences(
     }
 
   if end > 0 { part_has_occurrences(units, router, bucket, phrase, end - 1) }
+}
+
+// No phrase is more frequent than its bucket is large.
+pub proof fn count_fits_bucket(parts: [Part], plan: Plan, phrase: [Unit]) {
+  require plan.is_for(parts),
+    phrase.size > 1,
+    phrase[1] != 0,
+    1 <= phrase[0] < plan.unit_counts.size
+  claim count_in(parts, phrase) <= plan.size_of(plan.router.bucket_for(phrase[0], phrase[1]))
+
+  bucket = plan.router.bucket_for(phrase[0], phrase[1])
+  plan.routes_every_word(phrase[0], phrase[1])
+  bucket_has_occurrences(parts, plan.router, bucket, phrase)
+  size_counts_suffixes(parts, plan.starts, plan.router, plan.buckets.size, bucket)
+}
+
+proof fn size_counts_suffixes(
+  parts: [Part],
+  all_starts: [List<u32>],
+  router: Router,
+  bucket_count: Int,
+  bucket: Int,
+) {
+  require all_starts.size == parts.size, 0 <= bucket < bucket_count
+  require every index, part in parts { are_starts(all_starts[index], part, router, bucket_count) }
+  decreases parts.size
+  claim suffixes_in(parts, router, bucket).size == all_starts.sum(starts => size_in(starts, bucket))
+
+  if parts.is_empty() { return }
+  size_counts_suffixes(
+    parts[..parts.size - 1],
+    all_starts[..parts.size - 1],
+    router,
+    bucket_count,
+    bucket,
+  )
 }
 
 pub proof fn join_runs(

@@ -1,18 +1,18 @@
 // Writes a line for each frequent phrase of a corpus.
 import cores
 import parallel
-import ./buckets { Bucket, Plan }
+import ./buckets { Plan }
 import ./continuations { Likeliest, continuations_in }
 import ./corpus { Corpus, max_words }
+import ./jobs { Job }
 import ./lines
 import ./listed { are_found, phrases_in }
 import ./passes { Pass }
 import ./phrases { Phrase, has_families }
 import ./pool
-import ./ranges
 import ./rows { Rows }
 import ./suffixes { Length, Sorter }
-import ./vocabulary { Vocabulary, Word, cut }
+import ./vocabulary { Vocabulary }
 
 pub data Settings {
   max_length: Length = max_words,
@@ -45,7 +45,7 @@ pub fn write<E: Copy>(text: Corpus, settings: Settings, print: concurrent fn([u8
 
       // Jobs may finish in any order, so that one large bucket doesn't hold up the other cores.
       queue = cores.fold(
-        jobs_for(plan, sizes, pass, job_size),
+        jobs.divide(plan, sizes, pass, job_size),
         :any_order,
         queue,
         job => run(job, text, plan, collected, settings),
@@ -58,59 +58,6 @@ pub fn write<E: Copy>(text: Corpus, settings: Settings, print: concurrent fn([u8
 }
 
 locked port Sorters = pool.Pool<Sorter>
-
-// The buckets `from..to`, which have either whole first words or a share of one common word.
-data Job { from: Size, to: Size, share: Share? = none }
-
-// `largest_later` is the size of the word's largest bucket in any later job.
-data Share { word: Word, is_first: Bool, largest_later: Size }
-
-fn jobs_for(plan: Plan, sizes: [Size], pass: Pass, job_size: Size) -> List<Job> {
-  proved require pass.from <= pass.to
-
-  // Every bucket of the pass is in exactly one job.
-  claim are_in_turn(result, pass.from, pass.to)
-
-  var jobs = List<Job>(), start = pass.from
-  alikes = plan.buckets[pass.from..pass.to].chunks_by(common_word)
-  for done, alike in alikes {
-    invariant start == pass.from + alikes[..done].sum(each => each.size)
-    invariant are_in_turn(jobs, pass.from, start)
-
-    divided = ranges.divide(sizes[start..start + alike.size], job_size)
-    for at, range in divided {
-      invariant are_in_turn(jobs, pass.from, start + if at == 0 { 0 } else { divided[at - 1].to })
-
-      (from, to) = (start + range.from, start + range.to)
-      jobs.push(Job { from, to, share: share_of(plan.buckets, sizes, from, to) })
-    }
-
-    start += alike.size
-  }
-
-  jobs
-}
-
-spec fn are_in_turn(jobs: [Job], from: Int, to: Int) -> Bool {
-  (if jobs.last() is some(last) { last.to } else { from }) == to and every at, job in jobs {
-    from <= job.from < job.to <= to and job.from == if at == 0 { from } else { jobs[at - 1].to }
-  }
-}
-
-fn common_word(bucket: Bucket) -> Word {
-  if bucket.is_shared { Word(bucket.from) } else { cut }
-}
-
-fn share_of(buckets: [Bucket], sizes: [Size], from: Size, to: Size) -> Share? {
-  word = buckets[from].from
-  if not buckets[from].is_shared { return none }
-
-  Share {
-    word: Word(word),
-    is_first: from == 0 or buckets[from - 1].from != word,
-    largest_later: sizes[to..buckets.partition_point(bucket => bucket.from <= word)].max() else 0,
-  }
-}
 
 // A share's lines leave out that of the common word itself, whose candidates are in `next_words`.
 data Done { job: Job, lines: List<u8>, next_words: Likeliest }
