@@ -38,6 +38,16 @@ pub fn Spellings.counts(self) -> List<u32> {
   counts
 }
 
+pub spec fn Spellings.spelling(self, number: Int) -> [u8] {
+  opaque
+
+  key = @keys.get(number) else return []
+  if key.head == 0 and key.tail != 0 { return @long.get((key.tail >> 8) - 1) else [] }
+  (key.head.le_bytes()[..] + key.tail.le_bytes()[..]).first_items(
+    key.head.bit_width().ceil_div(8) + key.tail.bit_width().ceil_div(8)
+  )
+}
+
 pub inline fn Spellings.with_spelling<T: Owned>(self, number: Int, f: fn([u8]) -> T) -> T {
   key = @keys[number]
   if key.is_long() { return f(@long_spelling(key)) }

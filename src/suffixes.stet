@@ -129,6 +129,8 @@ fn Sorter.sort_bucket(edit self, text: Corpus, plan: Plan, collected: Rows, numb
     spec sorted = @state.runs[run..]
     if first.missing == 0 { @state.runs[run].size += without_rows }
     start += counts[offset]
+    prove if first.missing == 0 { size_of(@state.runs[run..]) == counts[offset] }
+    prove plan.is_shared(unit) or plan.unit_counts.get(unit) == counts[offset]
     proof listed.count_in_text(
       text,
       plan,

@@ -1,6 +1,7 @@
 // Numbers the frequent words, most frequent first.
 import parallel
 import unicode
+import ./alphabet
 import ./spellings { Spellings }
 
 // A word's number. Numbers start at 1.
@@ -29,7 +30,27 @@ pub type Vocabulary {
   long: List<List<u8>>,
 }
 
+// No two words have the same rank, and the ranks are in alphabetical order.
+spec fn Vocabulary.has_alphabetical_ranks(self) -> Bool {
+  every a in 1..@labels.size {
+    every b in 1..@labels.size {
+      (label, other) = (@labels[a], @labels[b])
+      a == b
+        or label.alphabetical_rank > other.alphabetical_rank
+        or (label.alphabetical_rank < other.alphabetical_rank
+          and alphabet.may_precede(text_in(label, @long), text_in(other, @long)))
+    }
+  }
+}
+
+spec fn text_in(label: Label, long: [List<u8>]) -> [u8] {
+  if label.size <= label_size { return label.bytes[..label.size] }
+  long.get(label.bytes.load_le32(0)) else []
+}
+
 pub fn Vocabulary.text(self, word: Word) -> [u8] {
+  claim word < @labels.size and result == text_in(@labels[word], @long)
+
   size = @labels[word].size
   if size > label_size {
     @long[@labels[word].bytes.load_le32(0)]
@@ -46,6 +67,7 @@ pub fn number_words(
   min_count: Threshold,
 ) -> (Vocabulary, List<Word>) {
   require counts.size == spellings.limit()
+  claim result.0.has_alphabetical_ranks()
 
   standard = add_standard_spellings(edit spellings)
   var totals = List.filled(spellings.limit(), u32(0))
@@ -56,7 +78,7 @@ pub fn number_words(
     if totals[number] >= min_count { frequent.push(u32(number)) }
   }
 
-  sort_alphabetically(edit frequent, spellings)
+  alphabet.sort(edit frequent, spellings)
 
   // The sort is stable, so words with equal counts stay in alphabetical order.
   var ranked = parallel.filled_by(frequent.size, rank => (totals[frequent[rank]], u32(rank)))
@@ -68,27 +90,63 @@ pub fn number_words(
     word_counts.push(total)
   }
 
-  var labels = parallel.filled_by(word_counts.size, word => {
+  prove every j in 0..ranked.size {
+    every i in 0..j { ranked[i].1 != ranked[j].1 }
+  }
+
+  (labels, long) = labels_of(ranked, frequent, spellings)
+  (Vocabulary { labels, counts: word_counts, long }, standard.map(number => words[number]))
+}
+
+// `ranked` has each word's count and rank, and `frequent` the spelling that has each rank. Also
+// returns the words that are too long for their labels.
+fn labels_of(
+  ranked: [(u32, u32)],
+  frequent: [u32],
+  spellings: Spellings,
+) -> (List<Label>, List<List<u8>>) {
+  proved require every (_, rank) in ranked { rank < frequent.size }
+  claim result.0.size == ranked.size + 1
+  claim every word in 1..result.0.size {
+    rank = ranked[word - 1].1
+    result.0[word].alphabetical_rank == rank
+      and text_in(result.0[word], result.1) == spellings.spelling(frequent[rank])
+  }
+
+  var labels = parallel.filled_by(ranked.size + 1, word => {
     if word == cut { return Label {} }
     (_, rank) = ranked[word - 1]
-    spellings.with_spelling(frequent[rank], spelling => label_of(spelling, rank))
+    label_of(frequent[rank], rank, spellings)
   })
 
+  spec short = labels
   var long = List<List<u8>>()
   for word, edit label in labels {
+    invariant labels[word..] == short[word..]
+    invariant every done in 1..word {
+      labels[done].alphabetical_rank == short[done].alphabetical_rank
+        and (labels[done].size <= label_size or labels[done].bytes.load_le32(0) < long.size)
+        and text_in(labels[done], long) == spellings.spelling(frequent[ranked[done - 1].1])
+    }
+
     if label.size > label_size {
       label.bytes.store_le32(0, u32(long.size))
       long.push(spellings.with_spelling(frequent[ranked[word - 1].1], spelling => spelling.list()))
     }
   }
 
-  (Vocabulary { labels, counts: word_counts, long }, standard.map(number => words[number]))
+  (labels, long)
 }
 
-fn label_of(spelling: [u8], alphabetical_rank: u32) -> Label {
-  var label = Label { size: u8(min(spelling.size, label_size + 1)), alphabetical_rank }
-  if spelling.size <= label_size { label.bytes[..spelling.size].copy_from(spelling) }
-  label
+inline fn label_of(number: u32, alphabetical_rank: u32, spellings: Spellings) -> Label {
+  claim result.alphabetical_rank == alphabetical_rank
+  claim result.size > label_size or result.bytes[..result.size] == spellings.spelling(number)
+
+  spellings.with_spelling(number, spelling => {
+    var label = Label { size: u8(min(spelling.size, label_size + 1)), alphabetical_rank }
+    if spelling.size <= label_size { label.bytes[..spelling.size].copy_from(spelling) }
+    label
+  })
 }
 
 // Returns the number of each spelling's standard form, and adds the forms that aren't there yet.
@@ -115,73 +173,6 @@ fn add_standard_spellings(edit spellings: Spellings) -> List<u32> {
 // Lower case, with composed accents, straight apostrophes and no soft hyphens.
 fn standard_form(spelling: Str) -> Text {
   unicode.nfc(unicode.lower(spelling.replace("’", "'").replace("\u{ad}", "")))
-}
-
-// `prefix` is the first 16 bytes of the word's alphabetical key, which nearly always decide.
-data Sortable { prefix: (u64, u64), number: u32 }
-
-fn sort_alphabetically(edit numbers: List<u32>, spellings: Spellings) {
-  var entries = parallel.map(numbers, number => {
-    prefix = spellings.with_spelling(number, spelling => {
-      if spelling.is_ascii() { return prefix_of(spelling) }
-      prefix_of(alphabetical_key(text_of(spelling)).cut(' ').0)
-    })
-
-    Sortable { prefix, number }
-  })
-
-  parallel.sort_with(edit entries, (a, b) => a.prefix < b.prefix)
-
-  var start = 0
-  for end in 1..=entries.size {
-    if end < entries.size and entries[end].prefix == entries[start].prefix { continue }
-    if end - start > 1 { break_ties(edit entries[start..end], spellings) }
-    start = end
-  }
-
-  numbers = entries.map(entry => entry.number)
-}
-
-fn prefix_of(key: [u8]) -> (u64, u64) {
-  rest = key[min(8, key.size)..]
-  (
-    key.first_items(8).load_le64_padded().swap_bytes(),
-    rest.first_items(8).load_le64_padded().swap_bytes(),
-  )
-}
-
-fn break_ties(edit entries: [Sortable], spellings: Spellings) {
-  var keyed = entries.map(entry => {
-    (spellings.with_spelling(entry.number, spelling => alphabetical_key(text_of(spelling))), entry)
-  })
-
-  keyed.sort_by(each => each.0[..])
-  for at, (_, entry) in keyed { entries[at] = entry }
-}
-
-// Words are compared without their accents first, and as they're written if that's a tie.
-fn alphabetical_key(word: Str) -> Text {
-  if word.is_ascii() { return "{word} {word}" }
-
-  var key = ""
-  for c in unicode.nfd(word).chars {
-    if base_letters(c) is some(letters) { key.add(letters) } else { key.push_char(c) }
-  }
-
-  "{key} {word}"
-}
-
-// What to sort by in place of an accent, or of a letter that Unicode doesn't take apart.
-table base_letters(c: Char) -> Str? {
-  '\u{300}'..='\u{36f}' => ""
-  'æ'                   => "ae"
-  'đ' or 'ð'            => "d"
-  'ı'                   => "i"
-  'ł'                   => "l"
-  'ø'                   => "o"
-  'œ'                   => "oe"
-  'ß'                   => "ss"
-  else                  => none
 }
 
 fn text_of(spelling: [u8]) -> Str { spelling.utf8() else panic("words are split from UTF-8") }

@@ -13,7 +13,7 @@ test "words, counts and ranks are those of a plain count and sort" (seed: Int, i
 
   in_order = counts.entry_list()
     .filter(entry => entry.value >= min_count)
-    .sorted_by(entry => alphabetical_key(entry.key))
+    .sorted_by(entry => (unicode.nfd(entry.key).replace("\u{301}", ""), copy entry.key))
   expected =
     List.filled_by(in_order.size, rank => (-in_order[rank].value, rank, copy in_order[rank].key))
 
