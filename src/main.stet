@@ -10,6 +10,9 @@ import ./suffixes { Length }
 import ./vocabulary { Threshold }
 import ./words
 
+// Nothing is listed until all the input has been read.
+claim before io.with_stdout(_) inside run { reading.read returned _ }
+
 type Mebibytes = Int where 1 <= it <= 1 << 36  // The most is what a Size can hold, in bytes.
 
 // Counts the frequent phrases in UTF-8 text, from files or standard input.

@@ -17,6 +17,15 @@ pub data BadByte { file: Text, offset: Int }
 
 // Reads the files in order. A path of none is standard input.
 pub fn read(take paths: List<Path?>, line_break: LineBreak, min_count: Threshold) -> Corpus {
+  // No problem with the input is passed over.
+  claim if succeeds {
+    io.open never failed
+      and io.File.read_exact never failed
+      and io.Reader.fill never failed
+      and words.split never failed
+      and Builder.add never failed
+  }
+
   with Scanners = pool.new() {
     (builder, _) = cores.fold_stream(
       Input { paths },

@@ -45,6 +45,8 @@ pub fn Rows.new(size: Size) -> Rows { Rows { rows: List.filled(size, [0; 8]) } }
 
 // Drops the rows if the room has to change, so that two lists are never held at once.
 pub fn Rows.set_room(edit self, size: Size) {
+  claim @rows.size == size
+
   if size == @rows.size { return }
   @rows = []
   @rows = List.filled(size, [0; 8])
