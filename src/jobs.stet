@@ -20,6 +20,11 @@ pub fn divide(plan: Plan, sizes: [Size], pass: Pass, job_size: Size) -> List<Job
   claim are_in_turn(result, pass.from, pass.to)
   claim every job in result { job.has_its_share(plan) }
 
+  // A job is over the size only if it's a single bucket.
+  claim every job in result {
+    job.to == job.from + 1 or sizes[job.from..job.to].sum() <= job_size
+  }
+
   var jobs = List<Job>(), start = pass.from
   alikes = plan.buckets[pass.from..pass.to].chunks_by(common_word)
   for done, alike in alikes {

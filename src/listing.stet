@@ -23,8 +23,9 @@ pub data Settings {
 
 // Passes the listing to `print`, a piece at a time. The calls are in order, but on any core.
 pub fn write<E: Copy>(text: Corpus, settings: Settings, print: concurrent fn([u8]) fails E) {
-  // The rows are held as `passes.plan` allows for this much memory.
+  // The rows are held as `passes.plan` allows for this much memory, and jobs are small.
   claim before passes.plan(_, memory) { memory == settings.memory }
+  claim before jobs.divide(_, _, _, size) { size <= 4 * settings.bucket_size }
   claim before Rows.collect(_, _, _, from, to) {
     last passes.plan returned planned
       and last Rows.set_room(_, room) returned _
