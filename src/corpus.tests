@@ -1,4 +1,5 @@
-import ./samples { corpus_of }
+import unicode
+import ./samples { corpus_of, tricky_text }
 
 fn Corpus.all_units(self) -> List<Unit> { @parts.flat_map(part => copy part.units[..part.size]) }
 
@@ -27,11 +28,26 @@ test "the forms of a word count together toward the threshold" {
 
 test "a word is shown in its standard form" {
   expect words_of("DON’T CAFE\u{301} Straße") == "café don't straße"
+  expect words_of("IŞIK") == "işik"
 }
 
 test "accents only break ties in alphabetical order" {
   expect words_of("zoo été f ete etf e étés") == "e ete été étés etf f zoo"
   expect words_of("masta maße masse øl om ok 9 10") == "10 9 masse maße masta ok øl om"
+}
+
+test "a letter that Unicode doesn't take apart goes with its plain letters" {
+  (letter, plain) = each(
+    ("æ", "ae"),
+    ("đ", "d"),
+    ("ð", "d"),
+    ("ı", "i"),
+    ("ł", "l"),
+    ("ø", "o"),
+    ("œ", "oe"),
+    ("ß", "ss"),
+  )
+  expect words_of("{plain}n {letter}m {plain}m {plain}l") == "{plain}l {plain}m {letter}m {plain}n"
 }
 
 test "long words are in alphabetical order too" {
@@ -47,6 +63,43 @@ test "a text with too many words is refused" {
 
   builder.end_text()  // An empty file can't take it past the limit either.
   expect builder.size == 4
+}
+
+test "the limit on words leaves room for the last sentence's end" {
+  var builder = Builder { max_size: 4, min_draft_bytes: 1 }, scanner = Scanner.new(0)
+  expect builder.add(scanner.scan(copy "a b c d".bytes, :is_space)) fails TooLong {}
+}
+
+// The proofs of the counts start from what this test compares.
+test "the parts and the counts are those of the plain splitter's words" (
+  seed: Int,
+  piece_size: u8,
+  is_pruned: Bool,
+) {
+  text = tricky_text(seed)
+  min_count = 1 + Int(is_pruned)
+  var plain = words.split(text, :is_space).map(token => {
+    unicode.nfc(
+      unicode.lower(token.bytes_in(text).utf8_lossy().replace("’", "'").replace("\u{ad}", ""))
+    )
+  })
+
+  if plain.last() is some(last) and last != "" { plain.push("") }
+  expected =
+    plain.map(word => if plain.count(each => each == word) < min_count { "" } else { copy word })
+
+  numbered = corpus_of(text, min_count, piece_size)
+  (units, texts) = (numbered.all_units(), numbered.vocabulary.texts())
+  expect units.map(unit => copy texts[unit]) == expected
+  for word in 1..texts.size {
+    expect numbered.vocabulary.counts[word] == units.count(unit => unit == word)
+  }
+
+  var end = 0
+  for part in numbered.parts {
+    end += part.size
+    expect part.units[part.size..] == units[end..].first_items(5).list() + List.filled(padding, 0)
+  }
 }
 
 test "the size of a piece makes no difference, and nor does the scanner that gets it" {

@@ -36,6 +36,13 @@ test "each option" with scenarios {
   })
 }
 
+test "by default, phrases have up to six words and three continuations" with scenarios {
+  with_tool(() => {
+    expect run_command("-c 1", input: "a e. a d. a c. a b").stdout.lines()[0] == "4\ta\tb:1 c:1 d:1"
+    expect run_command("", input: "a ".repeat(11)).stdout.lines().last() == "6\ta a a a a a\t"
+  })
+}
+
 test "nothing is listed if any input can't be read" with scenarios {
   with_tool(() => {
     write_file("latin", concat(["caf", [0xe9]]))

@@ -22,6 +22,12 @@ test "words may be in any script" {
   expect shown("cafe\u{301} привет नमस्ते می\u{200c}روم") == "cafe\u{301} привет नमस्ते می\u{200c}روم"
 }
 
+test "every kind of joiner, mark and digit stays in its word" {
+  word = each("a\u{200d}b", "a\u{200c}b", "a\u{ad}b", "1\u{20e3}", "का", "٣٤")
+  expect shown("({word})") == word
+  expect shown("a{each("\u{200d}", "\u{200c}", "\u{ad}")} b") == "a b"
+}
+
 test "a sentence ends at its punctuation, even with no space after it" {
   expect shown("a. b!c? in 1999. 5 x.5") == "a | b | c | in 1999 | 5 x | 5"
   expect shown("a{each("…", "。", "！", "？", "।", "॥", "؟", "‼", "‽", "\u{2029}")}b") == "a | b"

@@ -31,6 +31,14 @@ END { for (phrase in counts) if (counts[phrase] >= 3) print counts[phrase] "\t" 
 "$PROGRAM" -c 3 in > out
 cut -f 1,2 out | sort | cmp - expected
 
+# Each phrase's continuations are the first three of its longer phrases, by count and then by name.
+tab=$(printf '\t')
+sed -n "s/ \([^ ]*\)\$/$tab\1/p" expected | sort -t "$tab" -k 2,2 -k 1,1nr -k 3,3 | awk -F '\t' '
+  $2 != phrase { if (NR > 1) print phrase "\t" shown; phrase = $2; shown = $3 ":" $1; n = 1; next }
+  ++n <= 3 { shown = shown " " $3 ":" $1 }
+  END { print phrase "\t" shown }' | sort > continuations
+awk -F '\t' '$3 != "" { print $2 "\t" $3 }' out | sort | cmp - continuations
+
 # The memory limit and the number of cores change nothing.
 "$PROGRAM" -c 3 -m 1 in | cmp - out
 STET_CORES=1 "$PROGRAM" -c 3 in | cmp - out

@@ -8,6 +8,10 @@ printf '700000\tdéjà\tvu:700000\n700000\tdéjà vu\t\n700000\tvu\t\n' > expect
 "$PROGRAM" in | cmp - expected
 cat in | "$PROGRAM" | cmp - expected
 
+# Each long file is read from its start, and --lines holds in every piece.
+printf '1400000\tdéjà\t\n1400000\tvu\t\n' > expected
+"$PROGRAM" --lines in in | cmp - expected
+
 # A bad byte's offset is from the start of the input.
 code=0
 { cat in; printf '\377'; } | "$PROGRAM" > out 2> err || code=$?

@@ -26,5 +26,11 @@ diff expected out
 expect_exit 2 "$PROGRAM" missing
 expect_text err 'no such file or folder'
 
+# A list that's cut short by a full disk doesn't pass for a whole one.
+if [ -c /dev/full ]; then
+  expect_exit 3 sh -c '"$PROGRAM" -c 1 in > /dev/full'
+  expect_text err 'the output is incomplete'
+fi
+
 expect_exit 0 "$PROGRAM" --help
 expect_text out usage
