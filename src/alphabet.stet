@@ -95,7 +95,6 @@ fn break_ties(edit entries: [Sortable], spellings: Spellings) {
   prove every (key, entry) in keyed { is_key(key, spellings.spelling(entry.number)) }
   for at, (_, entry) in keyed { entries[at] = entry }
   prove keyed.map(each => each.1) == entries
-  proof permutation_map(keyed, unsorted, each => each.1)
 }
 
 fn key_at(number: u32, spellings: Spellings) -> (List<u8>, List<u8>) {
@@ -189,11 +188,6 @@ proof fn lower_prefix_is_less(of_a: (u64, u64), a: [u8], of_b: (u64, u64), b: [u
   big_endian_order(padded(rest_a, 8), padded(rest_b, 8))
   prove padded(a, 16) == padded(a, 8) + padded(rest_a, 8)
   prove padded(b, 16) == padded(b, 8) + padded(rest_b, 8)
-  if of_a.0 == of_b.0 {
-    less_past(padded(a, 16), padded(b, 16), 8)
-  } else {
-    less_before(padded(a, 16), padded(b, 16), 8)
-  }
 
   padding_keeps_order(a, b, 16)
 }
@@ -208,6 +202,5 @@ proof fn padding_keeps_order(a: [u8], b: [u8], size: Int) {
   padding_keeps_order(rest_a, rest_b, size - 1)
   prove padded(a, size) == [a.first() else 0] + padded(rest_a, size - 1)
   prove padded(b, size) == [b.first() else 0] + padded(rest_b, size - 1)
-  if padded(a, size)[0] == padded(b, size)[0] { less_past(padded(a, size), padded(b, size), 1) }
   if a.size > 0 and b.size > 0 and a[0] == b[0] { less_past(a, b, 1) }
 }

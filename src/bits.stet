@@ -80,7 +80,6 @@ proof fn lowest_bit_is_first_below(mask: u64, end: Int) {
   if end == 0 { return }
   lowest_bit_is_first_below(mask, end - 1)
   (k, lowest, rest) = (end - 1, mask.trailing_zeros(), mask & (mask -% 1))
-  prove ((mask >> k) & 1 == 1) == (k == lowest or (rest >> k) & 1 == 1) by bits
   prove k > lowest or (rest >> k) & 1 == 0 by bits
 }
 
@@ -90,6 +89,5 @@ proof fn counts_bits(mask: u64) {
 
   lowest_bit_is_first(mask)
   if mask == 0 { return }
-  prove mask.count_ones() == 1 + (mask & (mask -% 1)).count_ones() by bits
   counts_bits(mask & (mask -% 1))
 }

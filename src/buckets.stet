@@ -79,8 +79,6 @@ pub fn Plan.new(text: Corpus, wanted_size: Size) -> Plan {
 
   var unit_counts = List<Size>()
   for word, count in text.vocabulary.counts {
-    invariant unit_counts.size < unit_count
-
     unit = codes.code_of(u32(word)).units[0]
     unit_counts.grow_to(Int(unit) + 1, 0)
     unit_counts[unit] += count
@@ -104,7 +102,6 @@ fn divide(unit_counts: [Size], size: Size) -> (List<Bucket>, List<Route>) {
 
     is_shared = range.total > size and range.to < codes.first_lead
     count = if is_shared { range.total.ceil_div(size) } else { 1 }
-    prove is_shared == (count > 1) and count >= 1
     routes.grow_to(range.to + 1, Route { first: u16(buckets.size), count: u16(count) })
     buckets.grow_by(count, Bucket { from: range.from + 1, to: range.to + 1, is_shared })
   }
@@ -124,7 +121,6 @@ fn shares_of(unit_counts: [Size]) -> List<u16> {
   var shares = List.filled(unit_count, u16.max_value()), so_far = 0
   for unit, count in unit_counts {
     invariant every lower in 0..unit { shares[lower] <= (so_far << 16) / max(total, 1) }
-    invariant are_shares(shares) and every higher in unit..unit_count { shares[higher] == 65_535 }
 
     shares[unit] = u16((so_far << 16) / max(total, 1))
     so_far += count
@@ -199,7 +195,6 @@ pub spec fn Plan.is_least_pair(self, pair: Pair, bucket: Int) -> Bool {
 pub fn Plan.least_pair(self, bucket: Size) -> Pair {
   claim @is_least_pair(result, bucket)
 
-  proof routes_stay_in_range(@router)
   if bucket == @buckets.size { return Pair { first: Unit(@unit_counts.size), second: 0 } }
 
   first = Unit(@buckets[bucket].from)
@@ -207,7 +202,6 @@ pub fn Plan.least_pair(self, bucket: Size) -> Pair {
   second = @router.shares.partition_point(
     share => route.first + ((Int(route.count) * share) >> 16) < bucket
   )
-  proof higher_next_goes_later(@router, first)
   Pair { first, second: Unit(second) }
 }
 
@@ -218,8 +212,6 @@ pub proof fn Plan.routes_every_word(self, unit: Unit, next: Unit) {
   } else {
     @router.bucket_for(unit, next) == @buckets.size
   }
-
-  routes_stay_in_range(@router)
 }
 
 // The buckets are in order of their first units, and a shared word's have no other.

@@ -16,9 +16,7 @@ pub proof fn phrase_reads_back(phrase: [Word]) {
   last = phrase.last() else return
   earlier = phrase[..phrase.size - 1]
   phrase_reads_back(earlier)
-  codes.units_are_distinct(last)
   adds_one_word(codes_of(earlier), last, units_for(last).size)
-  prove codes_of(phrase) == codes_of(earlier) + units_for(last)
 }
 
 proof fn adds_one_word(earlier: [Unit], word: Word, size: Int) {

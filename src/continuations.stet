@@ -23,9 +23,7 @@ pub inline fn Likeliest.find(edit self, found: [Phrase], vocabulary: Vocabulary)
   @best.clear()
   var at = 1
   while at < found[0].family {
-    invariant 1 <= at <= found[0].family
     invariant at == found[0].family or found[at].length == found[0].length + 1
-    invariant @best == continuations_in(found[..at], found[0].length + 1, vocabulary)
 
     word = found[at].last_word
     alphabetical_rank = vocabulary.labels[word].alphabetical_rank
@@ -144,10 +142,6 @@ proof fn first_are_likeliest(moved: [Continuation], offered: [Continuation], lim
   size = min(limit, moved.size)
   prove every bar: Continuation {
     count_above(moved[..size], bar) == min(limit, count_above(offered, bar))
-  } by {
-    prove count_above(offered, bar)
-      == count_above(moved[..size], bar) + count_above(moved[size..], bar)
-    prove count_above(moved[..size], bar) == limit or count_above(moved[size..], bar) == 0
   }
 }
 

@@ -76,7 +76,6 @@ pub proof fn lists_what_is_frequent(query: Query, start: [Unit], below: Int, phr
   next = start + [Unit(below - 1)]
   lists_what_is_frequent(query, start, below - 1, phrase)
   lists_what_is_frequent(query, next, unit_count, phrase)
-  if next.is_prefix_of(phrase) { prefix_is_as_frequent(query.suffixes, next, phrase) }
 }
 
 // No phrase is there twice.
@@ -108,11 +107,6 @@ proof fn has_more_words(start: [Unit], phrase: [Unit]) {
   if phrase.size > start.size { has_more_words(start, phrase[..phrase.size - 1]) }
 }
 
-proof fn prefix_is_as_frequent(suffixes: [List<Unit>], prefix: [Unit], phrase: [Unit]) {
-  require prefix.is_prefix_of(phrase)
-  claim occurrences(suffixes, prefix) >= occurrences(suffixes, phrase)
-}
-
 // Each phrase has `base` and more, and shares all but its last word with the phrase before it.
 pub spec fn follow_on(phrases: [List<Unit>], base: [Int]) -> Bool {
   every at, phrase in phrases {
@@ -134,7 +128,6 @@ pub proof fn longer_phrases_follow_on(query: Query, start: [Unit], below: Int) {
   next = start + [Unit(below - 1)]
   longer_phrases_follow_on(query, start, below - 1)
   longer_phrases_follow_on(query, next, unit_count)
-  family_follows_on(start, Unit(below - 1), longer_phrases(query, next, unit_count))
   joined_follow_on(
     longer_phrases(query, start, below - 1),
     phrases_from(query, next),
@@ -147,7 +140,7 @@ pub proof fn family_follows_on(start: [Unit], unit: Unit, longer: [List<Unit>]) 
   claim follow_on(own_phrase(start + [unit]) + longer, words_of(start))
 }
 
-pub proof fn joined_follow_on(a: [List<Unit>], b: [List<Unit>], base: [Int]) {
+proof fn joined_follow_on(a: [List<Unit>], b: [List<Unit>], base: [Int]) {
   require follow_on(a, base), follow_on(b, base)
   claim follow_on(a + b, base)
 }
@@ -170,16 +163,6 @@ pub proof fn totals_of_joined(a: [Run], b: [Run]) {
   claim every at in 0..a.size {
     if b.is_empty() or b[0].length <= a[at].length { total_at(a + b, at) == total_at(a, at) }
   }
-
-  prove every at in 0..b.size { total_at(a + b, a.size + at) == total_at(b, at) } by {
-    prove next_of(a + b, a.size + at + 1, b[at].length) == a.size + next_of(b, at + 1, b[at].length)
-  }
-
-  prove every at in 0..a.size {
-    if b.is_empty() or b[0].length <= a[at].length { total_at(a + b, at) == total_at(a, at) }
-  } by {
-    prove next_of(a + b, at + 1, a[at].length) == next_of(a, at + 1, a[at].length)
-  }
 }
 
 // Adds the runs of one more frequent unit.
@@ -196,9 +179,7 @@ pub proof fn count_next_unit(
   require are_counted(added, phrases_from(query, start + [unit]), query.suffixes)
   claim are_counted(earlier + added, longer_phrases(query, start, unit + 1), query.suffixes)
 
-  longer_phrases_follow_on(query, start, unit)
   longer_phrases_follow_on(query, start + [unit], unit_count)
-  family_follows_on(start, unit, longer_phrases(query, start + [unit], unit_count))
   count_joined(
     earlier,
     longer_phrases(query, start, unit),
@@ -232,6 +213,4 @@ pub proof fn count_own_phrase(query: Query, start: [Unit], own: Run, longer: [Ru
   claim are_counted([own] + longer, phrases_from(query, start), query.suffixes)
 
   longer_phrases_follow_on(query, start, unit_count)
-  totals_of_joined([own], longer)
-  prove next_of([own] + longer, 1, own.length) == 1 + longer.size
 }

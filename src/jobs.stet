@@ -29,15 +29,12 @@ pub fn divide(plan: Plan, sizes: [Size], pass: Pass, job_size: Size) -> List<Job
   alikes = plan.buckets[pass.from..pass.to].chunks_by(common_word)
   for done, alike in alikes {
     invariant start == pass.from + alikes[..done].sum(each => each.size)
-    invariant are_in_turn(jobs, pass.from, start)
-    invariant every job in jobs { job.has_its_share(plan) }
 
     proof piece_is_in_place(alikes, done)
     prove alike == plan.buckets[start..start + alike.size]
     divided = ranges.divide(sizes[start..start + alike.size], job_size)
     for at, range in divided {
       invariant are_in_turn(jobs, pass.from, start + if at == 0 { 0 } else { divided[at - 1].to })
-      invariant every job in jobs { job.has_its_share(plan) }
 
       (from, to) = (start + range.from, start + range.to)
       jobs.push(Job { from, to, share: share_of(plan, sizes, from, to) })
@@ -82,8 +79,6 @@ pub proof fn bounds_later_counts(job: Job, parts: [Part], plan: Plan, phrase: [U
 
   if job.share is some(share) and share.word == phrase[0] {
     prove plan.buckets[job.from].is_shared and plan.buckets[job.from].from == share.word
-    plan.routes_every_word(phrase[0], phrase[1])
-    plan.buckets_are_in_order()
     listed.count_fits_bucket(parts, plan, phrase)
   }
 }

@@ -100,18 +100,6 @@ pub spec fn are_found(found: [Phrase], expected: [List<Unit>], parts: [Part], pl
   }
 }
 
-pub proof fn have_their_words(found: [Phrase], expected: [List<Unit>], end: Int) {
-  require 0 <= end <= found.size == expected.size, follow_on(expected, [])
-  require every at, phrase in expected {
-    found[at].length == words_of(phrase).size and found[at].last_word == read(phrase).word
-  }
-
-  decreases end
-  claim every at in 0..end { words_at(found, at) == words_of(expected[at]) }
-
-  if end > 0 { have_their_words(found, expected, end - 1) }
-}
-
 // Each frequent phrase of several units is listed once, by its own bucket, and no other is.
 pub proof fn lists_each_frequent_phrase(
   text: Corpus,
@@ -133,7 +121,6 @@ pub proof fn lists_each_frequent_phrase(
   bucket = plan.buckets[to - 1]
   units_list_each_once(query_for(text, plan, to - 1, max_length), bucket.from, bucket.to, phrase)
   bucket_has_occurrences(text.parts, plan.router, to - 1, phrase)
-  plan.routes_every_word(phrase[0], phrase[1])
 }
 
 // A word of one unit is listed once, by its own bucket, unless it's shared among several.
@@ -154,7 +141,6 @@ pub proof fn lists_each_short_word(
   lists_each_short_word(text, plan, from, to - 1, max_length, unit)
   bucket = plan.buckets[to - 1]
   units_list_each_once(query_for(text, plan, to - 1, max_length), bucket.from, bucket.to, [unit])
-  plan.routes_every_word(unit, 0)
 }
 
 proof fn units_list_each_once(query: Query, from: Int, to: Int, phrase: [Unit]) {
@@ -215,7 +201,6 @@ pub proof fn count_fits_bucket(parts: [Part], plan: Plan, phrase: [Unit]) {
   claim count_in(parts, phrase) <= plan.size_of(plan.router.bucket_for(phrase[0], phrase[1]))
 
   bucket = plan.router.bucket_for(phrase[0], phrase[1])
-  plan.routes_every_word(phrase[0], phrase[1])
   bucket_has_occurrences(parts, plan.router, bucket, phrase)
   size_counts_suffixes(parts, plan.starts, plan.router, plan.buckets.size, bucket)
 }
@@ -254,7 +239,6 @@ pub proof fn join_runs(
   claim are_runs_of(a + b, of_a + of_b, parts, plan)
 
   frequent.totals_of_joined(a, b)
-  frequent.joined_follow_on(of_a, of_b, [])
 }
 
 // Takes the runs of one first unit from the counts in its bucket to those in the text. They're

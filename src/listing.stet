@@ -112,13 +112,7 @@ fn phrases_of(
     (edit sorter) => sorter.sort(text, plan, collected, job.from, job.to, max_length),
   )
 
-  found = phrases.count(runs)
-  proof listed.have_their_words(
-    found,
-    phrases_in(text, plan, job.from, job.to, max_length),
-    found.size,
-  )
-  found
+  phrases.count(runs)
 }
 
 // Puts the lines in order. `early` has the jobs that finished before the one at `next_bucket`. A

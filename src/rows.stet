@@ -85,17 +85,9 @@ pub fn Rows.collect(edit self, text: Corpus, plan: Plan, from: Size, to: Size) {
   claim @has_buckets(text.parts, plan, from, to)
 
   var bounds: List<Int> = [0]
-  for index, starts in plan.starts {
-    invariant bounds.size == index + 1
-    invariant every done in 0..index {
-      bounds[done + 1] == bounds[done] + plan.starts[done][to] - plan.starts[done][from]
-    }
-
-    bounds.push(bounds[index] + (starts[to] - starts[from]))
-  }
+  for index, starts in plan.starts { bounds.push(bounds[index] + (starts[to] - starts[from])) }
 
   (low, high) = (plan.least_pair(from), plan.least_pair(to))
-  proof pairs_select_buckets(plan, low, high, from, to)
   first_bucket: ProofOnly<Size> = proof_only(from)
   parallel.parts(edit @rows, bounds, (index, edit rows) => {
     invariant every done in 0..index {
@@ -169,7 +161,6 @@ simd fn distribute(
 
       proof layout.places_differ(part, start + offset)
       rows[targets[at]] = row_at(part.units, u32(start + offset))
-      prove layout.is_written(rows, start + offset + 1)
     }
   }
 
@@ -194,9 +185,6 @@ simd fn find_between(
   (above_low, above_high) = (low.first + 1, high.first + 1)
   var count: Size = 0
   for start in 0..size by 64 {
-    invariant count <= offsets.size
-    invariant lists_between(offsets[..count], units, min(start, size), low, high)
-
     units.prefetch(start + 2 * stretch)
     units.prefetch(start + 2 * stretch + 32)
     row = units[start..start + 65]
@@ -208,6 +196,8 @@ simd fn find_between(
     })
 
     if size - start < 64 { found &= (u64(1) << (size - start)) - 1 }
+
+    // The proof doesn't need this, but it's what the compares above work out.
     prove every k in 0..64 {
       ((found >> k) & 1 == 1) == (start + k < size and is_between(units, start + k, low, high))
     }

@@ -44,7 +44,6 @@ pub fn Sorter.sort(
 
   (@state.min_count, @state.max_length, @state.runs) = (text.min_count, max_length, [])
   for bucket in from..to {
-    invariant @state.min_count == text.min_count and @state.max_length == max_length
     invariant are_runs_of(
       @state.runs,
       phrases_in(text, plan, from, bucket, max_length),
@@ -110,7 +109,8 @@ fn Sorter.sort_bucket(edit self, text: Corpus, plan: Plan, collected: Rows, numb
       plan,
     )
 
-    // The rest of a word's suffixes end right after it, and have no rows.
+    // The rest of a word's suffixes end right after it, and have no rows. This panics if there are
+    // more rows than the word's count, which is how the proof knows that none was written over.
     without_rows = u32(start + counts[offset] - end)
     (unit, run) = (Unit(bucket.from + offset), @state.runs.size)
     first = Partial {}.then(unit)
@@ -194,7 +194,6 @@ inline fn gather(
 
     following = collected.in_part(plan, number, min(part + 1, parts.size - 1))
     added = collected.in_part(plan, number, part)
-    spec (earlier, earlier_ends) = (rows, places)
     group_by_first_unit(
       added,
       following,
@@ -335,12 +334,6 @@ simd fn State.split(
 
   if count == 1 {
     unit = Unit(@found[0])
-    prove every other: u32 {
-      (other == unit) == (other != cut and tally_of(all, column, other) >= @min_count)
-    } by {
-      prove @found[..count].count_of(other) == Int(other == unit)
-    }
-
     size = keep_only(unit, column, edit rows, edit tallies)
     proof next_group(parts, all, column, group, unit, rows[..size])
     longer = @sort_group(
@@ -385,7 +378,6 @@ simd fn State.split(
     }
 
     invariant @is_ready(group.query) and (old @runs).is_prefix_of(@runs)
-    invariant longer == size_of(@runs[first_run..])
     invariant are_counted(
       @runs[first_run..],
       longer_phrases(group.query, group.start, order.get(done) else unit_count),
@@ -436,10 +428,7 @@ inline fn add_up(units: [u32], edit tallies: [u32]) {
   claim has_ends(units, old tallies, tallies)
 
   var total: u32 = 0
-  for at, unit in units {
-    invariant total == end_of(units[..at], old tallies)
-      and has_ends(units[..at], old tallies, tallies)
-
+  for unit in units {
     total += tallies[unit]
     tallies[unit] = total
   }
@@ -463,10 +452,6 @@ inline fn find_frequent(
   var count: Size = 0
   for at, row in rows {
     invariant every each in 0..unit_count { tallies[each] == tally_of(rows[..at], column, each) }
-    invariant every done in 0..at {
-      ranks[done] == tally_of(rows[..done + 1], column, rows[done][column])
-    }
-
     invariant count <= found.size and lists_frequent(found[..count], rows[..at], column, min_count)
 
     unit = row[column]
@@ -526,6 +511,7 @@ inline fn keep_only(unit: Unit, column: Int, edit rows: [Row], edit tallies: [u3
 
   var kept: Size = 0
   for at in 0..rows.size {
+    // The proof doesn't need this, but it's why a row that isn't kept can be copied anyway.
     invariant kept <= at and rows[..kept] == having((old rows)[..at], column, unit)
     invariant rows[at..] == (old rows)[at..]
     invariant every each in 0..unit_count {

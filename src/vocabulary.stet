@@ -90,10 +90,6 @@ pub fn number_words(
     word_counts.push(total)
   }
 
-  prove every j in 0..ranked.size {
-    every i in 0..j { ranked[i].1 != ranked[j].1 }
-  }
-
   (labels, long) = labels_of(ranked, frequent, spellings)
   (Vocabulary { labels, counts: word_counts, long }, standard.map(number => words[number]))
 }
@@ -119,16 +115,8 @@ fn labels_of(
     label_of(frequent[rank], rank, spellings)
   })
 
-  spec short = labels
   var long = List<List<u8>>()
   for word, edit label in labels {
-    invariant labels[word..] == short[word..]
-    invariant every done in 1..word {
-      labels[done].alphabetical_rank == short[done].alphabetical_rank
-        and (labels[done].size <= label_size or labels[done].bytes.load_le32(0) < long.size)
-        and text_in(labels[done], long) == spellings.spelling(frequent[ranked[done - 1].1])
-    }
-
     if label.size > label_size {
       label.bytes.store_le32(0, u32(long.size))
       long.push(spellings.with_spelling(frequent[ranked[word - 1].1], spelling => spelling.list()))

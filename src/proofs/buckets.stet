@@ -33,21 +33,3 @@ spec fn are_shares(shares: [u16]) -> Bool {
     every lower in 0..higher { shares[lower] <= shares[higher] }
   }
 }
-
-proof fn routes_stay_in_range(router: Router) {
-  claim every unit: Unit {
-    every next: Unit {
-      route = router.routes[unit]
-      route.first <= router.bucket_for(unit, next) < route.first + max(route.count, 1)
-    }
-  }
-}
-
-proof fn higher_next_goes_later(router: Router, unit: Unit) {
-  require are_shares(router.shares)
-  claim every higher in 0..unit_count {
-    every lower in 0..higher {
-      router.bucket_for(unit, Unit(lower)) <= router.bucket_for(unit, Unit(higher))
-    }
-  }
-}

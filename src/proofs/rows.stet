@@ -55,20 +55,6 @@ spec fn select_buckets(low: Pair, high: Pair, router: Router, from: Int, to: Int
   }
 }
 
-proof fn pairs_select_buckets(plan: Plan, low: Pair, high: Pair, from: Int, to: Int) {
-  require plan.is_least_pair(low, from), plan.is_least_pair(high, to), to <= plan.buckets.size
-  claim select_buckets(low, high, plan.router, from, to)
-
-  prove every unit: Unit {
-    every next: Unit {
-      (low.is_at_most(unit, next) and not high.is_at_most(unit, next))
-        == (from <= plan.router.bucket_for(unit, next) < to)
-    }
-  } by {
-    plan.routes_every_word(unit, next)
-  }
-}
-
 // Each bucket's rows fit before the next bucket's first place.
 spec fn leave_room(firsts: [u32], part: Part, router: Router, from: Size) -> Bool {
   every later in from..firsts.size {
@@ -141,14 +127,6 @@ proof fn Layout.has_gaps(
   claim every index, offset in found {
     @has(start + offset)
       and every at in start + offset + 1..start + (found.get(index + 1) else size) { not @has(at) }
-  }
-
-  prove every at in start..start + size {
-    if @has(at) {
-      any offset in found { start + offset == at }
-    }
-  } by {
-    prove is_between(units, at - start, low, high)
   }
 }
 

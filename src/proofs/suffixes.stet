@@ -166,35 +166,9 @@ proof fn next_group(
   claim is_group(parts, next, column + 1, group.then(unit))
 
   (start, suffixes) = (group.start + [unit], group.query.suffixes)
-  kept = having(rows, column, unit)
-  same_starting_with(
-    suffixes_of(parts, rows, column, group.start),
-    starting_with(suffixes, group.start),
-    start,
-  )
 
   suffixes_going_on(suffixes, group.start, unit)
   rows_going_on(parts, rows, column, group.start, unit)
-  same_suffixes_of(parts, next, kept, column + 1, start)
-  permutation_transitive(
-    suffixes_of(parts, next, column + 1, start),
-    suffixes_of(parts, kept, column + 1, start),
-    starting_with(suffixes, start),
-  )
-}
-
-proof fn same_starting_with(a: [List<Unit>], b: [List<Unit>], start: [Unit]) {
-  require is_permutation(a, b)
-  claim is_permutation(starting_with(a, start), starting_with(b, start))
-
-  permutation_filter(a, b, suffix => start.is_prefix_of(suffix))
-}
-
-proof fn same_suffixes_of(parts: [Part], a: [Row], b: [Row], column: Int, start: [Unit]) {
-  require is_permutation(a, b), 1 <= column <= last_column + 1
-  claim is_permutation(suffixes_of(parts, a, column, start), suffixes_of(parts, b, column, start))
-
-  permutation_map(a, b, row => start + suffix_of(parts, row, column))
 }
 
 proof fn suffixes_going_on(suffixes: [List<Unit>], start: [Unit], unit: Unit) {
@@ -235,8 +209,6 @@ proof fn sorted_frequent(found: [u32], units: [u32], rows: [Row], column: Int, m
   prove lists_frequent(units, rows, column, min_count)
   prove every j in 0..units.size {
     every i in 0..j { units[i] < units[j] }
-  } by {
-    prove units.count_of(units[j]) <= 1
   }
 }
 
@@ -258,10 +230,6 @@ proof fn ends_are_apart(
   prove every at in 0..units.size {
     ends[units[at]] == end_of(units[..at], sizes) + tally_of(rows, column, units[at])
       and ends[units[at]] <= end_of(units, sizes)
-  }
-
-  prove every j in 0..units.size {
-    every i in 0..j { ends[units[i]] <= end_of(units[..j], sizes) }
   }
 
   prove every unit, end in ends {
