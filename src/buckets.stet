@@ -73,12 +73,25 @@ pub spec fn are_starts(starts: [u32], part: Part, router: Router, bucket_count: 
   }
 }
 
+pub spec fn has_words(unit_counts: [Size], word_counts: [u32]) -> Bool {
+  word_counts.size <= 1 << 32 and every word, count in word_counts {
+    unit = codes.units_for(u32(word))[0]
+    unit < unit_counts.size and (word >= codes.first_lead or unit_counts[unit] == count)
+  }
+}
+
 // Each bucket gets about `wanted_size` suffixes.
 pub fn Plan.new(text: Corpus, wanted_size: Size) -> Plan {
   claim result.is_for(text.parts)
 
+  // Every word has a bucket, and one of a single unit has the vocabulary's count.
+  claim has_words(result.unit_counts, text.vocabulary.counts)
+
   var unit_counts = List<Size>()
   for word, count in text.vocabulary.counts {
+    invariant has_words(unit_counts, text.vocabulary.counts[..word])
+    invariant word >= codes.first_lead or unit_counts.size == word
+
     unit = codes.code_of(u32(word)).units[0]
     unit_counts.grow_to(Int(unit) + 1, 0)
     unit_counts[unit] += count

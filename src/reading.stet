@@ -20,6 +20,8 @@ pub fn read(take paths: List<Path?>, line_break: LineBreak, min_count: Threshold
   // No problem with the input is passed over.
   claim if succeeds {
     io.open never failed
+      and io.open_stdin never failed
+      and io.File.stat never failed
       and io.File.read_exact never failed
       and io.Reader.fill never failed
       and words.split never failed

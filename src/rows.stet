@@ -82,7 +82,7 @@ pub spec fn Rows.has_buckets(self, parts: [Part], plan: Plan, from: Int, to: Int
 // Replaces the rows with those in the buckets `from..to`.
 pub fn Rows.collect(edit self, text: Corpus, plan: Plan, from: Size, to: Size) {
   proved require plan.is_for(text.parts), from <= to <= plan.buckets.size
-  claim @has_buckets(text.parts, plan, from, to)
+  claim @has_buckets(text.parts, plan, from, to), @rows.size == old @rows.size
 
   var bounds: List<Int> = [0]
   for index, starts in plan.starts { bounds.push(bounds[index] + (starts[to] - starts[from])) }
