@@ -10,8 +10,8 @@
   "ss", and otherwise letters are in Unicode's order. A Swede would put "ä" after "z".
 - **What has to fit in memory?** The ranges of first words limit the memory for sorting and counting.
   The numbered text and the vocabulary stay in memory throughout. A common first word may be split
-  between ranges by its second words, but one pair of words never is, even if it needs more than
-  `--memory` by itself.
+  between ranges by its second words, but a bucket never is, even if it needs more than `--memory` by
+  itself. All the places of one pair of words are in one bucket, which other pairs may share.
 
 ## Rules that must always hold
 1. Every phrase that meets the threshold is listed, once, and no other phrase is.
@@ -21,6 +21,8 @@
 5. A phrase's continuations are its most frequent ones, by count, with ties in alphabetical order.
 6. The list is the same whatever the memory limit and the number of cores.
 7. If any input can't be read, nothing is listed, so a partial count never passes for a whole one.
+8. A pass's rows, and the space to sort its large buckets, fit in `--memory`, unless the pass is a
+   single bucket.
 
 ## Other rules
 - An apostrophe, a hyphen, a soft hyphen or a zero-width joiner or non-joiner is part of a word only

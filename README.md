@@ -41,17 +41,21 @@ details.
 | Step | In src/ |
 |-|-|
 | Split the text on all cores, and number and count its spellings | reading, chunks, words, spellings, blocks |
-| Number the words by frequency, and cut the text at rare ones | vocabulary, corpus, codes |
-| Divide the first words into buckets, and into ranges that fit in memory | buckets, ranges, listing |
+| Number the words by frequency, and cut the text at rare ones | vocabulary, alphabet, corpus, codes |
+| Divide the first words into buckets, and into ranges that fit in memory | buckets, passes, jobs, ranges |
 | Collect a range's positions, with the words that follow each | rows |
-| Radix sort each bucket by those words | suffixes |
+| Radix sort each bucket by those words | suffixes, runs |
 | Scan it once, reading the totals off a stack | phrases |
 | Rank the continuations, and write the lines | continuations, lines, listing |
 
 On top of `--memory`, the text takes about 2.5 bytes a word, and while it's being read each distinct
-spelling takes about 80 bytes on each core. Two things can go over `--memory`. The places where one
-pair of words occurs are all sorted at once, in up to 52 bytes each. And a common word's lines wait
-in memory until its likeliest continuations are known, which takes longer with a large `--top`.
+spelling takes about 80 bytes on each core. Each core also has a few MB for its job, and more with
+`-c 1`. Two things can go over `--memory`:
+- A bucket is sorted all at once, in 52 bytes for each of its places. Most have about 32,768, but
+  all the places of one pair of words are in one bucket. Its lines are also made all at once, which
+  with `-c 1` can take 150 bytes more for each place.
+- Lines wait in memory for an earlier bucket to finish, or until a common word's likeliest
+  continuations are known, which takes longer with a large `--top`.
 
 These times are on four shared cores, and vary by a fifth from run to run. The list went to a file,
 or to a pipe in the last two rows. bench/load.stet makes the text, which has about a million
@@ -62,26 +66,55 @@ spellings.
 
 | Words | Options | Lines listed | Time | Peak memory |
 |-|-|-|-|-|
-| 300 million (2.2 GB) | | 8.4 million | 3.9 s | 1.6 GiB |
-| 300 million | `-c 2 -m 256` | 31 million | 5.0 s | 1.2 GiB |
+| 300 million (2.2 GB) | | 8.4 million | 3.9 s | 1.5 GiB |
+| 300 million | `-c 2 -m 256` | 31 million | 5.0 s | 1.1 GiB |
 | 300 million | `-m 64` | 8.4 million | 5.9 s | 1.0 GiB |
 | 300 million | `-c 1` | 828 million | 29 s | 2.3 GiB |
-| 1 billion, with some files repeated | | 33 million | 12 s | 3.8 GiB |
+| 1 billion, with some files repeated | | 33 million | 12 s | 3.6 GiB |
 
 ## What's proved, and what's tested
+The proofs start from the numbered text, once it has been read and cut at sentence ends and rare
+words. They end at each job's list of phrases, before it's turned into lines. They cover the runs
+that finish: nothing proves that the program can't panic.
+
 **Proved:**
-- Of the continuations that were found, the likeliest are kept, by count and then by alphabetical
-  rank. Finding them, giving words their ranks and printing them are only tested, and so is deciding
-  that a common word's remaining buckets can't hold a likelier one.
-- The division into ranges puts each bucket in exactly one. A range's estimated memory is over the
-  limit only if it's a single bucket. Filling the buckets is only tested, and the estimate itself
-  was only measured by hand.
+- **Phrases of two or more words.** Each one that meets the threshold and is within `--max-words` is
+  found exactly once, with its exact count, and no other is. None goes past a cut. That holds
+  however the work is divided into buckets, passes and jobs, and covers the routing, the collecting,
+  the radix sort and the stack scan. Single words have the vocabulary's counts, which are only
+  tested.
+- **Prefixes.** In a job's list, no phrase has a higher count than any of its prefixes. A word
+  that's common enough to fill several buckets is printed with the vocabulary's count, which is only
+  tested.
+- **Word codes.** They read back as their words and sort as their numbers do, and counting a
+  phrase's codes comes to the same as counting its words. Writing the text in those codes is only
+  tested.
+- **Continuations.** All of a phrase's are found in its job's list, and the likeliest are kept, by
+  count and then by alphabetical rank. For a common word, merging the jobs' likeliest loses none,
+  and the test for stopping early passes only if no later bucket could hold a likelier one. Passing
+  each job's result to that merge and that test is only tested.
+- **Alphabetical ranks.** They order the words by their letters without accents, and then as they're
+  written. Taking the accents off is only tested.
+- **Memory.** `--memory` is taken in MiB. A pass's rows, and the space to sort its large buckets,
+  are planned to fit in seven eighths of it, unless the pass is a single bucket. The list of rows
+  has the planned size. The plan leaves out a bucket that takes less than 1/32 of the memory to
+  sort, though each core may have one. The bytes that it allows for each row, and the program's real
+  peak, were only measured by hand.
+- **Bad input.** Nothing is listed until all the input has been read, and no error from opening,
+  reading or splitting it is passed over. Noticing a bad byte, or a file that shrinks, is only
+  tested.
 
-**Only tested:** that every frequent phrase is listed with its exact count, that none crosses a
-sentence end, that none has a higher count than its prefix, and that the memory limit and the number
-of cores change nothing. The whole listing is compared with a plain model's on generated texts and
-some real prose, and the built program's counts with awk's on a million words. The fast splitter and
-the vocabulary are compared with plain ones on generated text. The rules for words, sentences and
-the alphabet, and the exits for bad input, are tested by examples.
+The claim that joins the first two is on `phrases_of` in src/listing.stet. Its terms, and the lemmas
+that say what they come to, are in src/frequent.stet, src/listed.stet and src/coded.stet.
 
-**Checked at run time:** the indexes and sums that the compiler can't prove safe.
+**Only tested:**
+- Reading: where words and sentences end, counting and numbering the words, and cutting at the rare
+  ones. The numbered text and the vocabulary are compared with plain versions on generated text, and
+  the rules for words, sentences and letters are tested by examples.
+- Writing: that every job is run, and that its lines are formatted rightly and printed in order on
+  any number of cores. The whole listing is compared with a plain model's on generated texts and
+  some real prose, and the built program's counts and continuations with awk's on a million words.
+- The other options, the exit codes, and that no more memory is taken than eight passes need.
+
+**Checked at run time:** the indexes and sums that the compiler can't prove safe. One of those stops
+the sort if a word has more places in a bucket than the vocabulary's count allows for.
