@@ -104,8 +104,8 @@ that finish: nothing proves that the program can't panic.
   reading or splitting it is passed over. Noticing a bad byte, or a file that shrinks, is only
   tested.
 
-The claim that joins the first two is on `phrases_of` in src/listing.stet. Its terms, and the lemmas
-that say what they come to, are in src/frequent.stet, src/listed.stet and src/coded.stet.
+The first of these is claimed on `phrases_of` in src/listing.stet. Its terms, and the lemmas that
+say what they come to, are in src/frequent.stet, src/listed.stet and src/coded.stet.
 
 **Only tested:**
 - Reading: where words and sentences end, counting and numbering the words, and cutting at the rare
