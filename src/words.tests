@@ -34,6 +34,15 @@ test "a sentence ends at its punctuation, even with no space after it" {
   expect shown("a{each("、", "\u{3003}", "※", "‾", "¿")}b") == "a b"
 }
 
+test "a sentence ends at the stops and ellipses that Unicode's own list leaves out" {
+  expect shown("Τι\u{37e} Ναι") == "Τι | Ναι"
+  expect shown("ཡིན། ང") == "ཡིན | ང"
+  expect shown("我⋯⋯你") == "我 | | 你"
+  expect shown("a{each("༈", "༎", "༒", "๚", "๛", "᠁", "⳾", "‥", "︙", "︰", "\u{11c71}")}b")
+    == "a | b"
+  expect shown("a{each("་", "༌", "༓", "⋮")}b") == "a b"
+}
+
 test "a blank line ends a sentence, and a line break does if asked" {
   expect shown("a\nb\r\nc\n") == "a b c"
   expect shown("a\n\nb\r\n \t\r\nc") == "a | b | c"
