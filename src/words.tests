@@ -43,6 +43,18 @@ test "a sentence ends at the stops and ellipses that Unicode's own list leaves o
   expect shown("a{each("་", "༌", "༓", "⋮")}b") == "a b"
 }
 
+test "every character that's another form of a sentence's end is one too" {
+  var missed = List<Text>()
+  for code in 0..=0x10ffff {
+    c = Char.of(u32(code)) else continue
+    if not unicode.is_punctuation_or_symbol(c) { continue }
+    is_end = unicode.nfkc("{c}").chars.all(plain => shown("a{plain}b") == "a | b")
+    if is_end and shown("a{c}b") != "a | b" { missed.push("{c}") }
+  }
+
+  expect missed == []
+}
+
 test "a blank line ends a sentence, and a line break does if asked" {
   expect shown("a\nb\r\nc\n") == "a b c"
   expect shown("a\n\nb\r\n \t\r\nc") == "a | b | c"
