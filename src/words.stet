@@ -95,7 +95,21 @@ fn is_terminal(c: Char) -> Bool {
 
   // The list has the first and the last character of each range, in order.
   at = sentence_terminals.partition_point(bound => bound < Int(c))
-  at % 2 == 1 or sentence_terminals.get(at) == Int(c) or c is '…' | '\u{2029}'
+  at % 2 == 1 or sentence_terminals.get(at) == Int(c) or is_other_terminal(c)
+}
+
+// The sentence ends that Unicode's list leaves out.
+table is_other_terminal(c: Char) -> Bool {
+  '…' or '‥' or '⋯'          => true  // Ellipses
+  '︙' or '︰' or '\u{1801}' => true  // Ellipses in vertical text
+  '\u{37e}'                  => true  // The Greek question mark, which looks like a semicolon
+  '\u{e5a}' or '\u{e5b}'     => true  // Thai
+  '\u{f08}'                  => true  // Tibetan
+  '\u{f0d}'..='\u{f12}'      => true  // Tibetan
+  '\u{2029}'                 => true  // The paragraph separator
+  '\u{2cfe}'                 => true  // Coptic
+  '\u{11c71}'                => true  // Marchen
+  else                       => false
 }
 
 fn line_ends_sentence(following: [u8], line_break: LineBreak) -> Bool {
