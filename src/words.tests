@@ -28,6 +28,12 @@ test "every kind of joiner, mark and digit stays in its word" {
   expect shown("a{each("\u{200d}", "\u{200c}", "\u{ad}")} b") == "a b"
 }
 
+test "a joiner stays in its word before a mark or another joiner" {
+  word =
+    each("র\u{200d}\u{09cd}যাব", "می\u{200c}\u{200c}روم", "well-\u{ad}known", "co\u{ad}\u{ad}op")
+  expect shown("({word})") == word
+}
+
 test "a sentence ends at its punctuation, even with no space after it" {
   expect shown("a. b!c? in 1999. 5 x.5") == "a | b | c | in 1999 | 5 x | 5"
   expect shown("a{each("…", "。", "！", "？", "।", "॥", "؟", "‼", "‽", "\u{2029}")}b") == "a | b"
