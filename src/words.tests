@@ -91,6 +91,32 @@ table Part   | text: Str {
   line       | "\n"
 }
 
+table Visible | text: Str {
+  letter      | "a"
+  bengali     | "র"
+  mark        | "\u{9cd}"
+  apostrophe  | "’"
+  hyphen      | "-"
+  space       | " "
+  end         | "!"
+}
+
+table Invisible | text: Str {
+  soft_hyphen   | "\u{ad}"
+  non_joiner    | "\u{200c}"
+  joiner        | "\u{200d}"
+}
+
+test "characters that can't be seen never change the words that can" (
+  parts: List<(Visible, List<Invisible>)>,
+) {
+  plain = parts.map(((seen, _)) => seen.text).join("")
+  text = parts.map(((seen, unseen)) => seen.text + unseen.map(part => part.text).join("")).join("")
+  var tokens = shown(text)
+  for unseen in Invisible.all { tokens = tokens.replace(unseen.text, "") }
+  expect tokens == shown(plain)
+}
+
 test "a text has the same tokens wherever it may be divided" (
   parts: List<Part>,
   line_break: LineBreak,
