@@ -60,10 +60,24 @@ inline fn word_end(text: [u8], start: Int) -> Int {
     at = text.skip(at, ascii_word)
     if at == text.size or text[at] == ' ' { return at }
 
-    (c, size) = char_at(text, at)
-    if not (starts_word(c) or is_mark(c) or joins(text[at - 1], c, text[at + size..])) { return at }
+    visible = skip_invisible(text, at)
+    if visible == text.size { return at }
+
+    (c, size) = char_at(text, visible)
+    end = visible + size
+    if not (starts_word(c) or is_mark(c) or joins(text[visible - 1], c, text[end..])) { return at }
+    at = end
+  }
+}
+
+// Soft hyphens and zero-width joiners and non-joiners are in a word if it goes on after them.
+inline fn skip_invisible(text: [u8], from: Int) -> Int {
+  var at = from
+  while text.decode_char(at) is some((c, size)) and c is '\u{ad}' | '\u{200c}' | '\u{200d}' {
     at += size
   }
+
+  at
 }
 
 inline fn starts_word(c: Char) -> Bool {
@@ -81,11 +95,10 @@ fn is_mark(c: Char) -> Bool {
 
 // Whether `c` holds one word together, as in "don't", "well-known" and "3.14".
 fn joins(before: u8, c: Char, after: [u8]) -> Bool {
-  (next, _) = after.decode_char(0) else return false
   match c {
-    '\'' | '’' | '-' => starts_word(next)
-    '\u{ad}' | '\u{200c}' | '\u{200d}' => starts_word(next)  // These are invisible.
-    '.' | ',' => before.is_digit() and next is '0'..='9'
+    '\'' | '’' | '-' =>
+      after.decode_char(skip_invisible(after, 0)) is some((next, _)) and starts_word(next)
+    '.' | ',' => before.is_digit() and after.first() is some(next) and next.is_digit()
     else => false
   }
 }
