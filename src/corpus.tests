@@ -31,6 +31,11 @@ test "a word is shown in its standard form" {
   expect words_of("IŞIK") == "işik"
 }
 
+test "a typeset hyphen is a hyphen" {
+  expect words_of("well\u{2010}known well\u{2011}known well-known") == "well-known"
+  expect words_of("a\u{2010} \u{2011}b c–d") == "a b c d"  // The last has a dash.
+}
+
 test "accents only break ties in alphabetical order" {
   expect words_of("zoo été f ete etf e étés") == "e ete été étés etf f zoo"
   expect words_of("masta maße masse øl om ok 9 10") == "10 9 masse maße masta ok øl om"
