@@ -36,6 +36,22 @@ test "a typeset hyphen is a hyphen" {
   expect words_of("a\u{2010} \u{2011}b c–d") == "a b c d"  // The last has a dash.
 }
 
+test "typesetting a text changes none of its words" (seed: Int) {
+  (typed, typeset) = each(
+    ("'", "’"),
+    ("-", "\u{2010}"),
+    ("-", "\u{2011}"),
+    ("é", "e\u{301}"),
+    ("é", "É"),
+    ("!", "！"),
+  )
+
+  text = tricky_text(seed)
+  (before, after) = (corpus_of(text), corpus_of(text.replace(typed, typeset)))
+  expect after.vocabulary.texts() == before.vocabulary.texts()
+  expect after.all_units() == before.all_units()
+}
+
 test "accents only break ties in alphabetical order" {
   expect words_of("zoo été f ete etf e étés") == "e ete été étés etf f zoo"
   expect words_of("masta maße masse øl om ok 9 10") == "10 9 masse maße masta ok øl om"
