@@ -27,8 +27,9 @@
 ## Other rules
 - An apostrophe, a hyphen, a soft hyphen or a zero-width joiner or non-joiner is part of a word only
   if it's inside one, so "dogs'" is "dogs". A full stop or a comma is, only between digits 0 to 9.
-- Curly and straight apostrophes count as the same, as do composed and separate accents. Soft hyphens
-  are dropped. Lower case is the same for every language, so the Turkish "I" becomes "i".
+- Curly and straight apostrophes count as the same, as do "-" and the hyphens U+2010 and U+2011, and
+  composed and separate accents. Soft hyphens are dropped. Lower case is the same for every language,
+  so the Turkish "I" becomes "i".
 - The sentence ends of other scripts are Unicode's Sentence_Terminal characters, the other forms of
   the ellipsis, the Greek question mark U+037E, the Tibetan shad and a few rarer stops.
 - A phrase goes on past commas, quotes, brackets, symbols and emoji, which aren't counted.

@@ -158,9 +158,10 @@ fn add_standard_spellings(edit spellings: Spellings) -> List<u32> {
   numbers
 }
 
-// Lower case, with composed accents, straight apostrophes and no soft hyphens.
+// Lower case, with composed accents, ASCII's apostrophes and hyphens, and no soft hyphens.
 fn standard_form(spelling: Str) -> Text {
-  unicode.nfc(unicode.lower(spelling.replace("’", "'").replace("\u{ad}", "")))
+  plain = spelling.replace("’", "'").replace("\u{2010}", "-").replace("\u{2011}", "-")
+  unicode.nfc(unicode.lower(plain.replace("\u{ad}", "")))
 }
 
 fn text_of(spelling: [u8]) -> Str { spelling.utf8() else panic("words are split from UTF-8") }

@@ -96,7 +96,7 @@ fn is_mark(c: Char) -> Bool {
 // Whether `c` holds one word together, as in "don't", "well-known" and "3.14".
 fn joins(before: u8, c: Char, after: [u8]) -> Bool {
   match c {
-    '\'' | '’' | '-' =>
+    '\'' | '’' | '-' | '\u{2010}' | '\u{2011}' =>
       after.decode_char(skip_invisible(after, 0)) is some((next, _)) and starts_word(next)
     '.' | ',' => before.is_digit() and after.first() is some(next) and next.is_digit()
     else => false
