@@ -81,3 +81,12 @@ test "merging gives new spellings the next numbers" {
   expect ours.merge(theirs) == [0, 3, 4, 2, 1]
   expect ours.counts()[1..] == [2, 1, 0, 0]
 }
+
+fn Spellings.home_of_word(self, word: Str) -> Int { @home_of(hash_of(word)) }
+
+test "words that were picked for their hashes don't all want one slot" {
+  picked = "btpaaaa toqdaaa kfvjaaa tqppaaa ymqsaaa dvgtaaa lnlcbaa hodmbaa zjepbaa zxqqbaa"
+  var table = Spellings.new()
+  _ = table.add_text(picked)
+  expect Set.of(picked.words().map(word => table.home_of_word(word))).size > 1
+}
