@@ -90,3 +90,16 @@ test "words that were picked for their hashes don't all want one slot" {
   _ = table.add_text(picked)
   expect Set.of(picked.words().map(word => table.home_of_word(word))).size > 1
 }
+
+test "words that crowd together in one table are spread out in the next" (stem: Padding) {
+  studied = Spellings.new()
+  words = List.filled_by(20_000, n => "a".repeat(stem) + "{n}")
+  crowded = words.filter(word => studied.home_of_word(word) == studied.home_of_word(words[0]))
+
+  var table = Spellings.new()
+  _ = table.add_text(crowded.join(" "))
+
+  // Looking a word up may take a step for each slot of its cluster.
+  clusters = table.slots.split_where(slot => slot.number == 0)
+  expect crowded.size > 500 and clusters.all(cluster => cluster.size < 200)
+}
