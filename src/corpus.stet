@@ -28,13 +28,9 @@ pub type Corpus {
 
 // Numbers the spellings of some pieces of the text. Each core has its own, so that none has to
 // wait.
-pub unique type Scanner {
-  id: Size,
-  spellings: Spellings = Spellings.new(),
-  numbers: List<u32> = [],
-}
+pub unique type Scanner { id: Size, spellings: Spellings, numbers: List<u32> = [] }
 
-pub fn Scanner.new(id: Size) -> Scanner { Scanner { id } }
+pub fn Scanner.new(id: Size) -> Scanner { Scanner { id, spellings: Spellings.new() } }
 
 // A piece has to end where `words.can_divide` allows or the text does.
 pub fn Scanner.scan(edit self, take piece: List<u8>, line_break: LineBreak) -> List<Block> {

@@ -7,7 +7,7 @@ import ./words { NotUtf8 }
 const max_short_size = 16
 const rows_at_once = 32  // This many rows of 64 bytes are looked up together.
 const lookahead = 16     // A rare word's slot isn't in the cache, so it's asked for this early.
-const multiplier: u64 = 0x9e37_79b9_7f4a_7c15
+const golden_ratio: u64 = 0x9e37_79b9_7f4a_7c15
 
 // A short spelling is its own key, padded with zeros, which no word has. A longer one's key has a
 // head of 0, and a tail that's 256 times its place in `long`, counting from 1.
@@ -20,13 +20,16 @@ data Slot { key: Key = Key {}, number: u32 = 0, count: u32 = 0 }
 
 // Number 0 is the spelling of no bytes, which stands for the end of a sentence. The first slot is
 // kept free for it, as that's where its key of zeros leads.
+//
+// Hashes depend on a random odd `seed`, so that nobody can write a text whose words all collide.
 pub type Spellings {
+  seed: u64,
   slots: List<Slot> = List.filled(16, Slot {}),
   keys: List<Key> = [Key {}],
   long: List<List<u8>> = [],
 }
 
-pub fn Spellings.new() -> Spellings { Spellings {} }
+pub fn Spellings.new() -> Spellings { Spellings { seed: Random.bytes(8).load_le64(0) | 1 } }
 
 // One more than the highest number, which is the size of a list that numbers can index.
 pub fn Spellings.limit(self) -> Size { @keys.size }
@@ -85,7 +88,7 @@ pub fn Spellings.add(edit self, spelling: [u8], count: u32) -> u32 {
 // only there. It leaves the counts alone.
 pub fn Spellings.merge(edit self, other: Spellings) -> List<u32> {
   var numbers = parallel.filled_by(other.limit(), theirs => {
-    if other.keys.get(theirs + lookahead) is some(later) { @slots.prefetch(@home_of(later.hash())) }
+    if other.keys.get(theirs + lookahead) is some(later) { @prefetch(later) }
     key = other.keys[theirs]
     at = if key.is_long() { @slot_of(other.long_spelling(key)) } else { @slot_of_short(key) }
     @slots[at].number
@@ -104,7 +107,7 @@ pub fn Spellings.merge(edit self, other: Spellings) -> List<u32> {
 pub fn Spellings.add_all(edit self, text: Chunks, edit numbers: List<u32>) {
   var batch = Batch {}
   for row in 0..text.starts.size by rows_at_once {
-    size = find_keys(text, row, @slots, edit batch)
+    size = find_keys(text, row, @slots, @seed, edit batch)
     missed = count_at_home(edit @slots, size, edit batch)
     var done = 0
     for at in batch.missed[..missed] {
@@ -136,7 +139,13 @@ data Batch {
 
 // Finds each chunk's key and its home, which is the first slot to try, and asks for that. Returns
 // how many there are.
-simd fn find_keys(text: Chunks, first_row: Size, slots: [Slot], edit batch: Batch) -> Size {
+simd fn find_keys(
+  text: Chunks,
+  first_row: Size,
+  slots: [Slot],
+  seed: u64,
+  edit batch: Batch,
+) -> Size {
   var size: Size = 0
   for row, mask in text.starts[first_row..].first_items(rows_at_once) {
     size += bits.list<12>(mask, 64 * row, edit batch.starts[size..])
@@ -147,7 +156,7 @@ simd fn find_keys(text: Chunks, first_row: Size, slots: [Slot], edit batch: Batc
     mask = key_masks[text.short_size(start)]
     bytes = text.text[start..start + 16]
     key = Key { head: bytes.load_le64(0) & mask.head, tail: bytes.load_le64(8) & mask.tail }
-    home = home_in(slots, key.hash())
+    home = home_in(slots, key.hash(seed))
     (batch.keys[at], batch.homes[at]) = (key, home)
     slots.prefetch(home)
   }
@@ -200,9 +209,9 @@ fn Spellings.grow(edit self) {
   @slots = []
   @slots = List.filled(size, Slot {})
   for number in 1..@limit() {
-    if @keys.get(number + lookahead) is some(later) { @slots.prefetch(@home_of(later.hash())) }
+    if @keys.get(number + lookahead) is some(later) { @prefetch(later) }
     key = @keys[number]
-    hash = if key.is_long() { hash_of(@long_spelling(key)) } else { key.hash() }
+    hash = if key.is_long() { hash_of(@long_spelling(key), @seed) } else { key.hash(@seed) }
     @slots[@probe(hash, _ => false)] = Slot { key, number: u32(number), count: counts[number] }
   }
 }
@@ -210,11 +219,11 @@ fn Spellings.grow(edit self) {
 // Returns the slot that holds the spelling, or else the free one where it belongs.
 fn Spellings.slot_of(self, spelling: [u8]) -> Int {
   if spelling.size <= max_short_size { return @slot_of_short(key_of(spelling)) }
-  @probe(hash_of(spelling), key => key.is_long() and @long_spelling(key) == spelling)
+  @probe(hash_of(spelling, @seed), key => key.is_long() and @long_spelling(key) == spelling)
 }
 
 inline fn Spellings.slot_of_short(self, key: Key) -> Int {
-  @probe(key.hash(), other => other == key)
+  @probe(key.hash(@seed), other => other == key)
 }
 
 inline fn Spellings.probe(self, hash: u64, is_match: fn(Key) -> Bool) -> Int {
@@ -228,7 +237,12 @@ inline fn Spellings.probe(self, hash: u64, is_match: fn(Key) -> Bool) -> Int {
 
 inline fn Spellings.home_of(self, hash: u64) -> Int { home_in(@slots, hash) }
 
-inline fn home_in(slots: [Slot], hash: u64) -> Int { Int(hash.mul_high(u64(slots.size))) }
+inline fn Spellings.prefetch(self, key: Key) { @slots.prefetch(@home_of(key.hash(@seed))) }
+
+// Mixing once more spreads out similar words even if the seed is a poor multiplier.
+inline fn home_in(slots: [Slot], hash: u64) -> Int {
+  Int(mix(hash, 0, golden_ratio).mul_high(u64(slots.size)))
+}
 
 // The key of a spelling's first 16 bytes.
 fn key_of(spelling: [u8]) -> Key {
@@ -238,15 +252,17 @@ fn key_of(spelling: [u8]) -> Key {
   }
 }
 
-inline fn Key.hash(self) -> u64 { mix(@head *% multiplier, @tail) }
+inline fn Key.hash(self, seed: u64) -> u64 { mix(@head *% seed, @tail, seed) }
 
-fn hash_of(long: [u8]) -> u64 {
-  var hash = key_of(long).hash()
+fn hash_of(long: [u8], seed: u64) -> u64 {
+  var hash = key_of(long).hash(seed)
   for at in max_short_size..long.size by 8 {
-    hash = mix(hash, long[at..].first_items(8).load_le64_padded())
+    hash = mix(hash, long[at..].first_items(8).load_le64_padded(), seed)
   }
 
   hash
 }
 
-inline fn mix(hash: u64, bytes: u64) -> u64 { (hash.rotate_left(32) ^ bytes) *% multiplier }
+inline fn mix(hash: u64, bytes: u64, multiplier: u64) -> u64 {
+  (hash.rotate_left(32) ^ bytes) *% multiplier
+}

@@ -82,7 +82,7 @@ test "merging gives new spellings the next numbers" {
   expect ours.counts()[1..] == [2, 1, 0, 0]
 }
 
-fn Spellings.home_of_word(self, word: Str) -> Int { @home_of(hash_of(word)) }
+fn Spellings.home_of_word(self, word: Str) -> Int { @home_of(hash_of(word, @seed)) }
 
 test "words that were picked for their hashes don't all want one slot" {
   picked = "btpaaaa toqdaaa kfvjaaa tqppaaa ymqsaaa dvgtaaa lnlcbaa hodmbaa zjepbaa zxqqbaa"
