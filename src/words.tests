@@ -129,3 +129,16 @@ test "a text has the same tokens wherever it may be divided" (
     }
   }
 }
+
+// Text that can't be divided has to be held in memory all at once.
+test "a text may be divided at whatever character separates two words" {
+  word = each("a", "1", "的")
+  var missed = 0
+  for code in 0..=0x10ffff {
+    c = Char.of(u32(code)) else continue
+    text = "{word}{c}{word}"
+    if split(text, :is_space).size > 1 and not can_divide(text, word.size) { missed += 1 }
+  }
+
+  expect missed == 0
+}
