@@ -44,9 +44,15 @@ pub fn split(text: [u8], line_break: LineBreak) -> List<Token> {
 }
 
 // Whether the text has the same tokens if it's divided at `at` and the parts are split separately.
-// That's so at the start of a run of white space, which keeps each blank line in one part.
+// That's so before a character that can't be in a word, whatever follows it. White space is divided
+// only at the start of a run, which keeps each blank line in one part.
 pub fn can_divide(text: [u8], at: Int) -> Bool {
-  0 < at < text.size and spaces.has(text[at]) and not spaces.has(text[at - 1])
+  if not 0 < at < text.size { return false }
+  if spaces.has(text[at]) { return not spaces.has(text[at - 1]) }
+
+  (c, _) = text.decode_char(at) else return false
+  could_join = joins(text[at - 1], c, "0")  // Anything that joins does so before a digit.
+  not (starts_word(c) or is_mark(c) or is_invisible(c) or could_join)
 }
 
 inline fn char_at(text: [u8], at: Int) -> (Char, Size) {
@@ -71,11 +77,11 @@ inline fn word_end(text: [u8], start: Int) -> Int {
 }
 
 // Soft hyphens and zero-width joiners and non-joiners are in a word if it goes on after them.
+inline fn is_invisible(c: Char) -> Bool { c is '\u{ad}' | '\u{200c}' | '\u{200d}' }
+
 inline fn skip_invisible(text: [u8], from: Int) -> Int {
   var at = from
-  while text.decode_char(at) is some((c, size)) and c is '\u{ad}' | '\u{200c}' | '\u{200d}' {
-    at += size
-  }
+  while text.decode_char(at) is some((c, size)) and is_invisible(c) { at += size }
 
   at
 }

@@ -86,6 +86,12 @@ table Part   | text: Str {
   digit      | "1"
   apostrophe | "'"
   stop       | "."
+  comma      | ","
+  hyphen     | "\u{2010}"
+  mark       | "\u{301}"
+  invisible  | "\u{ad}"
+  wide_stop  | "。"
+  emoji      | "🙂"
   space      | " "
   carriage   | "\r"
   line       | "\n"
@@ -117,15 +123,29 @@ test "characters that can't be seen never change the words that can" (
   expect tokens == shown(plain)
 }
 
+fn expect_same_when_divided(parts: [Part], line_break: LineBreak) {
+  text = concat(parts.map(part => part.text.bytes))
+  for at in 0..=text.size {
+    // The reader decides without seeing the rest of the text.
+    if any seen in at..=text.size { can_divide(text[..seen], at) } {
+      halves = "{shown(text[..at], line_break)} {shown(text[at..], line_break)}"
+      expect halves.trim() == shown(text, line_break)
+    }
+  }
+}
+
 test "a text has the same tokens wherever it may be divided" (
   parts: List<Part>,
   line_break: LineBreak,
 ) {
-  text = concat(parts.map(part => part.text.bytes))
-  for at in 0..=text.size {
-    if can_divide(text, at) {
-      halves = "{shown(text[..at], line_break)} {shown(text[at..], line_break)}"
-      expect halves.trim() == shown(text, line_break)
+  expect_same_when_divided(parts, line_break)
+}
+
+test "every text of four parts has the same tokens wherever it may be divided" {
+  (first, second) = (each(Part.all), each(Part.all))
+  for third in Part.all {
+    for fourth in Part.all {
+      expect_same_when_divided([first, second, third, fourth], :is_space)
     }
   }
 }
