@@ -91,6 +91,13 @@ test "the limit on words leaves room for the last sentence's end" {
   expect builder.add(scanner.scan(copy "a b c d".bytes, :is_space)) fails TooLong {}
 }
 
+test "a text that's exactly at the limit is counted" {
+  var builder = Builder { max_size: 4, min_draft_bytes: 1 }, scanner = Scanner.new(0)
+  builder.add(scanner.scan(copy "a b c.".bytes, :is_space))
+  builder.end_text()
+  expect builder.size == 4
+}
+
 // The proofs of the counts start from what this test compares.
 test "the parts and the counts are those of the plain splitter's words" (
   seed: Int,
