@@ -98,6 +98,19 @@ test "a text that's exactly at the limit is counted" {
   expect builder.size == 4
 }
 
+test "a text is refused if and only if it's over the limit" (pieces: List<Bool>) {
+  texts = pieces.map(is_ended => if is_ended { " a." } else { " a" })
+  size = corpus_of(texts.join("")).all_units().size
+  max_size = max(size + each(-1, 0, 1), 0)
+  var builder = Builder { max_size, min_draft_bytes: 1 }, scanner = Scanner.new(0)
+  var is_refused = false
+  for text in texts {
+    builder.add(scanner.scan(copy text.bytes, :is_space)) catch _ { is_refused = true }
+  }
+
+  expect is_refused == (size > max_size)
+}
+
 // The proofs of the counts start from what this test compares.
 test "the parts and the counts are those of the plain splitter's words" (
   seed: Int,
