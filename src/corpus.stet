@@ -57,7 +57,8 @@ pub fn Builder.new(min_draft_bytes: Size = 256 << 10) -> Builder { Builder { min
 
 pub fn Builder.add(edit self, blocks: [Block]) {
   for block in blocks {
-    if @size + block.layout.size >= @max_size { fail TooLong {} }
+    // A sentence that has begun needs room for its end.
+    if @size + block.layout.size + Int(ends_with_word(block)) > @max_size { fail TooLong {} }
     @add_block(block)
   }
 }
@@ -81,7 +82,11 @@ fn Builder.add_block(edit self, block: Block) {
   draft.layouts.push(layout)
   draft.bytes.extend(block.bytes)
   @size += layout.size
-  @is_in_sentence = layout.number(block.bytes, layout.size - 1) != 0
+  @is_in_sentence = ends_with_word(block)
+}
+
+fn ends_with_word(block: Block) -> Bool {
+  block.layout.number(block.bytes, block.layout.size - 1) != 0
 }
 
 // `scanners` are those that made the blocks, in any order.
