@@ -25,3 +25,12 @@ test "words, counts and ranks are those of a plain count and sort" (seed: Int, i
 
   expect found[1..] == expected.sorted()
 }
+
+test "a word's count may be as large as the text" {
+  var table = Spellings.new()
+  _ = table.add("É", 0xf000_0000)
+  _ = table.add("é", 0x0fff_fffe)
+  counts = table.counts()
+  (numbered, _) = number_words(table, counts, 0xffff_fffe)
+  expect numbered.counts == [0, 0xffff_fffe]
+}

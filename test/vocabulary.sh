@@ -24,3 +24,9 @@ awk 'BEGIN {
 
 sort lines > expected
 "$PROGRAM" -c 2 in | cmp - expected
+
+# A word's count may need more than 24 bits, even if one core has counted it all.
+yes a. | head -n 17000000 > in
+printf '17000000\ta\t\n' > expected
+"$PROGRAM" in | cmp - expected
+STET_CORES=1 "$PROGRAM" in | cmp - expected
