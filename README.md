@@ -29,7 +29,8 @@ by all those that begin with it. Otherwise, the word that's more frequent in the
 | `--lines` | | End a sentence at every line break, as for one message on each line |
 
 It exits with 1 if the text isn't UTF-8 or has more than 4,294,967,295 words and sentence ends, with
-2 for a wrong option or a file that can't be read, and with 3 if output was lost.
+2 for a wrong option or a file that can't be read, with 3 if output was lost, and quietly with 141
+if its reader goes away, as after `| head`.
 
 ## Words and sentences
 A word is a run of letters and digits in any script, and is counted in lower case. "don't",
@@ -50,10 +51,12 @@ details.
 
 On top of `--memory`, the text takes about 2.5 bytes a word, and while it's being read each distinct
 spelling takes about 80 bytes on each core. Each core also has a few MB for its job, and more with
-`-c 1`. Two things can go over `--memory`:
+`-c 1`. A single word or run of white space is read whole, in about five times its size. Two things
+can go over `--memory`:
 - A bucket is sorted all at once, in 52 bytes for each of its places. Most have about 32,768, but
-  all the places of one pair of words are in one bucket. Its lines are also made all at once, which
-  with `-c 1` can take 150 bytes more for each place.
+  all the places of one pair of words are in one bucket, and so may be those of a common word whose
+  next words are all about equally frequent. Its lines are also made all at once, which with `-c 1`
+  can take 150 bytes more for each place.
 - Lines wait in memory for an earlier bucket to finish, or until a common word's likeliest
   continuations are known, which takes longer with a large `--top`.
 
@@ -91,8 +94,9 @@ that finish: nothing proves that the program can't panic.
   tested.
 - **Continuations.** All of a phrase's are found in its job's list, and the likeliest are kept, by
   count and then by alphabetical rank. For a common word, merging the jobs' likeliest loses none,
-  and the test for stopping early passes only if no later bucket could hold a likelier one. Passing
-  each job's result to that merge and that test is only tested.
+  and the test for stopping early passes only if no later bucket could hold a likelier one. Asking
+  for each phrase's continuations as its line is written, and passing each job's result to that
+  merge and that test, are only tested.
 - **Alphabetical ranks.** They order the words by their letters without accents, and then as they're
   written. Taking the accents off is only tested.
 - **Memory.** `--memory` is taken in MiB. A pass's rows, and the space to sort its large buckets,
@@ -110,7 +114,9 @@ say what they come to, are in src/frequent.stet, src/listed.stet and src/coded.s
 **Only tested:**
 - Reading: where words and sentences end, counting and numbering the words, and cutting at the rare
   ones. The numbered text and the vocabulary are compared with plain versions on generated text, and
-  the rules for words, sentences and letters are tested by examples.
+  the rules for words, sentences and letters are tested by examples. Dividing the text into pieces,
+  typesetting it and adding invisible characters are tested to change no word, and words that are
+  picked to collide are tested not to crowd the hash table.
 - Writing: that every job is run, and that its lines are formatted rightly and printed in order on
   any number of cores. The whole listing is compared with a plain model's on generated texts and
   some real prose, and the built program's counts and continuations with awk's on a million words.
