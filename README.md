@@ -38,6 +38,9 @@ A word is a run of letters and digits in any script, and is counted in lower cas
 `?`, `…` or their like in other scripts, at a blank line, and at the end of a file. NOTES.md has the
 details.
 
+A zero-width joiner at the end of a word is dropped. Older Malayalam text spells a letter that way,
+so it has to be converted first, to the chillu letters U+0D7A to U+0D7F.
+
 ## How it works
 | Step | In src/ |
 |-|-|
@@ -49,10 +52,10 @@ details.
 | Scan it once, reading the totals off a stack | phrases |
 | Rank the continuations, and write the lines | continuations, lines, listing |
 
-On top of `--memory`, the text takes about 2.5 bytes a word, and while it's being read each distinct
-spelling takes about 80 bytes on each core. Each core also has a few MB for its job, and more with
-`-c 1`. A single word or run of white space is read whole, in about five times its size. Two things
-can go over `--memory`:
+`--memory` is not a hard limit. On top of it, the text takes about 2.5 bytes a word, and while it's
+being read each distinct spelling takes about 80 bytes on each core. Each core also has a few MB for
+its job, and more with `-c 1`. A single word or run of white space is read whole, in about five times
+its size. Two things can go over `--memory`:
 - A bucket is sorted all at once, in 52 bytes for each of its places. Most have about 32,768, but
   all the places of one pair of words are in one bucket, and so may be those of a common word whose
   next words are all about equally frequent. Its lines are also made all at once, which with `-c 1`
