@@ -43,6 +43,15 @@ test "by default, phrases have up to six words and three continuations" with sce
   })
 }
 
+test "an emoji question or exclamation mark ends a sentence" with scenarios {
+  with_tool(() => {
+    expect run_command("-c 1 -n 2", input: "coming❓ yes❗\u{fe0f} good❔ok❕ bye 😀 now\n")
+      == prints(
+        "1\tbye\tnow:1\n1\tbye now\t\n1\tcoming\t\n1\tgood\t\n1\tnow\t\n1\tok\t\n1\tyes\t\n"
+      )
+  })
+}
+
 test "nothing is listed if any input can't be read" with scenarios {
   with_tool(() => {
     write_file("latin", concat(["caf", [0xe9]]))
