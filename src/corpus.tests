@@ -44,6 +44,8 @@ test "typesetting a text changes none of its words" (seed: Int) {
     ("é", "e\u{301}"),
     ("é", "É"),
     ("!", "！"),
+    ("!", "❕"),
+    ("?", "❓\u{fe0f}"),
   )
 
   text = tricky_text(seed)

@@ -61,6 +61,20 @@ test "every character that's another form of a sentence's end is one too" {
   expect missed == []
 }
 
+test "of all the emoji, just the question and exclamation marks end a sentence" {
+  style = each("", "\u{fe0f}")
+  ranges = unicode.property_ranges("Emoji") else panic("Unicode defines this property")
+  var ends = ""
+  for range in ranges.chunks(2) {
+    for code in range[0]..=range[1] {
+      emoji = Char.of(u32(code)) else continue
+      if shown("a{emoji}{style}b") == "a | b" { ends.push_char(emoji) }
+    }
+  }
+
+  expect ends == "‼⁉❓❔❕❗"
+}
+
 test "a blank line ends a sentence, and a line break does if asked" {
   expect shown("a\nb\r\nc\n") == "a b c"
   expect shown("a\n\nb\r\n \t\r\nc") == "a | b | c"
