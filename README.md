@@ -35,8 +35,8 @@ if its reader goes away, as after `| head`.
 ## Words and sentences
 A word is a run of letters and digits in any script, and is counted in lower case. "don't",
 "well-known" and "3.14" are one word each. Other punctuation is skipped. A sentence ends at `.`, `!`,
-`?`, `…` or their like in other scripts, at a blank line, and at the end of a file. NOTES.md has the
-details.
+`?`, `…` or their like in other scripts, at the emoji ❓ ❔ ❕ ❗, at a blank line, and at the end of a
+file. NOTES.md has the details.
 
 A zero-width joiner at the end of a word is dropped. Older Malayalam text spells a letter that way,
 so it has to be converted first, to the chillu letters U+0D7A to U+0D7F.

@@ -119,16 +119,17 @@ fn is_terminal(c: Char) -> Bool {
 
 // The sentence ends that Unicode's list leaves out.
 table is_other_terminal(c: Char) -> Bool {
-  '…' or '‥' or '⋯'          => true  // Ellipses
-  '︙' or '︰' or '\u{1801}' => true  // Ellipses in vertical text
-  '\u{37e}'                  => true  // The Greek question mark, which looks like a semicolon
-  '\u{e5a}' or '\u{e5b}'     => true  // Thai
-  '\u{f08}'                  => true  // Tibetan
-  '\u{f0d}'..='\u{f12}'      => true  // Tibetan
-  '\u{2029}'                 => true  // The paragraph separator
-  '\u{2cfe}'                 => true  // Coptic
-  '\u{11c71}'                => true  // Marchen
-  else                       => false
+  '…' or '‥' or '⋯'            => true  // Ellipses
+  '︙' or '︰' or '\u{1801}'   => true  // Ellipses in vertical text
+  '❓' or '❔' or '❕' or '❗' => true  // Emoji
+  '\u{37e}'                    => true  // The Greek question mark, which looks like a semicolon
+  '\u{e5a}' or '\u{e5b}'       => true  // Thai
+  '\u{f08}'                    => true  // Tibetan
+  '\u{f0d}'..='\u{f12}'        => true  // Tibetan
+  '\u{2029}'                   => true  // The paragraph separator
+  '\u{2cfe}'                   => true  // Coptic
+  '\u{11c71}'                  => true  // Marchen
+  else                         => false
 }
 
 fn line_ends_sentence(following: [u8], line_break: LineBreak) -> Bool {
