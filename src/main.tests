@@ -52,6 +52,17 @@ test "an emoji question or exclamation mark ends a sentence" with scenarios {
   })
 }
 
+test "a semicolon ends a sentence only straight after a Greek word" with scenarios {
+  with_tool(() => {
+    expect run_command("-c 1 -n 2", input: "τι κάνεις; καλά. γιατι\u{301};καλά. ΤΙ; καλά\n")
+      == prints("3\tκαλά\t\n2\tτι\tκάνεις:1\n1\tτι κάνεις\t\n1\tγιατί\t\n1\tκάνεις\t\n")
+    expect run_command("-c 1 -n 2", input: "one; two. το 2020; ναι. ναι ; one\n") == prints(
+      "2\tone\ttwo:1\n1\tone two\t\n2\tναι\tone:1\n1\tναι one\t\n"
+        + "1\t2020\tναι:1\n1\t2020 ναι\t\n1\ttwo\t\n1\tτο\t2020:1\n1\tτο 2020\t\n"
+    )
+  })
+}
+
 test "nothing is listed if any input can't be read" with scenarios {
   with_tool(() => {
     write_file("latin", concat(["caf", [0xe9]]))
