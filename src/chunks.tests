@@ -20,6 +20,11 @@ test "chunks are the same wherever a row ends" {
   expect chunks_of(text) == ["don't", "“go”", "3.5", "a", "", "b", "", "c", "d"]
 }
 
+test "a semicolon after a Greek word is a sentence's end wherever a row ends" {
+  text = " ".repeat(each(0..=64)) + "a; τι;é; ἀ\u{301}\u{301};; α ;"
+  expect chunks_of(text) == ["a", "τι", "", "é", "ἀ\u{301}\u{301}", "", "α"]
+}
+
 test "splitting each chunk gives what splitting the whole text does" (
   line_break: LineBreak,
   seed: Int,

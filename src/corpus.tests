@@ -9,6 +9,11 @@ fn Vocabulary.texts(self) -> List<Text> {
 
 fn words_of(text: Str) -> Text { corpus_of(text).vocabulary.texts()[1..].join(" ") }
 
+// The words in the order of the text, with "" for a cut.
+fn Corpus.all_words(self) -> List<Text> {
+  @all_units().map(unit => @vocabulary.text(Word(unit)).utf8_lossy())
+}
+
 test "words are numbered by frequency, and then alphabetically" {
   numbered = corpus_of("z b z a. c z c")
   expect numbered.vocabulary.texts() == ["", "z", "c", "a", "b"]
@@ -52,6 +57,23 @@ test "typesetting a text changes none of its words" (seed: Int) {
   (before, after) = (corpus_of(text), corpus_of(text.replace(typed, typeset)))
   expect after.vocabulary.texts() == before.vocabulary.texts()
   expect after.all_units() == before.all_units()
+}
+
+test "a semicolon counts as a question mark straight after a Greek word, or else as a colon" (
+  seed: Int,
+  piece_size: u8,
+) {
+  text = tricky_text(seed, "αΩἀ;;;aя1\u{301}\u{ad}΄' ")
+  var plain = text.replace(";", ":").into_bytes()
+  for token in words.split(text.replace(";", ":"), :is_space) {
+    letters = token.bytes_in(text).utf8_lossy().replace("\u{301}", "").replace("\u{ad}", "")
+    end = token.start + token.size
+    if letters.char_list().last() is some('α' | 'Ω' | 'ἀ') and text.get(end) == ';' {
+      plain[end] = '?'
+    }
+  }
+
+  expect corpus_of(text, 1, piece_size).all_words() == corpus_of(plain.utf8_lossy()).all_words()
 }
 
 test "accents only break ties in alphabetical order" {

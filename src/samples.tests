@@ -21,10 +21,10 @@ pub fn corpus_of(text: Str, min_count: Threshold = 1, piece_size: Size = 1 << 20
 }
 
 // The parts have every kind of byte that matters to where a word or a sentence ends.
-const parts = "aZ7éÉ\u{301}’“…'-.,!?  \t\r\n\n@[`\{/:\u{0}\u{ad}\u{200d}"
+const all_parts = "aZ7éÉα\u{301}’“…'-.,;!?  \t\r\n\n@[`\{/:\u{0}\u{ad}\u{200d}"
 
 // A text of a few kinds of parts, with some long runs of one of them.
-pub fn tricky_text(seed: Int) -> Text {
+pub fn tricky_text(seed: Int, parts: Str = all_parts) -> Text {
   var rng = random.new(seed), text = ""
   chosen = rng.sample(parts.char_list(), rng.between(2, 12))
   for _ in 0..rng.below(200) {

@@ -75,6 +75,19 @@ test "of all the emoji, just the question and exclamation marks end a sentence" 
   expect ends == "‼⁉❓❔❕❗"
 }
 
+test "of all characters, just the Greek letters and their marks make a semicolon an end" {
+  var wrong = List<Int>()
+  for code in 0..=0x10ffff {
+    c = Char.of(u32(code)) else continue
+    is_greek = unicode.is_letter(c) and (0x370 <= code <= 0x3ff or 0x1f00 <= code <= 0x1fff)
+    is_mark = unicode.category(c) is :nonspacing_mark | :spacing_mark | :enclosing_mark
+    added = split("α{c};", :is_space).size - split("α{c}", :is_space).size
+    if added != Int(is_greek or is_mark) { wrong.push(code) }
+  }
+
+  expect wrong == []
+}
+
 test "a blank line ends a sentence, and a line break does if asked" {
   expect shown("a\nb\r\nc\n") == "a b c"
   expect shown("a\n\nb\r\n \t\r\nc") == "a | b | c"
@@ -97,10 +110,12 @@ test "any bytes are split, or refused at the first that isn't UTF-8" (text: List
 table Part   | text: Str {
   letter     | "a"
   accented   | "é"
+  greek      | "α"
   digit      | "1"
   apostrophe | "'"
   stop       | "."
   comma      | ","
+  semicolon  | ";"
   hyphen     | "\u{2010}"
   mark       | "\u{301}"
   invisible  | "\u{ad}"
