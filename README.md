@@ -38,6 +38,12 @@ A word is a run of letters and digits in any script, and is counted in lower cas
 `?`, `…` or their like in other scripts, at the emoji ❓ ❔ ❕ ❗, at a blank line, and at the end of a
 file. NOTES.md has the details.
 
+Most Greeks type their question mark as ";", and the text can't always settle which is meant. So a
+";" ends a sentence only if it comes straight after a word whose last character, not counting accents
+or other marks, is a Greek letter. `Τι κάνεις; Είμαι καλά` is cut, but `one; two`, `το 2020; ναι` and
+`ναι ; one` aren't. A Greek question that ends with a number, a foreign word, a quote or a space
+before its ";" runs on into the next sentence.
+
 A zero-width joiner at the end of a word is dropped. Older Malayalam text spells a letter that way,
 so it has to be converted first, to the chillu letters U+0D7A to U+0D7F.
 

@@ -1,4 +1,5 @@
-// Finds the words and sentence ends of a text roughly, 64 bytes at a time and with no decoding.
+// Finds the words and sentence ends of a text roughly, 64 bytes at a time. It decodes only what
+// comes before a ";" that may be a Greek question mark.
 //
 // A chunk is what a word would be if every byte outside ASCII were a letter. So a chunk of ASCII is
 // one word, and any other is for `words.split` to take apart, which needs nothing from around it.
@@ -34,6 +35,7 @@ pub fn Chunks.chunk(self, start: Size) -> [u8] {
 simd fn mark(edit text: [u8], line_break: LineBreak, edit starts: [u64], edit inside: [u8]) {
   // Each of these is 1 if the row before ended with such a byte.
   var was_letter: u64 = 0, was_digit: u64 = 0, was_inside: u64 = 0, was_line_start: u64 = 0
+  var was_non_ascii: u64 = 0
   for row in 0..starts.size {
     edit bytes = text[64 * row..][..65]
     for k in 0..64 {
@@ -57,13 +59,30 @@ simd fn mark(edit text: [u8], line_break: LineBreak, edit starts: [u64], edit in
     line_ends = if line_break is :ends_sentence { breaks } else { breaks & past_blanks }
     terminals = bitmask_x64(k => (bytes[k] == '.') | (bytes[k] == '!') | (bytes[k] == '?'))
 
+    non_ascii = bitmask_x64(k => bytes[k] >= 0x80)
+    semicolons = bitmask_x64(k => bytes[k] == ';') & ((non_ascii <<% 1) | was_non_ascii)
+    questions = if semicolons == 0 { 0 } else { greek_question_marks(text, 64 * row, semicolons) }
+
     first_bytes = in_chunks & ~((in_chunks <<% 1) | was_inside)
-    starts[row] = first_bytes | (terminals & ~in_chunks) | line_ends
+    starts[row] = first_bytes | (terminals & ~in_chunks) | questions | line_ends
     inside.store_le64(8 * row, in_chunks)
 
     (was_letter, was_digit, was_inside) = (letters >> 63, digits >> 63, in_chunks >> 63)
     was_line_start = (breaks >> 63) | u64(past_blanks < blanks)
+    was_non_ascii = non_ascii >> 63
   }
+}
+
+// Those of the semicolons in the row at `start` that end a sentence.
+fn greek_question_marks(text: [u8], start: Size, semicolons: u64) -> u64 {
+  var found: u64 = 0, left = semicolons
+  while left != 0 {
+    k = left.trailing_zeros()
+    found |= u64(words.ends_with_greek_word(text[..start + k])) << k
+    left &= left - 1
+  }
+
+  found
 }
 
 inline fn is_digit(byte: u8) -> Bool { byte -% '0' < 10 }

@@ -33,10 +33,13 @@ pub fn split(text: [u8], line_break: LineBreak) -> List<Token> {
       continue
     }
 
-    if is_terminal(c) or (c == '\n' and line_ends_sentence(text[at + 1..], line_break)) {
-      tokens.push(Token { start: at, size: 0 })
+    is_end = match c {
+      '\n' => line_ends_sentence(text[at + 1..], line_break)
+      ';' => ends_with_greek_word(text[..at])
+      else => is_terminal(c)
     }
 
+    if is_end { tokens.push(Token { start: at, size: 0 }) }
     at += size
   }
 
@@ -45,10 +48,13 @@ pub fn split(text: [u8], line_break: LineBreak) -> List<Token> {
 
 // Whether the text has the same tokens if it's divided at `at` and the parts are split separately.
 // That's so before a character that can't be in a word, whatever follows it. White space is divided
-// only at the start of a run, which keeps each blank line in one part.
+// only at the start of a run, which keeps each blank line in one part. A ";" stays with a Greek
+// word, so the text may be divided after one too.
 pub fn can_divide(text: [u8], at: Int) -> Bool {
   if not 0 < at < text.size { return false }
   if spaces.has(text[at]) { return not spaces.has(text[at - 1]) }
+  if text[at - 1] == ';' { return true }
+  if text[at] == ';' { return not ends_with_greek_word(text[..at]) }
 
   (c, _) = text.decode_char(at) else return false
   could_join = joins(text[at - 1], c, "0")  // Anything that joins does so before a digit.
@@ -130,6 +136,29 @@ table is_other_terminal(c: Char) -> Bool {
   '\u{2cfe}'                   => true  // Coptic
   '\u{11c71}'                  => true  // Marchen
   else                         => false
+}
+
+// Whether the text ends with a word whose last character, apart from its marks, is a Greek letter.
+// A ";" that comes next is a question mark.
+pub fn ends_with_greek_word(text: [u8]) -> Bool {
+  var end = text.size
+  while last_char(text[..end]) is some((c, size)) {
+    // An invisible character is in the word only if a mark follows it.
+    if not (is_mark(c) or (is_invisible(c) and end < text.size)) {
+      return c is '\u{370}'..='\u{3ff}' | '\u{1f00}'..='\u{1fff}' and unicode.is_letter(c)
+    }
+
+    end -= size
+  }
+
+  false
+}
+
+// Returns none if the text is empty, or doesn't end with a whole character.
+fn last_char(text: [u8]) -> (Char, Size)? {
+  start = try text.find_last_where(byte => byte is not 0x80..=0xbf)
+  (c, size) = try text.decode_char(start)
+  if start + size == text.size { (c, size) } else { none }
 }
 
 fn line_ends_sentence(following: [u8], line_break: LineBreak) -> Bool {
