@@ -63,6 +63,16 @@ test "a semicolon ends a sentence only straight after a Greek word" with scenari
   })
 }
 
+test "a middle dot between two l's is part of the word, and sorts after z" with scenarios {
+  with_tool(() => {
+    input = "la col·lecció. LA COL·LECCIÓ. la colze. la colze. al·b. col· la\n"
+    expect run_command("-c 1 -n 2", input: input) == prints(
+      "5\tla\tcolze:2 col·lecció:2\n2\tla colze\t\n2\tla col·lecció\t\n2\tcolze\t\n"
+        + "2\tcol·lecció\t\n1\tal\tb:1\n1\tal b\t\n1\tb\t\n1\tcol\tla:1\n1\tcol la\t\n"
+    )
+  })
+}
+
 test "nothing is listed if any input can't be read" with scenarios {
   with_tool(() => {
     write_file("latin", concat(["caf", [0xe9]]))
