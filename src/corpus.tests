@@ -76,6 +76,22 @@ test "a semicolon counts as a question mark straight after a Greek word, or else
   expect corpus_of(text, 1, piece_size).all_words() == corpus_of(plain.utf8_lossy()).all_words()
 }
 
+test "a middle dot counts as a letter directly between two l's, or else as a colon" (
+  seed: Int,
+  piece_size: u8,
+) {
+  text = tricky_text(seed, "llLL···ał1\u{301}\u{ad}'- ")
+  chars = text.char_list()
+  var plain = ""
+  for at, c in chars {
+    is_between = [at - 1, at + 1].all(beside => chars.get(beside) is some('l' | 'L'))
+    plain.push_char(if c != '·' { c } else if is_between { 'x' } else { ':' })
+  }
+
+  expect corpus_of(text, 1, piece_size).all_words()
+    == corpus_of(plain).all_words().map(word => word.replace("x", "·"))
+}
+
 test "accents only break ties in alphabetical order" {
   expect words_of("zoo été f ete etf e étés") == "e ete été étés etf f zoo"
   expect words_of("masta maße masse øl om ok 9 10") == "10 9 masse maße masta ok øl om"

@@ -108,7 +108,7 @@ test "any bytes are split, or refused at the first that isn't UTF-8" (text: List
 }
 
 table Part   | text: Str {
-  letter     | "a"
+  letter     | "l"
   accented   | "é"
   greek      | "α"
   digit      | "1"
@@ -116,6 +116,7 @@ table Part   | text: Str {
   stop       | "."
   comma      | ","
   semicolon  | ";"
+  middle_dot | "·"
   hyphen     | "\u{2010}"
   mark       | "\u{301}"
   invisible  | "\u{ad}"
