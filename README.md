@@ -34,9 +34,9 @@ if its reader goes away, as after `| head`.
 
 ## Words and sentences
 A word is a run of letters and digits in any script, and is counted in lower case. "don't",
-"well-known" and "3.14" are one word each. Other punctuation is skipped. A sentence ends at `.`, `!`,
-`?`, `…` or their like in other scripts, at the emoji ❓ ❔ ❕ ❗, at a blank line, and at the end of a
-file. NOTES.md has the details.
+"well-known", "3.14" and the Catalan "col·lecció" are one word each. Other punctuation is skipped. A
+sentence ends at `.`, `!`, `?`, `…` or their like in other scripts, at the emoji ❓ ❔ ❕ ❗, at a blank
+line, and at the end of a file. NOTES.md has the details.
 
 Most Greeks type their question mark as ";", and the text can't always settle which is meant. So a
 ";" ends a sentence only if it comes straight after a word whose last character, not counting accents

@@ -57,7 +57,9 @@ pub fn can_divide(text: [u8], at: Int) -> Bool {
   if text[at] == ';' { return not ends_with_greek_word(text[..at]) }
 
   (c, _) = text.decode_char(at) else return false
-  could_join = joins(text[at - 1], c, "0")  // Anything that joins does so before a digit.
+
+  // Anything that joins does so before a digit or an "l".
+  could_join = joins(text[at - 1], c, "0") or joins(text[at - 1], c, "l")
   not (starts_word(c) or is_mark(c) or is_invisible(c) or could_join)
 }
 
@@ -105,12 +107,13 @@ fn is_mark(c: Char) -> Bool {
   Int(c) >= 0x80 and unicode.category(c) is :nonspacing_mark | :spacing_mark | :enclosing_mark
 }
 
-// Whether `c` holds one word together, as in "don't", "well-known" and "3.14".
+// Whether `c` holds one word together, as in "don't", "well-known", "3.14" and "col·lecció".
 fn joins(before: u8, c: Char, after: [u8]) -> Bool {
   match c {
     '\'' | '’' | '-' | '\u{2010}' | '\u{2011}' =>
       after.decode_char(skip_invisible(after, 0)) is some((next, _)) and starts_word(next)
     '.' | ',' => before.is_digit() and after.first() is some(next) and next.is_digit()
+    '·' => before is 'l' | 'L' and after.first() is some('l' | 'L')
     else => false
   }
 }
