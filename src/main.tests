@@ -73,6 +73,15 @@ test "a middle dot between two l's is part of the word, and sorts after z" with 
   })
 }
 
+test "an Armenian mark, a word joiner or a direction mark breaks no word" with scenarios {
+  with_tool(() => {
+    input =
+      "Ինչպե՞ս ես։ ինչպես ե՛ս։ some\u{2060}thing. some\u{200e}thing. \u{200f}something\u{61c}\n"
+    expect run_command("-c 2", input: input)
+      == prints("3\tsomething\t\n2\tես\t\n2\tինչպես\tես:2\n2\tինչպես ես\t\n")
+  })
+}
+
 test "nothing is listed if any input can't be read" with scenarios {
   with_tool(() => {
     write_file("latin", concat(["caf", [0xe9]]))
