@@ -1,3 +1,4 @@
+import random
 import unicode
 import ./samples { corpus_of, tricky_text }
 
@@ -90,6 +91,32 @@ test "a middle dot counts as a letter directly between two l's, or else as a col
 
   expect corpus_of(text, 1, piece_size).all_words()
     == corpus_of(plain).all_words().map(word => word.replace("x", "·"))
+}
+
+const ignored = "\u{ad}\u{55b}\u{55c}\u{55e}\u{2060}\u{200e}\u{200f}\u{61c}"
+
+test "adding ignored characters between letters changes no word" (seed: Int, piece_size: u8) {
+  // A final sigma's lower case depends on its neighbors, and the two Hangul letters compose.
+  text = tricky_text(seed, "aZlLlÉΣαե\u{1100}\u{1161}1\u{301}·;'. ")
+  var rng = random.new(seed), marked = "", was_letter = false
+  for c in text.chars {
+    while was_letter and unicode.is_letter(c) and rng.chance(0.4) {
+      marked.push_char(rng.choice(ignored.char_list()) else panic("there are some"))
+    }
+
+    marked.push_char(c)
+    was_letter = unicode.is_letter(c)
+  }
+
+  expect corpus_of(marked, 1, piece_size).all_words() == corpus_of(text).all_words()
+}
+
+test "every ignored character counts as a soft hyphen, wherever it is" (seed: Int, piece_size: u8) {
+  text = tricky_text(seed, "\u{ad}\u{ad}\u{ad}lα1\u{301}\u{200d}·;'-., \n")
+  expected = corpus_of(text).all_words()
+  for c in ignored.chars {
+    expect corpus_of(text.replace("\u{ad}", "{c}"), 1, piece_size).all_words() == expected
+  }
 }
 
 test "accents only break ties in alphabetical order" {
