@@ -34,7 +34,8 @@ if its reader goes away, as after `| head`.
 
 ## Words and sentences
 A word is a run of letters and digits in any script, and is counted in lower case. "don't",
-"well-known", "3.14" and the Catalan "col·lecció" are one word each. Other punctuation is skipped. A
+"well-known", "3.14" and the Catalan "col·lecció" are one word each. Other punctuation is skipped.
+Soft hyphens, word joiners, direction marks and the Armenian ՛ ՜ ՞ are dropped, and break no word. A
 sentence ends at `.`, `!`, `?`, `…` or their like in other scripts, at the emoji ❓ ❔ ❕ ❗, at a blank
 line, and at the end of a file. NOTES.md has the details.
 

@@ -3,6 +3,7 @@ import parallel
 import unicode
 import ./alphabet
 import ./spellings { Spellings }
+import ./words { is_ignored }
 
 // A word's number. Numbers start at 1.
 pub type Word = u32
@@ -158,10 +159,18 @@ fn add_standard_spellings(edit spellings: Spellings) -> List<u32> {
   numbers
 }
 
-// Lower case, with composed accents, ASCII's apostrophes and hyphens, and no soft hyphens.
+// Lower case, with composed accents, ASCII's apostrophes and hyphens, and no ignored characters.
 fn standard_form(spelling: Str) -> Text {
-  plain = spelling.replace("’", "'").replace("\u{2010}", "-").replace("\u{2011}", "-")
-  unicode.nfc(unicode.lower(plain.replace("\u{ad}", "")))
+  var plain = ""
+  for c in spelling.chars {
+    match c {
+      '’' => plain.push('\'')
+      '\u{2010}' | '\u{2011}' => plain.push('-')
+      else => if not is_ignored(c) { plain.push_char(c) }
+    }
+  }
+
+  unicode.nfc(unicode.lower(plain))
 }
 
 fn text_of(spelling: [u8]) -> Str { spelling.utf8() else panic("words are split from UTF-8") }

@@ -84,8 +84,17 @@ inline fn word_end(text: [u8], start: Int) -> Int {
   }
 }
 
-// Soft hyphens and zero-width joiners and non-joiners are in a word if it goes on after them.
-inline fn is_invisible(c: Char) -> Bool { c is '\u{ad}' | '\u{200c}' | '\u{200d}' }
+// The characters that break no word, and are dropped from its spelling.
+pub table is_ignored(c: Char) -> Bool {
+  '\u{ad}'                              => true  // The soft hyphen
+  '\u{55b}' or '\u{55c}' or '\u{55e}'   => true  // Armenian marks of intonation
+  '\u{200e}' or '\u{200f}' or '\u{61c}' => true  // Direction marks
+  '\u{2060}'                            => true  // The word joiner
+  else                                  => false
+}
+
+// Ignored characters and zero-width joiners and non-joiners are in a word if it goes on after them.
+inline fn is_invisible(c: Char) -> Bool { is_ignored(c) or c is '\u{200c}' | '\u{200d}' }
 
 inline fn skip_invisible(text: [u8], from: Int) -> Int {
   var at = from
