@@ -82,6 +82,13 @@ test "an Armenian mark, a word joiner or a direction mark breaks no word" with s
   })
 }
 
+test "the modifier letter apostrophe is an apostrophe" with scenarios {
+  with_tool(() => {
+    expect run_command("-c 3", input: "don\u{2bc}t go. don’t go. don't go. \u{2bc}go\u{2bc}\n")
+      == prints("4\tgo\t\n3\tdon't\tgo:3\n3\tdon't go\t\n")
+  })
+}
+
 test "nothing is listed if any input can't be read" with scenarios {
   with_tool(() => {
     write_file("latin", concat(["caf", [0xe9]]))
