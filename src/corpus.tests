@@ -45,6 +45,7 @@ test "a typeset hyphen is a hyphen" {
 test "typesetting a text changes none of its words" (seed: Int) {
   (typed, typeset) = each(
     ("'", "’"),
+    ("'", "\u{2bc}"),
     ("-", "\u{2010}"),
     ("-", "\u{2011}"),
     ("é", "e\u{301}"),
@@ -117,6 +118,12 @@ test "every ignored character counts as a soft hyphen, wherever it is" (seed: In
   for c in ignored.chars {
     expect corpus_of(text.replace("\u{ad}", "{c}"), 1, piece_size).all_words() == expected
   }
+}
+
+test "the three apostrophes count as the same, wherever they are" (seed: Int, piece_size: u8) {
+  text = tricky_text(seed, "'’\u{2bc}\u{2bc}lαΣ1\u{301}\u{ad}·;-. ")
+  plain = text.replace("’", "'").replace("\u{2bc}", "'")
+  expect corpus_of(text, 1, piece_size).all_words() == corpus_of(plain).all_words()
 }
 
 test "accents only break ties in alphabetical order" {
