@@ -3,7 +3,7 @@ import parallel
 import unicode
 import ./alphabet
 import ./spellings { Spellings }
-import ./words { is_ignored }
+import ./words { is_apostrophe, is_hyphen, is_ignored }
 
 // A word's number. Numbers start at 1.
 pub type Word = u32
@@ -163,11 +163,8 @@ fn add_standard_spellings(edit spellings: Spellings) -> List<u32> {
 fn standard_form(spelling: Str) -> Text {
   var plain = ""
   for c in spelling.chars {
-    match c {
-      '’' => plain.push('\'')
-      '\u{2010}' | '\u{2011}' => plain.push('-')
-      else => if not is_ignored(c) { plain.push_char(c) }
-    }
+    if is_ignored(c) { continue }
+    plain.push_char(if is_apostrophe(c) { '\'' } else if is_hyphen(c) { '-' } else { c })
   }
 
   unicode.nfc(unicode.lower(plain))

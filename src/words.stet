@@ -107,9 +107,14 @@ inline fn starts_word(c: Char) -> Bool {
   if Int(c) < 0x80 {
     ascii_word.has(u8(Int(c)))
   } else {
-    unicode.is_letter(c) or unicode.is_digit(c)
+    (unicode.is_letter(c) and not is_apostrophe(c)) or unicode.is_digit(c)
   }
 }
+
+// Unicode calls the last of these a letter.
+pub inline fn is_apostrophe(c: Char) -> Bool { c is '\'' | '’' | '\u{2bc}' }
+
+pub inline fn is_hyphen(c: Char) -> Bool { c is '-' | '\u{2010}' | '\u{2011}' }
 
 // A mark, such as an accent or a vowel sign, belongs to the character before it.
 fn is_mark(c: Char) -> Bool {
@@ -119,7 +124,7 @@ fn is_mark(c: Char) -> Bool {
 // Whether `c` holds one word together, as in "don't", "well-known", "3.14" and "col·lecció".
 fn joins(before: u8, c: Char, after: [u8]) -> Bool {
   match c {
-    '\'' | '’' | '-' | '\u{2010}' | '\u{2011}' =>
+    _ if is_apostrophe(c) or is_hyphen(c) =>
       after.decode_char(skip_invisible(after, 0)) is some((next, _)) and starts_word(next)
     '.' | ',' => before.is_digit() and after.first() is some(next) and next.is_digit()
     '·' => before is 'l' | 'L' and after.first() is some('l' | 'L')
