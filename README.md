@@ -62,7 +62,8 @@ so it has to be converted first, to the chillu letters U+0D7A to U+0D7F.
 `--memory` is not a hard limit. On top of it, the text takes about 2.5 bytes a word, and while it's
 being read each distinct spelling takes about 80 bytes on each core. Each core also has a few MB for
 its job, and more with `-c 1`. A single word or run of white space is read whole, in about five times
-its size. Two things can go over `--memory`:
+its size, and so may be words that have only apostrophes, hyphens, commas or dots between them. Two
+things can go over `--memory`:
 - A bucket is sorted all at once, in 52 bytes for each of its places. Most have about 32,768, but
   all the places of one pair of words are in one bucket, and so may be those of a common word whose
   next words are all about equally frequent. Its lines are also made all at once, which with `-c 1`
@@ -124,9 +125,10 @@ say what they come to, are in src/frequent.stet, src/listed.stet and src/coded.s
 **Only tested:**
 - Reading: where words and sentences end, counting and numbering the words, and cutting at the rare
   ones. The numbered text and the vocabulary are compared with plain versions on generated text, and
-  the rules for words, sentences and letters are tested by examples. Dividing the text into pieces,
-  typesetting it and adding invisible characters are tested to change no word, and words that are
-  picked to collide are tested not to crowd the hash table.
+  the rules for words, sentences and letters are tested by examples. Those for ";", "·", apostrophes
+  and the dropped characters are tested on generated text too. Dividing the text into pieces,
+  typesetting it and adding invisible characters between letters are tested to change no word, and
+  words that are picked to collide are tested not to crowd the hash table.
 - Writing: that every job is run, and that its lines are formatted rightly and printed in order on
   any number of cores. The whole listing is compared with a plain model's on generated texts and
   some real prose, and the built program's counts and continuations with awk's on a million words.
