@@ -75,6 +75,12 @@ test "of all the emoji, just the question and exclamation marks end a sentence" 
   expect ends == "‼⁉❓❔❕❗"
 }
 
+test "an invisible character keeps a semicolon from its word, unless a mark follows it" {
+  unseen = each("\u{ad}", "\u{200e}", "\u{200d}")
+  expect shown("τι{unseen}; ναι") == "τι ναι"
+  expect shown("τι{unseen}\u{301}; ναι") == "τι{unseen}\u{301} | ναι"
+}
+
 test "of all characters, just the Greek letters and their marks make a semicolon an end" {
   var wrong = List<Int>()
   for code in 0..=0x10ffff {
