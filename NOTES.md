@@ -9,12 +9,18 @@ None.
 3. No phrase crosses the end of a sentence, or skips over a rare word.
 4. A phrase never has a higher count than its own prefix.
 5. A phrase's continuations are its most frequent ones, by count, with ties in alphabetical order.
-6. The list is the same whatever the memory limit and the number of cores, by file or by pipe, and
-   wherever a character falls in a file of any size.
+6. The list, capitals included, is the same whatever the memory limit, the number of cores and the
+   order of the files, by file or by pipe, and wherever a character falls or a sentence starts in a
+   file of any size.
 7. If any input can't be read, nothing is listed, so a partial count never passes for a whole one.
 8. A pass's rows, and the space to sort its large buckets, fit in `--memory`, unless the pass is a
    single bucket.
 9. Adding an ignored character (see below) directly between two letters never changes the list.
+10. A list made with `--as-typed`, without the lines whose phrase begins with the mark `<s>`, and with
+    each word in lower case, is exactly the list without the option.
+11. Each phrase that begins with the mark and meets the threshold is listed once, and its count is
+    exactly the number of sentences that open with its words. The mark is only ever first in a
+    phrase, and is never a continuation.
 
 ## Other rules
 - The ignored characters are the soft hyphen, the word joiner (U+2060), the direction marks (U+200E,
@@ -54,3 +60,18 @@ None.
 - `--memory` is not a hard limit. The numbered text and the vocabulary are on top of it, and a bucket
   is never divided, even if it needs more by itself. README.md says what can take more.
 - Above 64 MiB, no more of `--memory` is used than eight passes over the text need.
+
+With `--as-typed`:
+- A stretch with no word, as between "?" and "!", is no sentence, and gets no mark. A sentence that
+  opens with a rare word adds to the mark's count, and the word after a rare word opens nothing.
+- The mark is listed by its count, before any word that's equally frequent. `<s>` in the text is the
+  word "s".
+- Marks count as words toward the limit on the text's size, even if there are too few to be listed.
+- A word's usual spelling is the one that it has most often, in all the files together, where it isn't
+  the first word of its sentence. That spelling needn't meet the threshold. A word that's only ever
+  first is printed in lower case.
+- Apostrophes, hyphens, accents and ignored characters are made uniform before spellings are counted,
+  so "I’m" and "I'm" are one spelling, printed "I'm".
+- If spellings tie, lower case wins if it's among them. Otherwise the last in Unicode's order wins, so
+  "Paris" beats "PARIS".
+- Capitals change no order. Ties go by the lower-case words, so "apple" is before "Bob".
