@@ -3,11 +3,12 @@ import parallel
 import ./blocks { Block, Layout, max_block_size }
 import ./chunks
 import ./codes { Unit }
+import ./marks
 import ./spellings { Spellings }
 import ./vocabulary { Threshold, Vocabulary, Word }
-import ./words { LineBreak }
+import ./words { LineBreak, Style }
 
-// Counts are u32s, which limits the words and sentence ends to this many in all.
+// Counts are u32s, which limits the words, marks and sentence ends to this many in all.
 pub const max_tokens = 0xffff_ffff
 
 pub type TooLong {}
@@ -28,39 +29,75 @@ pub type Corpus {
 
 // Numbers the spellings of some pieces of the text. Each core has its own, so that none has to
 // wait.
-pub unique type Scanner { id: Size, spellings: Spellings, numbers: List<u32> = [] }
+pub unique type Scanner {
+  id: Size,
+  style: Style,
+  spellings: Spellings,
+  numbers: List<u32> = [],
+  marked: List<u32> = [],
+}
 
-pub fn Scanner.new(id: Size) -> Scanner { Scanner { id, spellings: Spellings.new() } }
+pub fn Scanner.new(id: Size, style: Style = :plain) -> Scanner {
+  var scanner = Scanner { id, style, spellings: Spellings.new() }
+  if style is :as_typed { scanner.count_marks(0) }  // This gives the mark the first number.
+  scanner
+}
 
 // A piece has to end where `words.can_divide` allows or the text does.
 pub fn Scanner.scan(edit self, take piece: List<u8>, line_break: LineBreak) -> List<Block> {
   @numbers.clear()
   @spellings.add_all(chunks.find(piece, line_break), edit @numbers)
+  if @style is :as_typed {
+    marks.insert(@numbers, edit @marked)
+    @count_marks(u32(@marked.size - @numbers.size))
+    swap(edit @numbers, edit @marked)
+  }
+
   @numbers.chunks(max_block_size).map(numbers => Block.new(@id, numbers, @spellings.limit()))
 }
+
+fn Scanner.count_marks(edit self, count: u32) { _ = @spellings.add(marks.spelling, count) }
 
 // The blocks that will make one part. They're in one long list, so that the system gets it back.
 data Draft { max_bytes: Size = 0, size: Size = 0, layouts: List<Layout> = [], bytes: List<u8> = [] }
 
 const max_draft_bytes = 10 << 20
 
-// The text that has been read so far. `size` counts its words and sentence ends.
+// The first word of a piece, which has turned out to open a sentence.
+data Opener { scanner: Size, number: u32 }
+
+// The text that has been read so far. `size` counts its words, marks and sentence ends.
 pub type Builder {
+  style: Style = :plain,
   max_size: Size = max_tokens,
   min_draft_bytes: Size,
   drafts: List<Draft> = [],
   size: Size = 0,
   is_in_sentence: Bool = false,
+  openers: List<Opener> = [],
 }
 
-pub fn Builder.new(min_draft_bytes: Size = 256 << 10) -> Builder { Builder { min_draft_bytes } }
+pub fn Builder.new(style: Style = :plain, min_draft_bytes: Size = 256 << 10) -> Builder {
+  Builder { style, min_draft_bytes }
+}
 
 pub fn Builder.add(edit self, blocks: [Block]) {
   for block in blocks {
-    // A sentence that has begun needs room for its end.
-    if @size + block.layout.size + Int(ends_with_word(block)) > @max_size { fail TooLong {} }
-    @add_block(block)
+    // A scanner can't tell whether its piece starts a sentence, so that mark is added here.
+    (scanner, first) = (block.layout.scanner, block.layout.number(block.bytes, 0))
+    if @style is :as_typed and not @is_in_sentence and first > marks.number {
+      @add_within_limit(Block.new(scanner, [marks.number], marks.number + 1))
+      @openers.push(Opener { scanner, number: first })
+    }
+
+    @add_within_limit(block)
   }
+}
+
+fn Builder.add_within_limit(edit self, block: Block) {
+  // A sentence that has begun needs room for its end.
+  if @size + block.layout.size + Int(ends_with_word(block)) > @max_size { fail TooLong {} }
+  @add_block(block)
 }
 
 // The end of a text is the end of a sentence.
@@ -91,6 +128,9 @@ fn ends_with_word(block: Block) -> Bool {
 
 // `scanners` are those that made the blocks, in any order.
 pub fn Builder.finish(take self, take scanners: List<Scanner>, min_count: Threshold) -> Corpus {
+  scanners.sort_by(scanner => scanner.id)
+  for opener in @openers { scanners[opener.scanner].count_marks(1) }
+
   (numbered, words) = number_words(scanners, min_count)
   var drafts = take @drafts, following = List.filled(drafts.size, List<Word>())
   for at in reverse 1..drafts.size {
@@ -115,12 +155,11 @@ fn trails_in(numbered: Vocabulary) -> Size {
   trails
 }
 
-// Also returns each scanner's word for each of its numbers.
+// The scanners are in order of their ids. Also returns each one's word for each of its numbers.
 fn number_words(
   take scanners: List<Scanner>,
   min_count: Threshold,
 ) -> (Vocabulary, List<List<Word>>) {
-  scanners.sort_by(scanner => scanner.id)
   counts = parallel.map(scanners, scanner => scanner.spellings.counts())
 
   var all = Spellings.new(), merged = List<List<u32>>()

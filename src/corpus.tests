@@ -245,3 +245,42 @@ test "a block is written in codes of every size" {
     copy code.units[..code.size]
   })
 }
+
+test "a mark stands before each sentence's first word, wherever the text is divided" (
+  seed: Int,
+  piece_size: u8,
+) {
+  text = tricky_text(seed)
+  var expected = List<Text>()
+  for word in corpus_of(text).all_words() {
+    if word != "" and (expected.last() else "") == "" { expected.push("<s>") }
+    expected.push(word)
+  }
+
+  numbered = corpus_of(text, 1, piece_size, :as_typed)
+  expect numbered.all_words() == expected
+  for word, shown in numbered.vocabulary.texts() {
+    expect word == 0 or numbered.vocabulary.counts[word] == expected.count(each => each == shown)
+  }
+}
+
+test "a block may end before a mark, after it or after its word" {
+  sentences = max_block_size / 3 + 1
+  numbered = corpus_of(each("", "!", "!!") + "a.".repeat(sentences), style: :as_typed)
+  expect numbered.vocabulary.counts == [0, u32(sentences), u32(sentences)]
+  expect numbered.all_units().count(unit => unit == 1) == sentences
+}
+
+test "marks count toward the limit" (pieces: List<(Bool, Bool)>) {
+  texts =
+    pieces.map(((is_new, is_ended)) => "{".".repeat(Int(is_new))} a{".".repeat(Int(is_ended))}")
+  size = corpus_of(texts.join(""), style: :as_typed).all_units().size
+  max_size = max(size + each(-1, 0, 1), 0)
+  var builder = Builder { style: :as_typed, max_size, min_draft_bytes: 1 }
+  var scanner = Scanner.new(0, :as_typed), is_refused = false
+  for text in texts {
+    builder.add(scanner.scan(copy text.bytes, :is_space)) catch _ { is_refused = true }
+  }
+
+  expect is_refused == (size > max_size)
+}

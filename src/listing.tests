@@ -1,7 +1,7 @@
 import random
 import ./model
 import ./samples { corpus_of }
-import ./words
+import ./words { Style }
 
 locked type Printed { bytes: List<u8> = [] }
 
@@ -11,9 +11,9 @@ fn Printed.text(self) -> Text { @bytes.utf8_lossy() }
 
 locked port Output = Printed { add, text }
 
-fn listing_of(text: Str, min_count: Int, settings: Settings) -> Text {
+fn listing_of(text: Str, min_count: Int, settings: Settings, style: Style = :plain) -> Text {
   with Output = Printed {} {
-    write(corpus_of(text, min_count, piece_size: 10), settings, piece => Output.add(piece))
+    write(corpus_of(text, min_count, 10, style), settings, piece => Output.add(piece))
     Output.text()
   }
 }
@@ -22,6 +22,10 @@ fn expect_as_model(sentences: [List<Text>], min_count: Int, settings: Settings) 
   text = sentences.map(sentence => sentence.join(" ")).join(". ")
   expect listing_of(text, min_count, settings)
     == model.listing(sentences, min_count, settings.max_length, settings.max_continuations)
+
+  marked = model.with_marks(sentences)
+  expect listing_of(text, min_count, settings, :as_typed)
+    == model.listing(marked, min_count, settings.max_length, settings.max_continuations)
 }
 
 const prose: [u8] = embed "../SPEC.md"
@@ -116,4 +120,28 @@ test "each phrase is in the sentences as often as it says, and no more often tha
 
     counts[phrase] = count
   }
+}
+
+test "a phrase with the mark is listed if enough sentences open with it, and says how many do" (
+  sentences: List<List<Sample>>,
+  min_count: Small,
+) {
+  texts = sentences.map(sentence => sentence.map(word => " {word.name}").join(""))
+  var openings = Map<Text, Int>()
+  for text in texts {
+    for end in 0..=text.size {
+      is_whole = end == text.size or text[end] == ' '
+      if text != "" and is_whole and text[..end].count(" ") <= 5 {
+        openings.increment("<s>{text[..end]}")
+      }
+    }
+  }
+
+  expected = openings.filter_map((phrase, count) => {
+    if count >= min_count { some("{count}\t{phrase}") } else { none }
+  })
+
+  listed = listing_of(texts.join("?"), min_count, Settings {}, :as_typed).lines()
+  found = listed.filter(line => line.contains("<")).map(line => "{line.cut_last('\t').0}")
+  expect found.sorted() == expected.sorted()
 }

@@ -23,6 +23,7 @@ data Options {
   top: Size = 3,             // show up to N continuations of each phrase
   memory: Mebibytes = 1024,  // sort and count in about N MiB, besides the text itself
   lines: Bool,               // end a sentence at every line break
+  as_typed: Bool,            // mark the start of each sentence with <s>
 }
 
 Options is cli.Cli {
@@ -45,8 +46,9 @@ fn run(options: Options) {
   claim before listing.write(_, settings, _) { settings.memory == options.memory * 1024 * 1024 }
 
   line_break: words.LineBreak = if options.lines { :ends_sentence } else { :is_space }
+  style: words.Style = if options.as_typed { :as_typed } else { :plain }
   paths = if options.files.is_empty() { [none] } else { options.files.map(file => file.path()) }
-  numbered = reading.read(paths, line_break, options.min_count) catch e {
+  numbered = reading.read(paths, line_break, style, options.min_count) catch e {
     fail match e {
       io.Error(reason) => Failure.read_failed("{reason}")
       reading.BadByte(bad) => Failure.bad_input("{bad.file}: not UTF-8 at byte {bad.offset}")

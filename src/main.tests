@@ -89,6 +89,36 @@ test "the modifier letter apostrophe is an apostrophe" with scenarios {
   })
 }
 
+test "a rare opener adds to the mark's count, and a stretch with no word doesn't" with scenarios {
+  with_tool(() => {
+    input = "Zed go home. Yan go home?! … 😀. \"Go home\"\n\ngo xi home\n"
+    expect run_command("--as-typed -c 2 -n 2", input: input)
+      == prints("4\t<s>\tgo:2\n2\t<s> go\t\n4\tgo\thome:3\n3\tgo home\t\n4\thome\t\n")
+    expect run_command("--as-typed -c 1", input: "?! … 😀\n\n") == prints("")
+  })
+}
+
+test "the mark is one of a phrase's six words, and is listed by its count" with scenarios {
+  with_tool(() => {
+    expect run_command("--as-typed -c 1", input: "Ha ha ha ha ha ha ha\n") == prints(
+      "7\tha\tha:6\n6\tha ha\tha:5\n5\tha ha ha\tha:4\n4\tha ha ha ha\tha:3\n"
+        + "3\tha ha ha ha ha\tha:2\n2\tha ha ha ha ha ha\t\n"
+        + "1\t<s>\tha:1\n1\t<s> ha\tha:1\n1\t<s> ha ha\tha:1\n1\t<s> ha ha ha\tha:1\n"
+        + "1\t<s> ha ha ha ha\tha:1\n1\t<s> ha ha ha ha ha\t\n"
+    )
+    expect run_command("--as-typed -c 1 -n 1", input: "10 <s>")
+      == prints("1\t<s>\t\n1\t10\t\n1\ts\t\n")
+  })
+}
+
+test "each file opens a sentence, and so does each line if asked" with scenarios {
+  with_tool(() => {
+    expect run_command("--as-typed -c 3 one - two", input: "see")
+      == prints("3\t<s>\tsee:3\n3\t<s> see\t\n3\tsee\t\n")
+    expect run_command("--as-typed -c 3 --lines one two") == prints("3\t<s>\t\n")
+  })
+}
+
 test "nothing is listed if any input can't be read" with scenarios {
   with_tool(() => {
     write_file("latin", concat(["caf", [0xe9]]))
@@ -109,6 +139,7 @@ test "a reader that goes away ends the tool with 141" with scenarios {
 }
 
 test "the memory is in MiB, and is 1 GiB by default" {
-  expect settings_from(Options { files: [], lines: false, memory: 3 }).memory == 3_145_728
-  expect settings_from(Options { files: [], lines: false }).memory == 1_073_741_824
+  expect settings_from(Options { files: [], lines: false, as_typed: false, memory: 3 }).memory
+    == 3_145_728
+  expect settings_from(Options { files: [], lines: false, as_typed: false }).memory == 1_073_741_824
 }

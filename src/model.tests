@@ -1,6 +1,7 @@
 // A slow, plain version of the whole listing, which uses none of the program's code.
 
-// The words have to be lower-case ASCII, so that their bytes are in alphabetical order.
+// The words have to be lower-case ASCII, so that their bytes are in alphabetical order. A
+// sentence may begin with the mark.
 pub fn listing(sentences: [List<Text>], min_count: Int, max_length: Int, top: Size) -> Text {
   var counts = Map<List<Text>, Int>()
   for sentence in sentences {
@@ -13,7 +14,9 @@ pub fn listing(sentences: [List<Text>], min_count: Int, max_length: Int, top: Si
 
   listed = counts.entry_list().filter(entry => entry.value >= min_count)
   in_order = listed.sorted_by(entry => {
-    entry.key.map(word => (-(counts.get([word]) else panic("it was counted")), copy word))
+    entry.key.map(word => {
+      (-(counts.get([word]) else panic("it was counted")), word != "<s>", copy word)
+    })
   })
 
   in_order
@@ -26,4 +29,8 @@ pub fn listing(sentences: [List<Text>], min_count: Int, max_length: Int, top: Si
       "{entry.value}\t{entry.key.join(" ")}\t{shown.join(" ")}\n"
     })
     .join("")
+}
+
+pub fn with_marks(sentences: [List<Text>]) -> List<List<Text>> {
+  sentences.filter(sentence => not sentence.is_empty()).map(sentence => ["<s>"] + sentence)
 }

@@ -6,7 +6,7 @@ import ./chunks
 import ./corpus { Builder, Corpus, Scanner }
 import ./pool
 import ./vocabulary { Threshold }
-import ./words { LineBreak, NotUtf8 }
+import ./words { LineBreak, NotUtf8, Style }
 
 const piece_size = 256 << 10  // A piece and the commonest spellings fit in a core's own cache.
 
@@ -16,7 +16,12 @@ locked port Scanners = pool.Pool<Scanner>
 pub data BadByte { file: Text, offset: Int }
 
 // Reads the files in order. A path of none is standard input.
-pub fn read(take paths: List<Path?>, line_break: LineBreak, min_count: Threshold) -> Corpus {
+pub fn read(
+  take paths: List<Path?>,
+  line_break: LineBreak,
+  style: Style,
+  min_count: Threshold,
+) -> Corpus {
   // No problem with the input is passed over.
   claim if succeeds {
     io.open never failed
@@ -33,8 +38,8 @@ pub fn read(take paths: List<Path?>, line_break: LineBreak, min_count: Threshold
       Input { paths },
       Input.next,
       :in_order,
-      Builder.new(),
-      (take piece) => scan(piece, line_break),
+      Builder.new(style),
+      (take piece) => scan(piece, line_break, style),
       (edit builder, take scanned) => {
         builder.add(scanned.blocks)
         if scanned.is_last { builder.end_text() }
@@ -124,12 +129,12 @@ fn last_division(bytes: [u8]) -> Size {
 
 data Scanned { blocks: List<Block>, is_last: Bool }
 
-fn scan(take piece: Piece, line_break: LineBreak) -> Scanned {
+fn scan(take piece: Piece, line_break: LineBreak, style: Style) -> Scanned {
   Piece { bytes, file, offset, is_last } = take piece
   var text = bytes
   blocks = pool.borrow(
     Scanners,
-    Scanner.new,
+    id => Scanner.new(id, style),
     (edit scanner) => scanner.scan(text.take(), line_break),
   ) catch NotUtf8(bad) {
     fail BadByte { file, offset: offset + bad.offset }

@@ -2,12 +2,17 @@
 import random
 import ./corpus { Builder, Corpus, Scanner }
 import ./vocabulary { Threshold }
-import ./words
+import ./words { Style }
 
 // The pieces go to different scanners, and the parts are as short as a few pieces.
-pub fn corpus_of(text: Str, min_count: Threshold = 1, piece_size: Size = 1 << 20) -> Corpus {
-  var builder = Builder.new(min_draft_bytes: 1)
-  var scanners = List.filled_by(3, id => Scanner.new(2 - id))
+pub fn corpus_of(
+  text: Str,
+  min_count: Threshold = 1,
+  piece_size: Size = 1 << 20,
+  style: Style = :plain,
+) -> Corpus {
+  var builder = Builder.new(style, min_draft_bytes: 1)
+  var scanners = List.filled_by(3, id => Scanner.new(2 - id, style))
   var start = 0
   for end in 1..=text.size {
     if end == text.size or (end - start >= piece_size and words.can_divide(text, end)) {

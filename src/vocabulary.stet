@@ -2,6 +2,7 @@
 import parallel
 import unicode
 import ./alphabet
+import ./marks
 import ./spellings { Spellings }
 import ./words { is_apostrophe, is_hyphen, is_ignored }
 
@@ -71,6 +72,7 @@ pub fn number_words(
   claim result.0.has_alphabetical_ranks()
 
   standard = add_standard_spellings(edit spellings)
+  mark = spellings.add(marks.spelling, 0)
   var totals = List.filled(spellings.limit(), u32(0))
   for number in 1..counts.size { totals[standard[number]] += counts[number] }
 
@@ -81,9 +83,9 @@ pub fn number_words(
 
   alphabet.sort(edit frequent, spellings)
 
-  // The sort is stable, so words with equal counts stay in alphabetical order.
+  // The sort is stable, so words with equal counts stay in alphabetical order, after the mark.
   var ranked = parallel.filled_by(frequent.size, rank => (totals[frequent[rank]], u32(rank)))
-  ranked.sort_by_int(((total, _)) => -Int(total))
+  ranked.sort_by_int(((total, rank)) => -2 * Int(total) - Int(frequent[rank] == mark))
 
   var words = List.filled(totals.size, cut), word_counts: List<u32> = [0]
   for (total, rank) in ranked {
