@@ -5,19 +5,20 @@
 // one word, and any other is for `words.split` to take apart, which needs nothing from around it.
 // A sentence end in ASCII is a chunk of no bytes.
 import masks { bitmask_x64 }
-import ./words { LineBreak }
+import ./words { LineBreak, Style }
 
-// `text` has its ASCII letters in lower case, and ends with 64 or more zeros. Bit n of `starts` is
-// set if a chunk starts at its byte n, and bit n of `inside` if that byte is in one.
+// `text` ends with 64 or more zeros, and in the plain style has its ASCII letters in lower case.
+// Bit n of `starts` is set if a chunk starts at its byte n, and bit n of `inside` if that byte is
+// in one.
 pub type Chunks { pub readonly text: List<u8>, pub readonly starts: List<u64>, inside: List<u8> }
 
 pub const max_padding = 127  // A list with this much spare room isn't copied.
 
-pub fn find(take text: List<u8>, line_break: LineBreak) -> Chunks {
+pub fn find(take text: List<u8>, line_break: LineBreak, style: Style = :plain) -> Chunks {
   rows = text.size.ceil_div(64)
   text.grow_to(64 * (rows + 1), 0)
   var starts = List.filled(rows, u64(0)), inside = List.filled(8 * (rows + 1), u8(0))
-  mark(edit text, line_break, edit starts, edit inside)
+  mark(edit text, line_break, style, edit starts, edit inside)
   Chunks { text, starts, inside }
 }
 
@@ -32,20 +33,28 @@ pub fn Chunks.chunk(self, start: Size) -> [u8] {
   @text[start..end + @short_size(end)]
 }
 
-simd fn mark(edit text: [u8], line_break: LineBreak, edit starts: [u64], edit inside: [u8]) {
+simd fn mark(
+  edit text: [u8],
+  line_break: LineBreak,
+  style: Style,
+  edit starts: [u64],
+  edit inside: [u8],
+) {
+  to_lower: u8 = if style is :plain { 0x20 } else { 0 }
+
   // Each of these is 1 if the row before ended with such a byte.
   var was_letter: u64 = 0, was_digit: u64 = 0, was_inside: u64 = 0, was_line_start: u64 = 0
   var was_non_ascii: u64 = 0
   for row in 0..starts.size {
     edit bytes = text[64 * row..][..65]
     for k in 0..64 {
-      bytes[k] = if bytes[k] -% 'A' < 26 { bytes[k] | 0x20 } else { bytes[k] }
+      bytes[k] = if bytes[k] -% 'A' < 26 { bytes[k] | to_lower } else { bytes[k] }
     }
 
     digits = bitmask_x64(k => is_digit(bytes[k]))
     letters = digits | bitmask_x64(k => is_letter(bytes[k]))
     next_is_digit = u64(is_digit(bytes[64]))
-    next_is_letter = next_is_digit | u64(is_letter(bytes[64] | 0x20))
+    next_is_letter = next_is_digit | u64(is_letter(bytes[64]))
     in_chunks = letters
       | (bitmask_x64(k => (bytes[k] == '\'') | (bytes[k] == '-'))
         & between(was_letter, letters, next_is_letter))
@@ -87,7 +96,7 @@ fn greek_question_marks(text: [u8], start: Size, semicolons: u64) -> u64 {
 
 inline fn is_digit(byte: u8) -> Bool { byte -% '0' < 10 }
 
-inline fn is_letter(lower_case: u8) -> Bool { (lower_case -% 'a' < 26) | (lower_case >= 0x80) }
+inline fn is_letter(byte: u8) -> Bool { ((byte | 0x20) -% 'a' < 26) | (byte >= 0x80) }
 
 // The places that have a set bit on both sides. `before` and `after` are the bits beyond the ends.
 inline fn between(before: u64, bits: u64, after: u64) -> u64 {

@@ -36,3 +36,11 @@ test "splitting each chunk gives what splitting the whole text does" (
 
   expect tokens == tokens_of(text.lower_ascii(), line_break)
 }
+
+test "keeping the capitals changes no chunk's place or size" (line_break: LineBreak, seed: Int) {
+  text = tricky_text(seed, "aAzZ1é'-.,@[`\{\u{1}\u{1a} \n")
+  plain = find(copy text.bytes, line_break)
+  typed = find(copy text.bytes, line_break, :as_typed)
+  expect typed.starts == plain.starts and typed.inside == plain.inside
+  expect typed.text.starts_with(text)
+}

@@ -28,13 +28,14 @@ pub type Corpus {
 }
 
 // Numbers the spellings of some pieces of the text. Each core has its own, so that none has to
-// wait.
+// wait. In the style `as_typed`, `openings` says how many sentences each number has opened.
 pub unique type Scanner {
   id: Size,
   style: Style,
   spellings: Spellings,
   numbers: List<u32> = [],
   marked: List<u32> = [],
+  openings: List<u32> = [],
 }
 
 pub fn Scanner.new(id: Size, style: Style = :plain) -> Scanner {
@@ -46,9 +47,10 @@ pub fn Scanner.new(id: Size, style: Style = :plain) -> Scanner {
 // A piece has to end where `words.can_divide` allows or the text does.
 pub fn Scanner.scan(edit self, take piece: List<u8>, line_break: LineBreak) -> List<Block> {
   @numbers.clear()
-  @spellings.add_all(chunks.find(piece, line_break), edit @numbers)
+  @spellings.add_all(chunks.find(piece, line_break, @style), edit @numbers)
   if @style is :as_typed {
-    marks.insert(@numbers, edit @marked)
+    @openings.grow_to(@spellings.limit(), 0)
+    marks.insert(@numbers, edit @marked, edit @openings)
     @count_marks(u32(@marked.size - @numbers.size))
     swap(edit @numbers, edit @marked)
   }
@@ -129,9 +131,13 @@ fn ends_with_word(block: Block) -> Bool {
 // `scanners` are those that made the blocks, in any order.
 pub fn Builder.finish(take self, take scanners: List<Scanner>, min_count: Threshold) -> Corpus {
   scanners.sort_by(scanner => scanner.id)
-  for opener in @openers { scanners[opener.scanner].count_marks(1) }
+  for opener in @openers {
+    edit scanner = scanners[opener.scanner]
+    scanner.count_marks(1)
+    scanner.openings[opener.number] += 1
+  }
 
-  (numbered, words) = number_words(scanners, min_count)
+  (numbered, words) = number_words(scanners, @style, min_count)
   var drafts = take @drafts, following = List.filled(drafts.size, List<Word>())
   for at in reverse 1..drafts.size {
     following[at - 1] =
@@ -158,9 +164,11 @@ fn trails_in(numbered: Vocabulary) -> Size {
 // The scanners are in order of their ids. Also returns each one's word for each of its numbers.
 fn number_words(
   take scanners: List<Scanner>,
+  style: Style,
   min_count: Threshold,
 ) -> (Vocabulary, List<List<Word>>) {
   counts = parallel.map(scanners, scanner => scanner.spellings.counts())
+  openings = scanners.map(scanner => copy scanner.openings)
 
   var all = Spellings.new(), merged = List<List<u32>>()
   for scanner in take scanners {
@@ -172,17 +180,24 @@ fn number_words(
     }
   }
 
-  var totals = List.filled(all.limit(), u32(0))
-  for id, numbers in merged {
-    for theirs in 1..numbers.size { totals[numbers[theirs]] += counts[id][theirs] }
-  }
-
-  (numbered, word_of) = vocabulary.number_words(all, totals, min_count)
+  totals = add_up(counts, merged, all.limit())
+  all_openings = if style is :as_typed { some(add_up(openings, merged, all.limit())) } else { none }
+  (numbered, word_of) = vocabulary.number_words(all, totals, min_count, all_openings)
   merged.parallel_each((_, edit numbers) => {
     for edit number in numbers { number = word_of[number] }
   })
 
   (numbered, merged)
+}
+
+// Adds up each scanner's counts under the numbers that its spellings have been `merged` to.
+fn add_up(counts: [List<u32>], merged: [List<u32>], limit: Size) -> List<u32> {
+  var totals = List.filled(limit, u32(0))
+  for id, numbers in merged {
+    for theirs in 1..counts[id].size { totals[numbers[theirs]] += counts[id][theirs] }
+  }
+
+  totals
 }
 
 // At least as many as a phrase from the part before could reach, if there are that many.

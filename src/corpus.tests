@@ -258,8 +258,9 @@ test "a mark stands before each sentence's first word, wherever the text is divi
   }
 
   numbered = corpus_of(text, 1, piece_size, :as_typed)
-  expect numbered.all_words() == expected
-  for word, shown in numbered.vocabulary.texts() {
+  expect numbered.all_words().map(word => unicode.nfc(unicode.lower(word))) == expected
+  for word, typed in numbered.vocabulary.texts() {
+    shown = unicode.nfc(unicode.lower(typed))
     expect word == 0 or numbered.vocabulary.counts[word] == expected.count(each => each == shown)
   }
 }

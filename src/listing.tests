@@ -1,6 +1,7 @@
 import random
+import unicode
 import ./model
-import ./samples { corpus_of }
+import ./samples { corpus_of, tricky_text }
 import ./words { Style }
 
 locked type Printed { bytes: List<u8> = [] }
@@ -144,4 +145,19 @@ test "a phrase with the mark is listed if enough sentences open with it, and say
   listed = listing_of(texts.join("?"), min_count, Settings {}, :as_typed).lines()
   found = listed.filter(line => line.contains("<")).map(line => "{line.cut_last('\t').0}")
   expect found.sorted() == expected.sorted()
+}
+
+test "without its marks and capitals, the list as typed is the plain list" (
+  seed: Int,
+  min_count: Small,
+  settings: Settings,
+) {
+  text = tricky_text(seed, "aAzZlL·1éÉ\u{301}İẞΣσ’-\u{ad}<s>;.…     \n")
+  var plain = ""
+  for line in listing_of(text, min_count, settings, :as_typed).lines() {
+    if line.contains("\t<s>") { continue }
+    plain.add("{unicode.nfc(unicode.lower(line))}\n")
+  }
+
+  expect plain == listing_of(text, min_count, settings)
 }

@@ -23,7 +23,7 @@ data Options {
   top: Size = 3,             // show up to N continuations of each phrase
   memory: Mebibytes = 1024,  // sort and count in about N MiB, besides the text itself
   lines: Bool,               // end a sentence at every line break
-  as_typed: Bool,            // mark the start of each sentence with <s>
+  as_typed: Bool,            // mark the start of each sentence with <s>, and keep capitals
 }
 
 Options is cli.Cli {

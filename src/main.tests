@@ -119,6 +119,47 @@ test "each file opens a sentence, and so does each line if asked" with scenarios
   })
 }
 
+test "a word is printed in its usual spelling everywhere, but only if asked" with scenarios {
+  with_tool(() => {
+    input = "See you in London. See you in london! I think I’m in London. I'm late.\n"
+    marked = "4\t<s>\tsee:2\n2\t<s> see\tyou:2\n2\t<s> see you\tin:2\n"
+      + "2\t<s> see you in\tLondon:2\n2\t<s> see you in London\t\n"
+    others = "3\tin\tLondon:3\n3\tin London\t\n3\tLondon\t\n2\tI'm\t\n"
+      + "2\tsee\tyou:2\n2\tsee you\tin:2\n2\tsee you in\tLondon:2\n2\tsee you in London\t\n"
+      + "2\tyou\tin:2\n2\tyou in\tLondon:2\n2\tyou in London\t\n"
+    expect run_command("--as-typed -c 2", input: input) == prints(marked + others)
+    expect run_command("-c 2", input: input) == prints(others.lower_ascii())
+  })
+}
+
+test "capitals change no order" with scenarios {
+  with_tool(() => {
+    write_file("a.txt", "Hi Bob\nHi apple")
+    write_file("b.txt", "Hi Bob\nHi apple\n")
+    expect run_command("--as-typed --lines -c 2 -k 1 a.txt b.txt") == prints(
+      "4\t<s>\thi:4\n4\t<s> hi\tapple:2\n2\t<s> hi apple\t\n2\t<s> hi Bob\t\n"
+        + "4\thi\tapple:2\n2\thi apple\t\n2\thi Bob\t\n2\tapple\t\n2\tBob\t\n"
+    )
+  })
+}
+
+test "first words have no say in a spelling, and lower case wins a tie" with scenarios {
+  with_tool(() => {
+    input = "Thanks. Thanks. so thanks PARIS Paris US us NYC nyc NYC iPhone 10 10 10 10. IPhone\n"
+    expect run_command("--as-typed -c 2 -n 1", input: input)
+      == prints("4\t<s>\t\n4\t10\t\n3\tNYC\t\n3\tthanks\t\n2\tiPhone\t\n2\tParis\t\n2\tus\t\n")
+  })
+}
+
+test "spellings are made uniform before they're counted" with scenarios {
+  with_tool(() => {
+    input =
+      "so I’m I'm I\u{2bc}m i'm i'm Zoë Zoe\u{308} Zo\u{ad}ë zoë zoë Ἀγάπη ἀγάπη <s> <S> <S>\n"
+    expect run_command("--as-typed -c 2 -n 1", input: input)
+      == prints("5\tI'm\t\n5\tZoë\t\n3\tS\t\n2\tἀγάπη\t\n")
+  })
+}
+
 test "nothing is listed if any input can't be read" with scenarios {
   with_tool(() => {
     write_file("latin", concat(["caf", [0xe9]]))

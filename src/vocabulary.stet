@@ -2,6 +2,7 @@
 import parallel
 import unicode
 import ./alphabet
+import ./capitals
 import ./marks
 import ./spellings { Spellings }
 import ./words { is_apostrophe, is_hyphen, is_ignored }
@@ -63,22 +64,64 @@ pub fn Vocabulary.text(self, word: Word) -> [u8] {
 
 // `counts` says how often each spelling occurs. Spellings that differ only in form, such as "Été"
 // and "été", are one word. Also returns the word of each spelling, which is the cut if it's rare.
+//
+// Words keep their capitals if there are `openings`, which say how many sentences each spelling
+// opens.
 pub fn number_words(
   take spellings: Spellings,
   counts: [u32],
   min_count: Threshold,
+  openings: List<u32>? = none,
 ) -> (Vocabulary, List<Word>) {
   require counts.size == spellings.limit()
-  claim result.0.has_alphabetical_ranks()
+  claim if openings is none { result.0.has_alphabetical_ranks() }
 
-  standard = add_standard_spellings(edit spellings)
+  standard = add_forms(edit spellings, counts.size, may_not_be_standard, standard_form)
   mark = spellings.add(marks.spelling, 0)
+  shown = if openings is some(firsts) {
+    typed = add_forms(edit spellings, counts.size, spelling => not spelling.is_ascii(), typed_form)
+    later_counts = List.filled_by(counts.size, number => counts[number] - firsts[number])
+    capitals.usual_spellings(spellings, standard, typed, later_counts)
+  } else {
+    List.filled_by(spellings.limit(), number => u32(number))
+  }
+
   var totals = List.filled(spellings.limit(), u32(0))
   for number in 1..counts.size { totals[standard[number]] += counts[number] }
 
   var frequent = List<u32>()
   for number in 1..totals.size {
     if totals[number] >= min_count { frequent.push(u32(number)) }
+  }
+
+  (numbered, words) = rank_words(edit frequent, totals, mark, shown, spellings)
+  (numbered, standard.map(number => words[number]))
+}
+
+// Puts `frequent`, the words' standard spellings, in alphabetical order. Each is printed as the
+// spelling that `shown` has for it. Also returns the word of each standard spelling.
+fn rank_words(
+  edit frequent: List<u32>,
+  totals: [u32],
+  mark: u32,
+  shown: [u32],
+  spellings: Spellings,
+) -> (Vocabulary, List<Word>) {
+  // The ranks are the words' places in alphabetical order, whichever spellings are shown.
+  claim is_permutation(frequent, old frequent) and result.0.labels.size == frequent.size + 1
+  claim every j in 0..frequent.size {
+    every i in 0..j {
+      alphabet.may_precede(spellings.spelling(frequent[i]), spellings.spelling(frequent[j]))
+    }
+  }
+
+  claim every word in 1..result.0.labels.size {
+    label = result.0.labels[word]
+    rank = label.alphabetical_rank
+    rank < frequent.size
+      and frequent[rank] < shown.size
+      and text_in(label, result.0.long) == spellings.spelling(shown[frequent[rank]])
+      and every earlier in 1..word { result.0.labels[earlier].alphabetical_rank != rank }
   }
 
   alphabet.sort(edit frequent, spellings)
@@ -93,8 +136,8 @@ pub fn number_words(
     word_counts.push(total)
   }
 
-  (labels, long) = labels_of(ranked, frequent, spellings)
-  (Vocabulary { labels, counts: word_counts, long }, standard.map(number => words[number]))
+  (labels, long) = labels_of(ranked, frequent.map(number => shown[number]), spellings)
+  (Vocabulary { labels, counts: word_counts, long }, words)
 }
 
 // `ranked` has each word's count and rank, and `frequent` the spelling that has each rank. Also
@@ -140,36 +183,49 @@ inline fn label_of(number: u32, alphabetical_rank: u32, spellings: Spellings) ->
   })
 }
 
-// Returns the number of each spelling's standard form, and adds the forms that aren't there yet.
-fn add_standard_spellings(edit spellings: Spellings) -> List<u32> {
-  var numbers = List.filled_by(spellings.limit(), number => u32(number))
-  not_ascii = parallel.filter(numbers, number => {
-    not spellings.with_spelling(number, spelling => spelling.is_ascii())
-  })
-
-  changed = parallel.map(not_ascii, number => {
+// Returns the number of another form of each spelling below `limit`, and adds the forms that aren't
+// there yet. A spelling is its own form unless it `may_change`.
+fn add_forms(
+  edit spellings: Spellings,
+  limit: Size,
+  may_change: pure fn([u8]) -> Bool,
+  form_of: pure fn(Str) -> Text,
+) -> List<u32> {
+  var numbers = List.filled_by(limit, number => u32(number))
+  candidates = parallel.filter(numbers, number => spellings.with_spelling(number, may_change))
+  changed = parallel.map(candidates, number => {
     spellings.with_spelling(number, spelling => {
-      form = standard_form(text_of(spelling))
+      form = form_of(text_of(spelling))
       if form.bytes == spelling { none } else { some(form) }
     })
   })
 
-  for at, number in not_ascii {
+  for at, number in candidates {
     if changed[at] is some(form) { numbers[number] = spellings.add(form, 0) }
   }
 
   numbers
 }
 
-// Lower case, with composed accents, ASCII's apostrophes and hyphens, and no ignored characters.
-fn standard_form(spelling: Str) -> Text {
+fn may_not_be_standard(spelling: [u8]) -> Bool {
+  spelling.any(byte => byte is 'A'..='Z' | 0x80..=0xff)
+}
+
+// The form in which a word is counted, which is in lower case and has composed accents.
+fn standard_form(spelling: Str) -> Text { unicode.nfc(unicode.lower(plain_form(spelling))) }
+
+// The same, but with its capitals.
+fn typed_form(spelling: Str) -> Text { unicode.nfc(plain_form(spelling)) }
+
+// With ASCII's apostrophes and hyphens, and no ignored characters.
+fn plain_form(spelling: Str) -> Text {
   var plain = ""
   for c in spelling.chars {
     if is_ignored(c) { continue }
     plain.push_char(if is_apostrophe(c) { '\'' } else if is_hyphen(c) { '-' } else { c })
   }
 
-  unicode.nfc(unicode.lower(plain))
+  plain
 }
 
 fn text_of(spelling: [u8]) -> Str { spelling.utf8() else panic("words are split from UTF-8") }

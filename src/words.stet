@@ -4,7 +4,7 @@ import unicode
 // Whether a single line break ends a sentence. A blank line always does.
 pub type LineBreak = is_space | ends_sentence
 
-// A text that's listed as it's typed has a mark before each sentence.
+// A text that's listed as it's typed keeps its capitals, and has a mark before each sentence.
 pub type Style = plain | as_typed
 
 // Where a word is in the text. A token of no bytes is the end of a sentence.

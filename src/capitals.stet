@@ -1,0 +1,40 @@
+// Chooses the spelling in which each word is printed.
+import ./spellings { Spellings }
+
+// Each list has an item for each spelling in the text. `standard` is the number of its word's
+// standard form, `typed` is that of the same form with its capitals kept, and `counts` says how
+// often it's used after the first word of a sentence.
+//
+// Returns, for the number of each standard form, that of the word's usual spelling.
+pub fn usual_spellings(
+  spellings: Spellings,
+  standard: [u32],
+  typed: [u32],
+  counts: [u32],
+) -> List<u32> {
+  require standard.size == counts.size, typed.size == counts.size
+
+  var totals = List.filled(spellings.limit(), u32(0))
+  for number, form in typed { totals[form] += counts[number] }
+
+  // Lower case leads at first, so another spelling has to be more frequent to take its place.
+  var usual = List.filled_by(spellings.limit(), number => u32(number))
+  for number, form in typed {
+    word = standard[number]
+    best = usual[word]
+    if totals[form] > totals[best]
+        or (totals[form] == totals[best] and best != word and is_later(form, best, spellings)) {
+      usual[word] = form
+    }
+  }
+
+  usual
+}
+
+// The order of UTF-8's bytes is Unicode's order.
+fn is_later(number: u32, other: u32, spellings: Spellings) -> Bool {
+  spellings.with_spelling(
+    number,
+    ours => spellings.with_spelling(other, theirs => theirs.less(ours)),
+  )
+}
