@@ -7,6 +7,13 @@ pub const number: u32 = 1   // Every scanner gives it this number, and its words
 // straight after it. Whether the piece's own first word opens a sentence isn't known here.
 // `openings` counts the marks that come before each number.
 pub fn insert(numbers: [u32], edit marked: List<u32>, edit openings: [u32]) {
+  // Nothing but marks is added, and nothing is lost.
+  claim if not numbers.has(number) { marked.filter(each => each != number) == numbers }
+
+  // A mark is only ever between a sentence's end and a word, and no word follows an end without
+  // one.
+  claim if not numbers.has(number) { has_marks_in_place(marked) }
+
   marked.clear()
   for at, next in numbers {
     if at > 0 and numbers[at - 1] == 0 and next != 0 {
@@ -15,5 +22,16 @@ pub fn insert(numbers: [u32], edit marked: List<u32>, edit openings: [u32]) {
     }
 
     marked.push(next)
+  }
+}
+
+spec fn has_marks_in_place(marked: [u32]) -> Bool {
+  every at, each in marked {
+    is_after_end = at > 0 and marked[at - 1] == 0
+    if each == number {
+      is_after_end and at + 1 < marked.size and marked[at + 1] > number
+    } else {
+      each == 0 or not is_after_end
+    }
   }
 }
