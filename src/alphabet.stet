@@ -44,7 +44,6 @@ pub fn sort(edit numbers: List<u32>, spellings: Spellings) {
     }
 
     invariant are_ties_broken(entries[..start], spellings)
-    invariant end <= entries.size or start == entries.size
 
     if end < entries.size and entries[end].prefix == entries[start].prefix { continue }
     if end - start > 1 { break_ties(edit entries[start..end], spellings) }

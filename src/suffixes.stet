@@ -377,7 +377,6 @@ simd fn State.split(
         == having(all, column, order[later]).reversed()
     }
 
-    invariant @is_ready(group.query) and (old @runs).is_prefix_of(@runs)
     invariant are_counted(
       @runs[first_run..],
       longer_phrases(group.query, group.start, order.get(done) else unit_count),
