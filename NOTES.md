@@ -74,4 +74,6 @@ With `--as-typed`:
   so "I’m" and "I'm" are one spelling, printed "I'm".
 - If spellings tie, lower case wins if it's among them. Otherwise the last in Unicode's order wins, so
   "Paris" beats "PARIS".
+- A word is put in lower case by Unicode's full rules, and its accents are then composed again. So
+  "J̌", which has no composed form, is a spelling of "ǰ", and "ΟΔΟΣ" is one of "οδος".
 - Capitals change no order. Ties go by the lower-case words, so "apple" is before "Bob".

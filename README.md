@@ -27,6 +27,7 @@ by all those that begin with it. Otherwise, the word that's more frequent in the
 | `-k`, `--top N` | 3 | Show up to N continuations of each phrase |
 | `-m`, `--memory N` | 1024 | Sort and count in up to about N MiB. Less takes more passes over the text |
 | `--lines` | | End a sentence at every line break, as for one message on each line |
+| `--as-typed` | | List what opens a sentence too, and print each word with its usual capitals |
 
 It exits with 1 if the text isn't UTF-8 or has more than 4,294,967,295 words and sentence ends, with
 2 for a wrong option or a file that can't be read, with 3 if output was lost, and quietly with 141
@@ -48,11 +49,45 @@ before its ";" runs on into the next sentence.
 A zero-width joiner at the end of a word is dropped. Older Malayalam text spells a letter that way,
 so it has to be converted first, to the chillu letters U+0D7A to U+0D7F.
 
+## Sentence starts and capitals
+    $ echo "I'll be in London. I’ll call. Thanks, I'll see london and London." |
+        tmp/phrases --as-typed -c 2
+    3	<s>	I'll:2
+    2	<s> I'll	
+    3	I'll	
+    3	London	
+
+With `--as-typed`, each sentence is counted as if the mark `<s>` stood before its first word. The
+mark's count is the number of sentences, and its continuations are the likeliest first words. It's
+listed like a word, before any that's equally frequent. So it has to meet the threshold, it's one of
+the `--max-words`, and it counts toward the limit on the text's size.
+
+Words are still counted and ordered without regard to case. Each is printed in the spelling that it
+has most often where it isn't first in its sentence, or in lower case if it's only ever first. Lower
+case wins a tie, and otherwise the last in Unicode's order does, so "Paris" beats "PARIS".
+
+A word has one spelling in every phrase, and that will sometimes be wrong. "New York" is listed as
+"new York" if "new" is the commoner spelling, and "see" has no capital even in `<s> see you`.
+
+The option takes more time and memory, and the more so the shorter the sentences are. These runs
+were on 300 million words, on a slower day than those in the next section:
+
+| Words in a sentence | Time without it | With it | Peak memory without it | With it |
+|-|-|-|-|-|
+| 13 on average | 5.2 s | 7.0 s | 1.5 GiB | 1.6 GiB |
+| 4 on average | 4.9 s | 8.3 s | 1.5 GiB | 1.9 GiB |
+| 2 on average | 4.9 s | 9.6 s | 1.5 GiB | 2.3 GiB |
+| Always 1 | 4.2 s | 9.6 s | 1.7 GiB | 3.3 GiB |
+
+Each mark takes as much room as a word, and each way to capitalize a word is a distinct spelling. All
+the sentences that open with the same word are in one bucket (see below), at 52 bytes each whatever
+`--memory` says. So ten million that open with "I" need about 500 MiB.
+
 ## How it works
 | Step | In src/ |
 |-|-|
-| Split the text on all cores, and number and count its spellings | reading, chunks, words, spellings, blocks |
-| Number the words by frequency, and cut the text at rare ones | vocabulary, alphabet, corpus, codes |
+| Split the text on all cores, and number and count its spellings | reading, chunks, words, spellings, marks, blocks |
+| Number the words by frequency, and cut the text at rare ones | vocabulary, alphabet, capitals, corpus, codes |
 | Divide the first words into buckets, and into ranges that fit in memory | buckets, passes, jobs, ranges |
 | Collect a range's positions, with the words that follow each | rows |
 | Radix sort each bucket by those words | suffixes, runs |
@@ -89,7 +124,7 @@ spellings.
 ## What's proved, and what's tested
 The proofs start from the numbered text, once it has been read and cut at sentence ends and rare
 words. They end at each job's list of phrases, before it's turned into lines. They cover the runs
-that finish: nothing proves that the program can't panic.
+that finish: nothing proves that the program can't panic. To them, the mark `<s>` is one more word.
 
 **Proved:**
 - **Phrases of two or more words.** Each one that meets the threshold and is within `--max-words` is
@@ -109,7 +144,14 @@ that finish: nothing proves that the program can't panic.
   for each phrase's continuations as its line is written, and passing each job's result to that
   merge and that test, are only tested.
 - **Alphabetical ranks.** They order the words by their letters without accents, and then as they're
-  written. Taking the accents off is only tested.
+  written, whichever spellings are printed. Taking the accents off, and putting the words in lower
+  case first, are only tested.
+- **Marks.** Within a piece of the text, one is put between each sentence end and a word that comes
+  next, and nowhere else, and no word or end is lost. The mark at the start of a piece or a file, and
+  the mark's own count and place in the list, are only tested.
+- **Usual spellings.** Given each spelling's word and count, the one that's chosen is that word's
+  most frequent, with ties settled as above. Making the spellings uniform, counting them without the
+  first words of sentences, and passing the choice on to be printed are only tested.
 - **Memory.** `--memory` is taken in MiB. A pass's rows, and the space to sort its large buckets,
   are planned to fit in seven eighths of it, unless the pass is a single bucket. The list of rows
   has the planned size. The plan leaves out a bucket that takes less than 1/32 of the memory to
@@ -132,6 +174,11 @@ say what they come to, are in src/frequent.stet, src/listed.stet and src/coded.s
 - Writing: that every job is run, and that its lines are formatted rightly and printed in order on
   any number of cores. The whole listing is compared with a plain model's on generated texts and
   some real prose, and the built program's counts and continuations with awk's on a million words.
+- `--as-typed` as a whole: that without its marks and capitals the list is the plain one, that the
+  phrases with the mark count the sentences' openings, and that each word has its usual spelling.
+  These are compared with plain counts on generated text, and with awk's on 600,000 words. The list
+  is tested to be the same for other memory limits, cores and orders of the files, and as a
+  sentence's start is moved across the end of a piece.
 - The other options, the exit codes, and that no more memory is taken than eight passes need.
 
 **Checked at run time:** the indexes and sums that the compiler can't prove safe. One of those stops
