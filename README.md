@@ -70,7 +70,8 @@ A word has one spelling in every phrase, and that will sometimes be wrong. "New 
 "new York" if "new" is the commoner spelling, and "see" has no capital even in `<s> see you`.
 
 The option takes more time and memory, and the more so the shorter the sentences are. These runs
-were on 300 million words, on a slower day than those in the next section:
+were on the 300 million words of the next section, on a slower day, with the text cut into new
+sentences and a capital given to about one word in seven besides the first:
 
 | Words in a sentence | Time without it | With it | Peak memory without it | With it |
 |-|-|-|-|-|
