@@ -1,14 +1,21 @@
 # Notes
 
 ## Open questions about the spec
-None.
+- **Should the words on either side of a blocked word join up?** The ticket for `--block` says that
+  its words are "simply taken out of the text". If the gap closed, "what the hell is" would count as
+  "the is", which nobody typed, and "Hell no" as a sentence that opens with "no". That breaks rules 1,
+  2 and 11, and 3 if the word is rare, and the ticket doesn't name them. So they're kept: a blocked
+  word leaves a gap that no phrase crosses, as a rare word does, and a sentence of only blocked words
+  still adds to the count of `<s>`. The ticket's cases fit either reading. To close the gap, the owner
+  would have to change those rules.
 
 ## Rules that must always hold
-1. Every phrase that meets the threshold is listed, once, and no other phrase is.
+1. Every phrase that meets the threshold and has no blocked word is listed, once, and no other is.
 2. Each count is exactly the number of times that the phrase is in the text.
-3. No phrase crosses the end of a sentence, or skips over a rare word.
+3. No phrase crosses the end of a sentence, or skips over a rare or blocked word.
 4. A phrase never has a higher count than its own prefix.
-5. A phrase's continuations are its most frequent ones, by count, with ties in alphabetical order.
+5. A phrase's continuations are its most frequent ones that aren't blocked, by count, with ties in
+   alphabetical order.
 6. The list, capitals included, is the same whatever the memory limit, the number of cores and the
    order of the files, by file or by pipe, and wherever a character falls or a sentence starts in a
    file of any size.
@@ -18,9 +25,11 @@ None.
 9. Adding an ignored character (see below) directly between two letters never changes the list.
 10. A list made with `--as-typed`, without the lines whose phrase begins with the mark `<s>`, and with
     each word in lower case, is exactly the list without the option.
-11. Each phrase that begins with the mark and meets the threshold is listed once, and its count is
-    exactly the number of sentences that open with its words. The mark is only ever first in a
-    phrase, and is never a continuation.
+11. Each phrase that begins with the mark, meets the threshold and has no blocked word is listed
+    once, and its count is exactly the number of sentences that open with its words. The mark is only
+    ever first in a phrase, and is never a continuation.
+12. No blocked word is anywhere in the list, however it's typed in the text or in the block list.
+13. Blocking only words that aren't in the text changes nothing.
 
 ## Other rules
 - The ignored characters are the soft hyphen, the word joiner (U+2060), the direction marks (U+200E,
@@ -77,3 +86,16 @@ With `--as-typed`:
 - A word is put in lower case by Unicode's full rules, and its accents are then composed again. So
   "J̌", which has no composed form, is a spelling of "ǰ", and "ΟΔΟΣ" is one of "οδος".
 - Capitals change no order. Ties go by the lower-case words, so "apple" is before "Bob".
+
+With `--block`:
+- The option may be given more than once, and then the words of all its files are blocked. `-` is
+  refused as its FILE.
+- Block lists are checked in order, a line at a time, and the first problem is the one reported. A line
+  that has both a bad byte and several words is reported as not UTF-8.
+- A line ends at LF, so a lone CR doesn't start a new one. "example.com" and "f*ck" are two words each,
+  as in the text, and are refused.
+- Two spellings are the same word only if the text counts them as one. So "straße" leaves "STRASSE"
+  alone, and a zero-width joiner or non-joiner inside a word makes it another word.
+- Blocked words count toward the limit on the text's size.
+- With `--as-typed`, the word after a blocked one opens nothing, and has its say in the usual spelling.
+  The mark can't be blocked: `<s>` in a block list is the word "s".
