@@ -16,6 +16,9 @@ pub const cut: Word = 0
 // How often a word or a phrase must occur to be listed.
 pub type Threshold = Int where it >= 1
 
+// The standard forms of the words that are never listed.
+pub type Blocked = Set<List<u8>>
+
 pub const label_size = 16
 
 // All that's needed to rank and print a word, in one place. If the word is too long for `bytes`,
@@ -212,7 +215,7 @@ fn may_not_be_standard(spelling: [u8]) -> Bool {
 }
 
 // The form in which a word is counted, which is in lower case and has composed accents.
-fn standard_form(spelling: Str) -> Text { unicode.nfc(unicode.lower(plain_form(spelling))) }
+pub fn standard_form(spelling: Str) -> Text { unicode.nfc(unicode.lower(plain_form(spelling))) }
 
 // The same, but with its capitals.
 fn typed_form(spelling: Str) -> Text { unicode.nfc(plain_form(spelling)) }
@@ -228,4 +231,4 @@ fn plain_form(spelling: Str) -> Text {
   plain
 }
 
-fn text_of(spelling: [u8]) -> Str { spelling.utf8() else panic("words are split from UTF-8") }
+pub fn text_of(spelling: [u8]) -> Str { spelling.utf8() else panic("words are split from UTF-8") }

@@ -1,0 +1,39 @@
+import ./samples { corpus_of, tricky_text }
+import ./vocabulary { Word }
+
+fn words_in(text: Str) -> List<Text> { parse(text).map(word => word.utf8_lossy()) }
+
+test "each line gives a word in its standard form, whatever is around it" {
+  expect words_in("\u{feff}DARN\r\n  \"y’all\",\nCAFE\u{301}!\n...half\u{2011}wit?\nhe\u{ad}ck")
+    == ["darn", "y'all", "café", "half-wit", "heck"]
+  expect words_in("ΟΔΟΣ;\n3.14\nCOL·LA\ndogs'\n<s>\n") == ["οδος", "3.14", "col·la", "dogs", "s"]
+}
+
+test "a line with no word is skipped, and a word may be given twice" {
+  expect words_in(each("", "\n", " \r\n***\n?!\n😀")) == []
+  expect words_in("darn\n\nDarn\ndarn\n") == ["darn"]
+}
+
+test "the first line with several words is refused" {
+  line = each("darn it", "darn,it", "darn. It", "darn\rit", "darn--it", "f*ck", "a b c", "é—é")
+  expect parse("hell\r\n\n{line}\nheck off\n") fails SeveralWords { line_number: 3 }
+  expect parse(line) fails SeveralWords { line_number: 1 }
+}
+
+test "a bad byte is refused by its offset, unless an earlier line is refused" {
+  expect parse(concat(["é\r\n\ncaf", [0xe9], "\na b"])) fails NotUtf8 { offset: 8 }
+  expect parse(concat(["a b ", [0xc3], "\n"])) fails NotUtf8 { offset: 4 }
+  expect parse(concat(["a b\n", [0xff]])) fails SeveralWords { line_number: 1 }
+}
+
+test "a line has the words that it would have as a text" (seed: Int) {
+  for line in tricky_text(seed).split('\n') {
+    numbered = corpus_of(line).vocabulary
+    if numbered.counts.sum(count => Int(count)) > 1 {
+      expect parse(line) fails SeveralWords { line_number: 1 }
+    } else {
+      all = List.filled_by(numbered.counts.size, word => numbered.text(Word(word)).utf8_lossy())
+      expect words_in(line) == all[1..]
+    }
+  }
+}
