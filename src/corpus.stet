@@ -1,11 +1,11 @@
-// Turns text into word numbers, which are cut at sentence ends and rare words.
+// Turns text into word numbers, which are cut at sentence ends, and rare and blocked words.
 import parallel
 import ./blocks { Block, Layout, max_block_size }
 import ./chunks
 import ./codes { Unit }
 import ./marks
 import ./spellings { Spellings }
-import ./vocabulary { Threshold, Vocabulary, Word }
+import ./vocabulary { Blocked, Threshold, Vocabulary, Word }
 import ./words { LineBreak, Style }
 
 // Counts are u32s, which limits the words, marks and sentence ends to this many in all.
@@ -129,7 +129,12 @@ fn ends_with_word(block: Block) -> Bool {
 }
 
 // `scanners` are those that made the blocks, in any order.
-pub fn Builder.finish(take self, take scanners: List<Scanner>, min_count: Threshold) -> Corpus {
+pub fn Builder.finish(
+  take self,
+  take scanners: List<Scanner>,
+  min_count: Threshold,
+  blocked: Blocked,
+) -> Corpus {
   scanners.sort_by(scanner => scanner.id)
   for opener in @openers {
     edit scanner = scanners[opener.scanner]
@@ -137,7 +142,7 @@ pub fn Builder.finish(take self, take scanners: List<Scanner>, min_count: Thresh
     scanner.openings[opener.number] += 1
   }
 
-  (numbered, words) = number_words(scanners, @style, min_count)
+  (numbered, words) = number_words(scanners, @style, min_count, blocked)
   var drafts = take @drafts, following = List.filled(drafts.size, List<Word>())
   for at in reverse 1..drafts.size {
     following[at - 1] =
@@ -166,6 +171,7 @@ fn number_words(
   take scanners: List<Scanner>,
   style: Style,
   min_count: Threshold,
+  blocked: Blocked,
 ) -> (Vocabulary, List<List<Word>>) {
   counts = parallel.map(scanners, scanner => scanner.spellings.counts())
   openings = scanners.map(scanner => copy scanner.openings)
@@ -182,7 +188,7 @@ fn number_words(
 
   totals = add_up(counts, merged, all.limit())
   all_openings = if style is :as_typed { some(add_up(openings, merged, all.limit())) } else { none }
-  (numbered, word_of) = vocabulary.number_words(all, totals, min_count, all_openings)
+  (numbered, word_of) = vocabulary.number_words(all, totals, min_count, all_openings, blocked)
   merged.parallel_each((_, edit numbers) => {
     for edit number in numbers { number = word_of[number] }
   })

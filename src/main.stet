@@ -18,21 +18,22 @@ type Mebibytes = Int where 1 <= it <= 1 << 36  // The most is what a Size can ho
 // Counts the frequent phrases in UTF-8 text, from files or standard input.
 data Options {
   files: List<cli.FileOrDash>,
-  min_count: Threshold = 5,  // list the phrases that occur at least N times
-  max_words: Length = 6,     // list phrases of up to N words
-  top: Size = 3,             // show up to N continuations of each phrase
-  memory: Mebibytes = 1024,  // sort and count in about N MiB, besides the text itself
-  lines: Bool,               // end a sentence at every line break
-  as_typed: Bool,            // mark the start of each sentence with <s>, and keep capitals
+  min_count: Threshold = 5,    // list the phrases that occur at least N times
+  max_words: Length = 6,       // list phrases of up to N words
+  top: Size = 3,               // show up to N continuations of each phrase
+  memory: Mebibytes = 1024,    // sort and count in about N MiB, besides the text itself
+  lines: Bool,                 // end a sentence at every line break
+  as_typed: Bool,              // mark the start of each sentence with <s>, and keep capitals
+  block: List<cli.File> = [],  // leave out the words in FILE, which has one on each line
 }
 
 Options is cli.Cli {
   files as "FILE", min_count as "-c --min-count", max_words as "-n --max-words"
-  top as "-k --top", memory as "-m --memory"
+  top as "-k --top", memory as "-m --memory", block as "--block FILE"
 }
 
 // Each case holds the message for the user.
-type Failure = bad_input(Text) | read_failed(Text) | write_failed(Text)
+type Failure = bad_input(Text) | bad_block_list(Text) | read_failed(Text) | write_failed(Text)
 
 fn settings_from(options: Options) -> listing.Settings {
   listing.Settings {
@@ -48,10 +49,15 @@ fn run(options: Options) {
   line_break: words.LineBreak = if options.lines { :ends_sentence } else { :is_space }
   style: words.Style = if options.as_typed { :as_typed } else { :plain }
   paths = if options.files.is_empty() { [none] } else { options.files.map(file => file.path()) }
-  numbered = reading.read(paths, line_break, style, options.min_count) catch e {
+  numbered = {
+    blocked = reading.read_blocked(options.block.map(file => file.path()))
+    reading.read(paths, line_break, style, options.min_count, blocked)
+  } catch e {
     fail match e {
       io.Error(reason) => Failure.read_failed("{reason}")
       reading.BadByte(bad) => Failure.bad_input("{bad.file}: not UTF-8 at byte {bad.offset}")
+      reading.BadLine(bad) =>
+        Failure.bad_block_list("{bad.file}: more than one word on line {bad.line_number}")
       corpus.TooLong(_) =>
         Failure.bad_input("more than {corpus.max_tokens.with_commas()} words and sentence ends")
     }
@@ -74,7 +80,7 @@ fn main() -> u8 {
   run(options) catch failure {
     return match failure {
       :bad_input(message) => report_error(1, message)
-      :read_failed(message) => report_error(2, message)
+      :bad_block_list(message) | :read_failed(message) => report_error(2, message)
       :write_failed(message) => report_error(3, message)
     }
   }

@@ -160,6 +160,94 @@ test "spellings are made uniform before they're counted" with scenarios {
   })
 }
 
+test "the next likeliest continuation takes a blocked word's place" with scenarios {
+  with_tool(() => {
+    write_file("block.txt", "hell\n")
+    input =
+      "The hell. The hell! The HELL? The time. The time. The plan. The plan. The way. The way.\n"
+    expect run_command("--block block.txt -c 2 -k 2", input: input) == prints(
+      "9\tthe\tplan:2 time:2\n2\tthe plan\t\n2\tthe time\t\n2\tthe way\t\n"
+        + "2\tplan\t\n2\ttime\t\n2\tway\t\n"
+    )
+  })
+}
+
+test "only whole words are blocked" with scenarios {
+  with_tool(() => {
+    write_file("block.txt", "hell\ncafé\n")
+    input = "Hello. Hell's. Hell-bent. Shell. Hell. Cafe. Café.\n"
+    expect run_command("--block block.txt -c 1 -n 1", input: input)
+      == prints("1\tcafe\t\n1\thell's\t\n1\thell-bent\t\n1\thello\t\n1\tshell\t\n")
+  })
+}
+
+test "a word is blocked however it's typed, in the list or in the text" with scenarios {
+  with_tool(() => {
+    write_file(
+      "block.txt",
+      "\u{feff}DARN\r\n\r\n  \"y’all\",\r\n***\r\ndarn\r\nCAFE\u{301}\r\nhalf\u{2011}wit",
+    )
+    input = "Darn. Oh da\u{ad}rn! Y'all. Oh y\u{2bc}all. Café. Oh half-wit.\n"
+    expect run_command("--block block.txt -c 1", input: input) == prints("3\toh\t\n")
+  })
+}
+
+test "a block list works with the other options" with scenarios {
+  with_tool(() => {
+    write_file("block.txt", "dammit\n")
+    input = "In London, dammit. In London, Dammit! I'm late, dammit.\n"
+    expect run_command("--block block.txt --as-typed -c 2", input: input) == prints(
+      "3\t<s>\tin:2\n2\t<s> in\tLondon:2\n2\t<s> in London\t\n"
+        + "2\tin\tLondon:2\n2\tin London\t\n2\tLondon\t\n"
+    )
+
+    write_file("a.txt", "call me Zed\ncall me zed")
+    write_file("b.txt", "call me\nZED\n")
+    write_file("block.txt", "Zed\nnowhere\n")
+    expect run_command("--block block.txt --lines -c 2 a.txt b.txt")
+      == prints("3\tcall\tme:3\n3\tcall me\t\n3\tme\t\n")
+  })
+}
+
+test "an empty block list changes nothing, and several are all used" with scenarios {
+  with_tool(() => {
+    write_file("block.txt", "")
+    expect run_command("--block block.txt -c 2", input: "See you. See you.\n")
+      == prints("2\tsee\tyou:2\n2\tsee you\t\n2\tyou\t\n")
+
+    write_file("block.txt", "soon")
+    expect run_command("--block two --block block.txt -c 1", input: "Oh, see you soon")
+      == prints("1\toh\t\n")
+  })
+}
+
+test "no phrase skips a blocked word, and the word after one opens nothing" with scenarios {
+  with_tool(() => {
+    write_file("block.txt", "hell\n<s>")
+    expect run_command("--block block.txt -c 1", input: "The hell is. The hell is.")
+      == prints("2\tis\t\n2\tthe\t\n")
+    expect run_command("--block block.txt --as-typed -c 1", input: "Hell, Bob. Hell! <S>")
+      == prints("3\t<s>\t\n1\tBob\t\n")
+  })
+}
+
+test "a bad block list is reported before the text, and nothing is listed" with scenarios {
+  with_tool(() => {
+    write_file("block.txt", "hell\n\ndarn it\nheck\n")
+    write_file("latin", concat(["ok\ncaf", [0xe9]]))
+    write_file("bad", concat(["a", [0xff]]))
+    (code, message, list) = each(
+      (u8(2), "block.txt: more than one word on line 3", "block.txt"),
+      (u8(2), "\"missing.txt\": no such file or folder", "missing.txt"),
+      (u8(1), "latin: not UTF-8 at byte 6", "latin"),
+    )
+    for rest in ["", "x", "bad", "--block bad"] {
+      expect run_command("--block {list} -c 1 {rest}", input: "Is it on?\n")
+        == CommandResult { exit_code: code, stderr: "phrases: {message}\n" }
+    }
+  })
+}
+
 test "nothing is listed if any input can't be read" with scenarios {
   with_tool(() => {
     write_file("latin", concat(["caf", [0xe9]]))

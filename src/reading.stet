@@ -1,11 +1,12 @@
 // Reads the input a piece at a time, and scans the pieces on all cores.
 import cores
 import io
+import ./blocklist
 import ./blocks { Block }
 import ./chunks
 import ./corpus { Builder, Corpus, Scanner }
 import ./pool
-import ./vocabulary { Threshold }
+import ./vocabulary { Blocked, Threshold }
 import ./words { LineBreak, NotUtf8, Style }
 
 const piece_size = 256 << 10  // A piece and the commonest spellings fit in a core's own cache.
@@ -15,12 +16,38 @@ locked port Scanners = pool.Pool<Scanner>
 // A byte that isn't part of a UTF-8 character.
 pub data BadByte { file: Text, offset: Int }
 
+// A line of a block list that has more than one word.
+pub data BadLine { file: Text, line_number: Int }
+
+// Returns the words of all the block lists.
+pub fn read_blocked(paths: [Path]) -> Blocked {
+  var blocked = Blocked()
+  for path in paths {
+    file = io.open(path)
+    text = file.read_all()
+    listed = blocklist.parse(text) catch e {
+      match e {
+        NotUtf8(bad) => fail BadByte { file: file.name, offset: bad.offset }
+        blocklist.SeveralWords(bad) => fail BadLine {
+          file: file.name,
+          line_number: bad.line_number,
+        }
+      }
+    }
+
+    blocked.add_all(listed)
+  }
+
+  blocked
+}
+
 // Reads the files in order. A path of none is standard input.
 pub fn read(
   take paths: List<Path?>,
   line_break: LineBreak,
   style: Style,
   min_count: Threshold,
+  blocked: Blocked,
 ) -> Corpus {
   // No problem with the input is passed over.
   claim if succeeds {
@@ -46,7 +73,7 @@ pub fn read(
       },
     )
 
-    builder.finish(Scanners.take_all(), min_count)
+    builder.finish(Scanners.take_all(), min_count, blocked)
   }
 }
 

@@ -1,5 +1,6 @@
 // Texts for the tests of several modules.
 import random
+import ./blocklist
 import ./corpus { Builder, Corpus, Scanner }
 import ./vocabulary { Threshold }
 import ./words { Style }
@@ -10,6 +11,7 @@ pub fn corpus_of(
   min_count: Threshold = 1,
   piece_size: Size = 1 << 20,
   style: Style = :plain,
+  block_list: Str = "",
 ) -> Corpus {
   var builder = Builder.new(style, min_draft_bytes: 1)
   var scanners = List.filled_by(3, id => Scanner.new(2 - id, style))
@@ -22,7 +24,7 @@ pub fn corpus_of(
   }
 
   builder.end_text()
-  builder.finish(scanners, min_count)
+  builder.finish(scanners, min_count, blocklist.parse(block_list))
 }
 
 // The parts have every kind of byte that matters to where a word or a sentence ends.

@@ -10,7 +10,7 @@ import ./words { is_apostrophe, is_hyphen, is_ignored }
 // A word's number. Numbers start at 1.
 pub type Word = u32
 
-// This stands in for a sentence end or a rare word. No phrase goes past it.
+// This stands in for a sentence end, or a rare or blocked word. No phrase goes past it.
 pub const cut: Word = 0
 
 // How often a word or a phrase must occur to be listed.
@@ -66,7 +66,8 @@ pub fn Vocabulary.text(self, word: Word) -> [u8] {
 }
 
 // `counts` says how often each spelling occurs. Spellings that differ only in form, such as "Été"
-// and "été", are one word. Also returns the word of each spelling, which is the cut if it's rare.
+// and "été", are one word. Also returns the word of each spelling, which is the cut if it's rare
+// or blocked. Closing the gap that a blocked word leaves would make phrases that nobody typed.
 //
 // Words keep their capitals if there are `openings`, which say how many sentences each spelling
 // opens.
@@ -75,6 +76,7 @@ pub fn number_words(
   counts: [u32],
   min_count: Threshold,
   openings: List<u32>? = none,
+  blocked: Blocked = Blocked(),
 ) -> (Vocabulary, List<Word>) {
   require counts.size == spellings.limit()
   claim if openings is none { result.0.has_alphabetical_ranks() }
@@ -92,13 +94,27 @@ pub fn number_words(
   var totals = List.filled(spellings.limit(), u32(0))
   for number in 1..counts.size { totals[standard[number]] += counts[number] }
 
-  var frequent = List<u32>()
-  for number in 1..totals.size {
-    if totals[number] >= min_count { frequent.push(u32(number)) }
-  }
-
+  var frequent = words_to_list(totals, min_count, blocked, spellings)
   (numbered, words) = rank_words(edit frequent, totals, mark, shown, spellings)
   (numbered, standard.map(number => words[number]))
+}
+
+// `totals` has each word's count under the number of its standard spelling. Returns such numbers.
+fn words_to_list(
+  totals: [u32],
+  min_count: Threshold,
+  blocked: Blocked,
+  spellings: Spellings,
+) -> List<u32> {
+  var listed = List<u32>()
+  for number in 1..totals.size {
+    if totals[number] >= min_count
+        and not spellings.with_spelling(number, spelling => blocked.has(spelling)) {
+      listed.push(u32(number))
+    }
+  }
+
+  listed
 }
 
 // Puts `frequent`, the words' standard spellings, in alphabetical order. Each is printed as the
