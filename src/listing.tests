@@ -12,21 +12,33 @@ fn Printed.text(self) -> Text { @bytes.utf8_lossy() }
 
 locked port Output = Printed { add, text }
 
-fn listing_of(text: Str, min_count: Int, settings: Settings, style: Style = :plain) -> Text {
+fn listing_of(
+  text: Str,
+  min_count: Int,
+  settings: Settings,
+  style: Style = :plain,
+  block_list: Str = "",
+) -> Text {
   with Output = Printed {} {
-    write(corpus_of(text, min_count, 10, style), settings, piece => Output.add(piece))
+    write(corpus_of(text, min_count, 10, style, block_list), settings, piece => Output.add(piece))
     Output.text()
   }
 }
 
-fn expect_as_model(sentences: [List<Text>], min_count: Int, settings: Settings) {
+fn expect_as_model(
+  sentences: [List<Text>],
+  min_count: Int,
+  settings: Settings,
+  blocked: [Text] = [],
+) {
   text = sentences.map(sentence => sentence.join(" ")).join(". ")
-  expect listing_of(text, min_count, settings)
-    == model.listing(sentences, min_count, settings.max_length, settings.max_continuations)
+  block_list = blocked.join("\n")
+  expect listing_of(text, min_count, settings, :plain, block_list)
+    == model.listing(sentences, min_count, settings.max_length, settings.max_continuations, blocked)
 
   marked = model.with_marks(sentences)
-  expect listing_of(text, min_count, settings, :as_typed)
-    == model.listing(marked, min_count, settings.max_length, settings.max_continuations)
+  expect listing_of(text, min_count, settings, :as_typed, block_list)
+    == model.listing(marked, min_count, settings.max_length, settings.max_continuations, blocked)
 }
 
 const prose: [u8] = embed "../SPEC.md"
@@ -160,4 +172,70 @@ test "without its marks and capitals, the list as typed is the plain list" (
   }
 
   expect plain == listing_of(text, min_count, settings)
+}
+
+test "with a block list, it lists what the model does" (
+  sentences: List<List<Sample>>,
+  min_count: Small,
+  settings: Settings,
+  blocked: (Sample, Sample?),
+) {
+  texts = sentences.map(sentence => sentence.map(word => "{word.name}"))
+  expect_as_model(texts, min_count, settings, [blocked.0.name, blocked.1?.name else "absent"])
+}
+
+// Each row has some ways to type one word. No word is part of another.
+const typings: List<List<Text>> = [
+  ["hell", "HELL", "Hell", "he\u{ad}ll", "h\u{2060}E\u{200e}ll"],
+  ["y'a", "Y’A", "y\u{2bc}a"],
+  ["b-b", "B\u{2010}b", "b\u{2011}B"],
+  ["café", "CAFÉ", "cafe\u{301}", "CAFE\u{301}"],
+  ["οδος", "ΟΔΟΣ", "Οδος"],
+  ["ǰ", "J\u{30c}", "j\u{30c}"],
+  ["internationalized", "INTERNATIONALIZED", "inter\u{ad}nationalized"],
+]
+
+fn any_typing(edit rng: random.Rng, word: Int) -> Text {
+  copy typings[word][rng.below(typings[word].size)]
+}
+
+// This is what's done by hand without the option, to a list that has every continuation.
+test "blocking a word deletes it from the list and nothing else, however it's typed" (
+  seed: Int,
+  min_count: Small,
+  style: Style,
+) {
+  var rng = random.new(seed), text = ""
+  for _ in 0..rng.below(80) {
+    word = rng.below(typings.size)
+    text.add(any_typing(edit rng, word) + [" ", " ", ", ", "” ", ". "][rng.below(5)])
+  }
+
+  blocked = rng.below(typings.size)
+  block_list = ["", " ", "“"][rng.below(3)] + any_typing(edit rng, blocked) + ".\r\n"
+  settings = Settings { max_continuations: typings.size }
+  var expected = ""
+  for line in listing_of(text, min_count, settings, style).lines() {
+    (phrase, some(next)) = line.cut_last('\t') else panic("a line has three columns")
+    if mentions(phrase, blocked) { continue }
+    kept = next.split(' ').filter(word => not mentions(word, blocked))
+    expected.add("{phrase}\t{kept.join(" ")}\n")
+  }
+
+  expect listing_of(text, min_count, settings, style, block_list) == expected
+}
+
+fn mentions(text: Str, word: Int) -> Bool {
+  unicode.nfc(unicode.lower(text)).contains(typings[word][0])
+}
+
+test "blocking only words that aren't in the text changes nothing" (
+  seed: Int,
+  min_count: Small,
+  style: Style,
+) {
+  text = tricky_text(seed, "aAéÉ\u{301}’-\u{ad}.    \n")
+  block_list = "e\nas\nà\na's\na-e\n<s>\n"  // No text of those parts has any of these.
+  expect listing_of(text, min_count, Settings {}, style, block_list)
+    == listing_of(text, min_count, Settings {}, style)
 }

@@ -2,7 +2,13 @@
 
 // The words have to be lower-case ASCII, so that their bytes are in alphabetical order. A
 // sentence may begin with the mark.
-pub fn listing(sentences: [List<Text>], min_count: Int, max_length: Int, top: Size) -> Text {
+pub fn listing(
+  sentences: [List<Text>],
+  min_count: Int,
+  max_length: Int,
+  top: Size,
+  blocked: [Text] = [],
+) -> Text {
   var counts = Map<List<Text>, Int>()
   for sentence in sentences {
     for start in 0..sentence.size {
@@ -12,7 +18,10 @@ pub fn listing(sentences: [List<Text>], min_count: Int, max_length: Int, top: Si
     }
   }
 
-  listed = counts.entry_list().filter(entry => entry.value >= min_count)
+  listed = counts.entry_list().filter(entry => {
+    entry.value >= min_count and not entry.key.any(word => blocked.has(word))
+  })
+
   in_order = listed.sorted_by(entry => {
     entry.key.map(word => {
       (-(counts.get([word]) else panic("it was counted")), word != "<s>", copy word)
