@@ -13,6 +13,9 @@ import ./words
 // Nothing is listed until all the input has been read.
 claim before io.with_stdout(_) inside run { reading.read returned _ }
 
+// The block lists are checked before the text.
+claim before reading.read(_, _, _, _, _) inside run { reading.read_blocked returned _ }
+
 type Mebibytes = Int where 1 <= it <= 1 << 36  // The most is what a Size can hold, in bytes.
 
 // Counts the frequent phrases in UTF-8 text, from files or standard input.

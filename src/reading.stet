@@ -21,6 +21,11 @@ pub data BadLine { file: Text, line_number: Int }
 
 // Returns the words of all the block lists.
 pub fn read_blocked(paths: [Path]) -> Blocked {
+  // No problem with a block list is passed over.
+  claim if succeeds {
+    io.open never failed and io.File.read_all never failed and blocklist.parse never failed
+  }
+
   var blocked = Blocked()
   for path in paths {
     file = io.open(path)

@@ -81,6 +81,11 @@ pub fn number_words(
   require counts.size == spellings.limit()
   claim if openings is none { result.0.has_alphabetical_ranks() }
 
+  // No word is printed as one that's blocked.
+  claim if openings is none {
+    every label in result.0.labels[1..] { not blocked.has(text_in(label, result.0.long)) }
+  }
+
   standard = add_forms(edit spellings, counts.size, may_not_be_standard, standard_form)
   mark = spellings.add(marks.spelling, 0)
   shown = if openings is some(firsts) {
@@ -106,6 +111,19 @@ fn words_to_list(
   blocked: Blocked,
   spellings: Spellings,
 ) -> List<u32> {
+  // Every frequent word is listed unless it's blocked, and no other is.
+  claim every number in 1..totals.size {
+    if totals[number] >= min_count and not blocked.has(spellings.spelling(number)) {
+      result.any(each => each == number)
+    }
+  }
+
+  claim every number in result {
+    0 < number < totals.size
+      and totals[number] >= min_count
+      and not blocked.has(spellings.spelling(number))
+  }
+
   var listed = List<u32>()
   for number in 1..totals.size {
     if totals[number] >= min_count
