@@ -28,10 +28,11 @@ by all those that begin with it. Otherwise, the word that's more frequent in the
 | `-m`, `--memory N` | 1024 | Sort and count in up to about N MiB. Less takes more passes over the text |
 | `--lines` | | End a sentence at every line break, as for one message on each line |
 | `--as-typed` | | List what opens a sentence too, and print each word with its usual capitals |
+| `--block FILE` | | Leave out the words in FILE, which has one on each line. It can be repeated |
 
-It exits with 1 if the text isn't UTF-8 or has more than 4,294,967,295 words and sentence ends, with
-2 for a wrong option or a file that can't be read, with 3 if output was lost, and quietly with 141
-if its reader goes away, as after `| head`.
+It exits with 1 if a file isn't UTF-8 or the text has more than 4,294,967,295 words and sentence
+ends, with 2 for a wrong option, a file that can't be read or a block list with several words on a
+line, with 3 if output was lost, and quietly with 141 if its reader goes away, as after `| head`.
 
 ## Words and sentences
 A word is a run of letters and digits in any script, and is counted in lower case. "don't",
@@ -84,11 +85,37 @@ Each mark takes as much room as a word, and each way to capitalize a word is a d
 the sentences that open with the same word are in one bucket (see below), at 52 bytes each whatever
 `--memory` says. So ten million that open with "I" need about 500 MiB.
 
+## Leaving words out
+    $ echo hell > tmp/blocked
+    $ echo "The hell. The HELL! The hell is it? The plan. The plan." |
+        tmp/phrases --block tmp/blocked -c 2 -k 1
+    5	the	plan:2
+    2	the plan	
+    2	plan	
+
+A blocked word isn't listed, is in no phrase and is no continuation, so the next likeliest moves up.
+Every other line keeps its count and its order. The words on either side of a blocked one don't join
+up, so "the hell is" doesn't count as "the is", which nobody typed. With `--as-typed`, "Hell no" adds
+to the count of `<s>`, but not to that of `<s> no`.
+
+Each line of FILE is read by the same rules as the text. So capitals, the kind of apostrophe or
+hyphen, the way an accent is encoded, and spaces or punctuation around the word make no difference.
+Only whole words are blocked: "hell" leaves "hello", "hell's" and "hell-bent" alone, and "café" leaves
+"cafe". A word with a zero-width joiner or non-joiner inside is another word too, though it may look
+the same.
+
+A line with no word is skipped, and a word may be given twice or not be in the text. A line with two
+or more, such as "darn it" or "f*ck", is refused with its number. FILE is checked before the text.
+
+A list of 100,000 words takes under 0.1 s to read. On 300 million words, its cost was too small to
+tell from the changes between runs.
+
 ## How it works
 | Step | In src/ |
 |-|-|
+| Read the block lists | reading, blocklist |
 | Split the text on all cores, and number and count its spellings | reading, chunks, words, spellings, marks, blocks |
-| Number the words by frequency, and cut the text at rare ones | vocabulary, alphabet, capitals, corpus, codes |
+| Number the words by frequency, and cut the text at rare and blocked ones | vocabulary, alphabet, capitals, corpus, codes |
 | Divide the first words into buckets, and into ranges that fit in memory | buckets, passes, jobs, ranges |
 | Collect a range's positions, with the words that follow each | rows |
 | Radix sort each bucket by those words | suffixes, runs |
@@ -123,9 +150,10 @@ spellings.
 | 1 billion, with some files repeated | | 33 million | 12 s | 3.6 GiB |
 
 ## What's proved, and what's tested
-The proofs start from the numbered text, once it has been read and cut at sentence ends and rare
-words. They end at each job's list of phrases, before it's turned into lines. They cover the runs
-that finish: nothing proves that the program can't panic. To them, the mark `<s>` is one more word.
+The proofs start from the numbered text, once it has been read and cut at sentence ends and at rare
+and blocked words. They end at each job's list of phrases, before it's turned into lines. They cover
+the runs that finish: nothing proves that the program can't panic. To them, the mark `<s>` is one
+more word.
 
 **Proved:**
 - **Phrases of two or more words.** Each one that meets the threshold and is within `--max-words` is
@@ -153,14 +181,18 @@ that finish: nothing proves that the program can't panic. To them, the mark `<s>
 - **Usual spellings.** Given each spelling's word and count, the one that's chosen is that word's
   most frequent, with ties settled as above. Making the spellings uniform, counting them without the
   first words of sentences, and passing the choice on to be printed are only tested.
+- **Blocked words.** Given each word's count and the blocked words, those that are chosen for the
+  vocabulary are just the ones that meet the threshold and aren't blocked. Without `--as-typed`, no
+  word in the vocabulary is spelled as a blocked one. Finding the words in FILE, making them and the
+  text's words uniform, passing them on to that choice, and cutting the text at them are only tested.
 - **Memory.** `--memory` is taken in MiB. A pass's rows, and the space to sort its large buckets,
   are planned to fit in seven eighths of it, unless the pass is a single bucket. The list of rows
   has the planned size. The plan leaves out a bucket that takes less than 1/32 of the memory to
   sort, though each core may have one. The bytes that it allows for each row, and the program's real
   peak, were only measured by hand.
-- **Bad input.** Nothing is listed until all the input has been read, and no error from opening,
-  reading or splitting it is passed over. Noticing a bad byte, or a file that shrinks, is only
-  tested.
+- **Bad input.** Nothing is listed until all the input has been read, with the block lists first, and
+  no error from opening, reading or splitting it is passed over. Noticing a bad byte, a file that
+  shrinks or a block list's line with several words is only tested.
 
 The first of these is claimed on `phrases_of` in src/listing.stet. Its terms, and the lemmas that
 say what they come to, are in src/frequent.stet, src/listed.stet and src/coded.stet.
@@ -180,6 +212,10 @@ say what they come to, are in src/frequent.stet, src/listed.stet and src/coded.s
   These are compared with plain counts on generated text, and with awk's on 600,000 words. The list
   is tested to be the same for other memory limits, cores and orders of the files, and as a
   sentence's start is moved across the end of a piece.
+- `--block` as a whole: that no blocked word is printed however it's typed, that the rest of the list
+  keeps its counts, and that blocking absent words changes nothing. These are tested on generated
+  text, against the plain model and against deleting the words from a full list, and with a list of
+  100,000 words against awk. Each is tested with and without `--as-typed`.
 - The other options, the exit codes, and that no more memory is taken than eight passes need.
 
 **Checked at run time:** the indexes and sums that the compiler can't prove safe. One of those stops
