@@ -150,49 +150,50 @@ spellings.
 | 1 billion, with some files repeated | | 33 million | 12 s | 3.6 GiB |
 
 ## What's proved, and what's tested
-The proofs start from the numbered text, once it has been read and cut at sentence ends and at rare
-and blocked words. They end at each job's list of phrases, before it's turned into lines. They cover
-the runs that finish: nothing proves that the program can't panic. To them, the mark `<s>` is one
-more word.
+The proofs cover the sorting and counting, and some single steps before and after. Each takes what
+its step is given to be right. So finding the words in the text, handing each result on to the next
+step, and printing the lines are only tested. Nothing proves that the program can't crash.
+
+Below, the *numbered text* is the text once it has been read, with a *cut* at each sentence end and
+each rare or blocked word. A *job* is the buckets that one core counts at a time, and a *common word*
+is one that starts enough phrases to fill several buckets. The mark `<s>` counts as a word.
 
 **Proved:**
-- **Phrases of two or more words.** Each one that meets the threshold and is within `--max-words` is
-  found exactly once, with its exact count, and no other is. None goes past a cut. That holds
-  however the work is divided into buckets, passes and jobs, and covers the routing, the collecting,
-  the radix sort and the stack scan. Single words have the vocabulary's counts, which are only
+- **Phrases of two or more words.** Each one in the numbered text that meets the threshold and is
+  within `--max-words` is found exactly once, with its exact count, and no other is. None goes past a
+  cut. That holds however the work is divided into buckets, passes and jobs. The counts of single
+  words are only tested.
+- **Prefixes.** No phrase is found with a higher count than any of its prefixes. Where the prefix is
+  just one common word, that's only tested.
+- **Word codes.** The text is held in short codes for its words. Counting a phrase's codes comes to
+  the same as counting its words, and codes read back and sort as their words' numbers do. Writing
+  the text in those codes is only tested, and so is keeping a phrase whole where the text is stored
+  in separate parts.
+- **Continuations.** Of all the words that follow a phrase often enough, the likeliest are kept, by
+  count and then in alphabetical order. A common word's come from several jobs. Merging them loses
+  none of the likeliest, and the rule for stopping early can't miss a likelier one.
+- **Alphabetical order.** Words are ordered by their letters without accents, and then with them,
+  whichever spellings are printed. Putting them in lower case and taking the accents off are only
   tested.
-- **Prefixes.** In a job's list, no phrase has a higher count than any of its prefixes. A word
-  that's common enough to fill several buckets is printed with the vocabulary's count, which is only
-  tested.
-- **Word codes.** They read back as their words and sort as their numbers do, and counting a
-  phrase's codes comes to the same as counting its words. Writing the text in those codes is only
-  tested.
-- **Continuations.** All of a phrase's are found in its job's list, and the likeliest are kept, by
-  count and then by alphabetical rank. For a common word, merging the jobs' likeliest loses none,
-  and the test for stopping early passes only if no later bucket could hold a likelier one. Asking
-  for each phrase's continuations as its line is written, and passing each job's result to that
-  merge and that test, are only tested.
-- **Alphabetical ranks.** They order the words by their letters without accents, and then as they're
-  written, whichever spellings are printed. Taking the accents off, and putting the words in lower
-  case first, are only tested.
-- **Marks.** Within a piece of the text, one is put between each sentence end and a word that comes
-  next, and nowhere else, and no word or end is lost. The mark at the start of a piece or a file, and
-  the mark's own count and place in the list, are only tested.
-- **Usual spellings.** Given each spelling's word and count, the one that's chosen is that word's
-  most frequent, with ties settled as above. Making the spellings uniform, counting them without the
-  first words of sentences, and passing the choice on to be printed are only tested.
-- **Blocked words.** Given each word's count and the blocked words, those that are chosen for the
-  vocabulary are just the ones that meet the threshold and aren't blocked. Without `--as-typed`, no
-  word in the vocabulary is spelled as a blocked one. Finding the words in FILE, making them and the
-  text's words uniform, passing them on to that choice, and cutting the text at them are only tested.
-- **Memory.** `--memory` is taken in MiB. A pass's rows, and the space to sort its large buckets,
-  are planned to fit in seven eighths of it, unless the pass is a single bucket. The list of rows
-  has the planned size. The plan leaves out a bucket that takes less than 1/32 of the memory to
-  sort, though each core may have one. The bytes that it allows for each row, and the program's real
-  peak, were only measured by hand.
-- **Bad input.** Nothing is listed until all the input has been read, with the block lists first, and
-  no error from opening, reading or splitting it is passed over. Noticing a bad byte, a file that
-  shrinks or a block list's line with several words is only tested.
+- **Sentence starts.** The text is read in pieces. Within a piece, `<s>` is put between each sentence
+  end and a word that comes next, and nowhere else, and no word or end is lost. The mark at the start
+  of a piece or a file, and its own count and place in the list, are only tested.
+- **Usual spellings.** The spelling that's chosen for a word is its most frequent, with ties settled
+  as above. Telling which spellings are one word, and counting them without the first words of
+  sentences, are only tested.
+- **Blocked words.** The words that are chosen to be listed are just those that meet the threshold
+  and aren't blocked. Without `--as-typed`, none is spelled byte for byte as a blocked word. It isn't
+  proved that a word is blocked however it's typed: matching capitals, accents, apostrophes and
+  hyphens is only tested, and so is cutting the text at a blocked word.
+- **Memory.** Each pass is planned to fit in seven eighths of `--memory`, which is in MiB, unless it's
+  a single bucket. The plan counts the positions that the pass collects, which get just the planned
+  room, and the space to sort its large buckets. It leaves out a bucket that takes less than 1/32 of
+  the memory to sort, though each core may have one. The bytes that it allows for each position, and
+  the program's real peak, were only measured by hand.
+- **Bad input.** The block lists are read first and then the text, and nothing is listed until both
+  steps have ended without an error. No error from opening or reading a file is passed over. That
+  every file is read, and to its end, is only tested. So is noticing a bad byte, a file that shrinks
+  or a block list's line with several words.
 
 The first of these is claimed on `phrases_of` in src/listing.stet. Its terms, and the lemmas that
 say what they come to, are in src/frequent.stet, src/listed.stet and src/coded.stet.
