@@ -1,14 +1,5 @@
 # Notes
 
-## Open questions about the spec
-- **Should the words on either side of a blocked word join up?** The ticket for `--block` says that
-  its words are "simply taken out of the text". If the gap closed, "what the hell is" would count as
-  "the is", which nobody typed, and "Hell no" as a sentence that opens with "no". That breaks rules 1,
-  2 and 11, and 3 if the word is rare, and the ticket doesn't name them. So they're kept: a blocked
-  word leaves a gap that no phrase crosses, as a rare word does, and a sentence of only blocked words
-  still adds to the count of `<s>`. The ticket's cases fit either reading. To close the gap, the owner
-  would have to change those rules.
-
 ## Rules that must always hold
 1. Every phrase that meets the threshold and has no blocked word is listed, once, and no other is.
 2. Each count is exactly the number of times that the phrase is in the text.
