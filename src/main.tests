@@ -89,6 +89,14 @@ test "the modifier letter apostrophe is an apostrophe" with scenarios {
   })
 }
 
+test "the lower case of İ is a plain i" with scenarios {
+  with_tool(() => {
+    input = "İyi geceler. Sana iyi geceler. I\u{307}YI\u{307}. i\u{307}yi. ılık. Ilık. ilik.\n"
+    expect run_command("-c 2", input: input)
+      == prints("4\tiyi\tgeceler:2\n2\tiyi geceler\t\n2\tgeceler\t\n")
+  })
+}
+
 test "a rare opener adds to the mark's count, and a stretch with no word doesn't" with scenarios {
   with_tool(() => {
     input = "Zed go home. Yan go home?! … 😀. \"Go home\"\n\ngo xi home\n"
@@ -189,6 +197,17 @@ test "a word is blocked however it's typed, in the list or in the text" with sce
     )
     input = "Darn. Oh da\u{ad}rn! Y'all. Oh y\u{2bc}all. Café. Oh half-wit.\n"
     expect run_command("--block block.txt -c 1", input: input) == prints("3\toh\t\n")
+  })
+}
+
+test "İ is blocked as i is, and is printed where it's usual" with scenarios {
+  with_tool(() => {
+    write_file("block.txt", "ibne\nİsmail\n")
+    input = "İbne. Seni İBNE. Selam ismail. Selam İzmir. Selam İzmir.\n"
+    expect run_command("--block block.txt --as-typed -c 1 -n 2", input: input) == prints(
+      "5\t<s>\tselam:3 seni:1\n3\t<s> selam\t\n1\t<s> seni\t\n"
+        + "3\tselam\tİzmir:2\n2\tselam İzmir\t\n2\tİzmir\t\n1\tseni\t\n"
+    )
   })
 }
 
