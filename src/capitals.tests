@@ -39,7 +39,8 @@ test "every letter that has a lower case counts as that, and keeps its own spell
     if unicode.is_letter(c) and unicode.lower("{c}") != "{c}" { capitals.push("{code}{c}") }
   }
 
-  text = capitals.map(word => "{unicode.lower(word)} {word} {unicode.nfd(word)}.").join("")
+  // A capital stands for one small letter, whatever Unicode's full rules add to that.
+  text = capitals.map(word => "{unicode.lower_simple(word)} {word} {unicode.nfd(word)}.").join("")
   expect words_of(text, min_count: 3).sorted() == capitals.map(word => unicode.nfc(word)).sorted()
 }
 
@@ -49,6 +50,7 @@ const letters: List<(Text, List<Text>, List<Text>)> = [
   ("z'z", ["z'z", "z’z"], ["Z'z", "Z\u{2bc}z"]),
   ("b-b", ["b-b", "b\u{2010}b"], ["b-B", "b\u{2011}B"]),
   ("ÿ", ["ÿ", "y\u{308}"], ["Ÿ", "Y\u{308}"]),
+  ("i", ["i", "i\u{307}", "i\u{ad}\u{307}\u{307}"], ["İ", "I\u{307}"]),
   ("internationalized", ["internationalized"], ["internationalizeD"]),
 ]
 

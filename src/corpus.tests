@@ -61,6 +61,22 @@ test "typesetting a text changes none of its words" (seed: Int) {
   expect after.all_units() == before.all_units()
 }
 
+test "every dotted i counts as a plain one, whatever accents follow it" (seed: Int) {
+  text = tricky_text(seed, "iiiıeZ\u{301}\u{323}\u{328}\u{31b}\u{9cd}\u{ad}'. ")
+  typed = text.replace("i", each("I", "İ", "I\u{307}", "i\u{307}", "İ\u{307}"))
+  expected = corpus_of(text).all_words()
+
+  // A normal form moves the dot past the accents that are below the letter.
+  for form in [copy typed, unicode.nfd(typed), unicode.nfc(typed)] {
+    expect corpus_of(form).all_words() == expected
+  }
+}
+
+test "a dot stays on any other letter, and on top of another accent" {
+  word = each("ż", "ė", "ı\u{307}", "j\u{307}", "iż", "í\u{307}", "i\u{20dd}\u{307}")
+  expect words_of(word) == word
+}
+
 test "a semicolon counts as a question mark straight after a Greek word, or else as a colon" (
   seed: Int,
   piece_size: u8,

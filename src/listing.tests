@@ -159,6 +159,8 @@ test "a phrase with the mark is listed if enough sentences open with it, and say
   expect found.sorted() == expected.sorted()
 }
 
+fn lower_case(text: Str) -> Text { unicode.nfc(unicode.lower(text.replace("İ", "i"))) }
+
 test "without its marks and capitals, the list as typed is the plain list" (
   seed: Int,
   min_count: Small,
@@ -168,7 +170,7 @@ test "without its marks and capitals, the list as typed is the plain list" (
   var plain = ""
   for line in listing_of(text, min_count, settings, :as_typed).lines() {
     if line.contains("\t<s>") { continue }
-    plain.add("{unicode.nfc(unicode.lower(line))}\n")
+    plain.add("{lower_case(line)}\n")
   }
 
   expect plain == listing_of(text, min_count, settings)
@@ -192,6 +194,7 @@ const typings: List<List<Text>> = [
   ["café", "CAFÉ", "cafe\u{301}", "CAFE\u{301}"],
   ["οδος", "ΟΔΟΣ", "Οδος"],
   ["ǰ", "J\u{30c}", "j\u{30c}"],
+  ["iyi", "İyi", "İYİ", "IYI", "I\u{307}yi\u{307}"],
   ["internationalized", "INTERNATIONALIZED", "inter\u{ad}nationalized"],
 ]
 
@@ -225,9 +228,7 @@ test "blocking a word deletes it from the list and nothing else, however it's ty
   expect listing_of(text, min_count, settings, style, block_list) == expected
 }
 
-fn mentions(text: Str, word: Int) -> Bool {
-  unicode.nfc(unicode.lower(text)).contains(typings[word][0])
-}
+fn mentions(text: Str, word: Int) -> Bool { lower_case(text).contains(typings[word][0]) }
 
 test "blocking only words that aren't in the text changes nothing" (
   seed: Int,
