@@ -35,6 +35,8 @@
 - The apostrophes "'", "’" and "ʼ" (U+02BC) count as the same, as do "-" and the hyphens U+2010 and
   U+2011, and composed and separate accents. Lower case is the same for every language, so the
   Turkish "I" becomes "i".
+- A dot above (U+0307) on an "i" is dropped, even if the letter has an accent below, as "ị" does. One
+  that's on top of another accent, as after "í", is kept.
 - A full stop ends a sentence unless it's between digits, even in "Mr. Smith" and "example.com". A
   single line break ends one only with `--lines`.
 - The sentence ends of other scripts are Unicode's Sentence_Terminal characters, the other forms of
@@ -74,8 +76,9 @@ With `--as-typed`:
   so "I’m" and "I'm" are one spelling, printed "I'm".
 - If spellings tie, lower case wins if it's among them. Otherwise the last in Unicode's order wins, so
   "Paris" beats "PARIS".
-- A word is put in lower case by Unicode's full rules, and its accents are then composed again. So
-  "J̌", which has no composed form, is a spelling of "ǰ", and "ΟΔΟΣ" is one of "οδος".
+- A word is put in lower case by Unicode's full rules, except that "İ" becomes "i", and its accents are
+  then composed again. So "J̌", which has no composed form, is a spelling of "ǰ", and "ΟΔΟΣ" is one of
+  "οδος". A dot above on a lower-case "i" is never printed.
 - Capitals change no order. Ties go by the lower-case words, so "apple" is before "Bob".
 
 With `--block`:

@@ -41,6 +41,10 @@ Soft hyphens, word joiners, direction marks and the Armenian ՛ ՜ ՞ are droppe
 sentence ends at `.`, `!`, `?`, `…` or their like in other scripts, at the emoji ❓ ❔ ❕ ❗, at a blank
 line, and at the end of a file. NOTES.md has the details.
 
+The lower case of the Turkish "İ", composed or not, is a plain "i", and a dot above (U+0307) on an "i"
+is dropped. `--as-typed` still prints "İzmir" where that's usual. "I" is a capital of "i" in every
+language, and "ı" is another letter.
+
 Most Greeks type their question mark as ";", and the text can't always settle which is meant. So a
 ";" ends a sentence only if it comes straight after a word whose last character, not counting accents
 or other marks, is a Greek letter. `Τι κάνεις; Είμαι καλά` is cut, but `one; two`, `το 2020; ναι` and

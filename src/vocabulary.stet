@@ -249,10 +249,27 @@ fn may_not_be_standard(spelling: [u8]) -> Bool {
 }
 
 // The form in which a word is counted, which is in lower case and has composed accents.
-pub fn standard_form(spelling: Str) -> Text { unicode.nfc(unicode.lower(plain_form(spelling))) }
+pub fn standard_form(spelling: Str) -> Text { composed(unicode.lower(plain_form(spelling))) }
 
 // The same, but with its capitals.
-fn typed_form(spelling: Str) -> Text { unicode.nfc(plain_form(spelling)) }
+fn typed_form(spelling: Str) -> Text { composed(plain_form(spelling)) }
+
+// With composed accents, and no dot above on an "i", which is what lower case makes of "İ".
+fn composed(spelling: Str) -> Text {
+  if not spelling.contains("\u{307}") { return unicode.nfc(spelling) }
+
+  var kept = "", is_on_i = false
+  for c in unicode.nfd(spelling).chars {
+    if is_on_i and c == '\u{307}' { continue }
+    is_on_i = c == 'i' or (is_on_i and goes_before_dot(c))
+    kept.push_char(c)
+  }
+
+  unicode.nfc(kept)
+}
+
+// Whether `c` is an accent, such as a dot below, that Unicode puts between a letter and its dot.
+fn goes_before_dot(c: Char) -> Bool { unicode.nfd("\u{307}{c}") == "{c}\u{307}" }
 
 // With ASCII's apostrophes and hyphens, and no ignored characters.
 fn plain_form(spelling: Str) -> Text {
