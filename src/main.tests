@@ -250,6 +250,17 @@ test "no phrase skips a blocked word, and the word after one opens nothing" with
   })
 }
 
+test "a disguised word in a block list is refused, and blocks no innocent one" with scenarios {
+  with_tool(() => {
+    (list, line_number) = each(("hell\n***\na$$\n", 3), ("$hit\n", 1))
+    write_file("block.txt", list)
+    expect run_command("--block block.txt -c 1", input: "a big hit\n") == CommandResult {
+      exit_code: 2,
+      stderr: "phrases: block.txt: a word and the sign \"$\" on line {line_number}\n",
+    }
+  })
+}
+
 test "a bad block list is reported before the text, and nothing is listed" with scenarios {
   with_tool(() => {
     write_file("block.txt", "hell\n\ndarn it\nheck\n")
