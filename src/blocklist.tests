@@ -1,3 +1,4 @@
+import unicode
 import ./samples { corpus_of, tricky_text }
 import ./vocabulary { Word }
 
@@ -20,6 +21,28 @@ test "the first line with several words is refused" {
   expect parse(line) fails SeveralWords { line_number: 1 }
 }
 
+fn is_refused(text: Str) -> Bool {
+  _ = parse(text) catch _ { return true }
+  false
+}
+
+test "of all punctuation and symbols, just the signs that can disguise a word are refused with one" {
+  (before, after) = each(("", "hit"), ("hit", ""), ("hit. \r (", ")"))
+  currencies = unicode.category_ranges("Sc") else panic("Unicode defines this category")
+  var wrong = ""
+  for code in 0..=0x10ffff {
+    c = Char.of(u32(code)) else continue
+    if not unicode.is_punctuation_or_symbol(c) { continue }
+    is_sign =
+      c is '@' | '*' | '#' | '+' or currencies.chunks(2).any(range => range[0] <= code <= range[1])
+    line = "{before}{c}{after}"
+    is_right = if is_sign { is_refused(line) } else { words_in(line) == ["hit"] }
+    if not is_right or words_in("{c}{c}\nhit") != ["hit"] { wrong.push_char(c) }
+  }
+
+  expect wrong == ""
+}
+
 test "a bad byte is refused by its offset, unless an earlier line is refused" {
   expect parse(concat(["é\r\n\ncaf", [0xe9], "\na b"])) fails NotUtf8 { offset: 8 }
   expect parse(concat(["a b ", [0xc3], "\n"])) fails NotUtf8 { offset: 4 }
@@ -31,6 +54,8 @@ test "a line has the words that it would have as a text" (seed: Int) {
     numbered = corpus_of(line).vocabulary
     if numbered.counts.sum(count => Int(count)) > 1 {
       expect parse(line) fails SeveralWords { line_number: 1 }
+    } else if numbered.counts.size > 1 and line.has('@') {
+      expect is_refused(line)
     } else {
       all = List.filled_by(numbered.counts.size, word => numbered.text(Word(word)).utf8_lossy())
       expect words_in(line) == all[1..]
