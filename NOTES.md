@@ -85,7 +85,10 @@ With `--block`:
 - The option may be given more than once, and then the words of all its files are blocked. `-` is
   refused as its FILE.
 - Block lists are checked in order, a line at a time, and the first problem is the one reported. A line
-  that has both a bad byte and several words is reported as not UTF-8.
+  with a bad byte is reported as not UTF-8, whatever else it has. One with several words is reported
+  for that, and otherwise the message shows its first refused sign.
+- The currency signs are Unicode's category Sc. The "#" and "*" in the emoji #️⃣ and *️⃣ are refused
+  beside a word too, but other forms of the four signs, such as the full-width "＠", aren't.
 - A line ends at LF, so a lone CR doesn't start a new one. "example.com" and "f*ck" are two words each,
   as in the text, and are refused.
 - Two spellings are the same word only if the text counts them as one. So "straße" leaves "STRASSE"

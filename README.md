@@ -31,8 +31,8 @@ by all those that begin with it. Otherwise, the word that's more frequent in the
 | `--block FILE` | | Leave out the words in FILE, which has one on each line. It can be repeated |
 
 It exits with 1 if a file isn't UTF-8 or the text has more than 4,294,967,295 words and sentence
-ends, with 2 for a wrong option, a file that can't be read or a block list with several words on a
-line, with 3 if output was lost, and quietly with 141 if its reader goes away, as after `| head`.
+ends, with 2 for a wrong option, a file that can't be read or a block list with a bad line,
+with 3 if output was lost, and quietly with 141 if its reader goes away, as after `| head`.
 
 ## Words and sentences
 A word is a run of letters and digits in any script, and is counted in lower case. "don't",
@@ -103,13 +103,15 @@ up, so "the hell is" doesn't count as "the is", which nobody typed. With `--as-t
 to the count of `<s>`, but not to that of `<s> no`.
 
 Each line of FILE is read by the same rules as the text. So capitals, the kind of apostrophe or
-hyphen, the way an accent is encoded, and spaces or punctuation around the word make no difference.
-Only whole words are blocked: "hell" leaves "hello", "hell's" and "hell-bent" alone, and "café" leaves
-"cafe". A word with a zero-width joiner or non-joiner inside is another word too, though it may look
+hyphen, the way an accent is encoded, and spaces or most punctuation around the word make no
+difference. Only whole words are blocked: "hell" leaves "hello", "hell's" and "hell-bent" alone, and
+"café" leaves "cafe". A word with a zero-width joiner or non-joiner inside is another word too, though it may look
 the same.
 
-A line with no word is skipped, and a word may be given twice or not be in the text. A line with two
-or more, such as "darn it" or "f*ck", is refused with its number. FILE is checked before the text.
+A line with no word, such as `***`, is skipped, and a word may be given twice or not be in the text.
+A line with two or more, such as "darn it" or "f*ck", is refused. So is one that has a word and,
+anywhere on it, a currency sign, `@`, `*`, `#` or `+`, since `a$$` would block "a". The message gives
+the file, the first bad line's number and the reason. FILE is checked before the text.
 
 A list of 100,000 words takes under 0.1 s to read. On 300 million words, its cost was too small to
 tell from the changes between runs.
@@ -197,7 +199,7 @@ is one that starts enough phrases to fill several buckets. The mark `<s>` counts
 - **Bad input.** The block lists are read first and then the text, and nothing is listed until both
   steps have ended without an error. No error from opening or reading a file is passed over. That
   every file is read, and to its end, is only tested. So is noticing a bad byte, a file that shrinks
-  or a block list's line with several words.
+  or a block list's bad line.
 
 The first of these is claimed on `phrases_of` in src/listing.stet. Its terms, and the lemmas that
 say what they come to, are in src/frequent.stet, src/listed.stet and src/coded.stet.

@@ -17,8 +17,18 @@ test "a line with no word is skipped, and a word may be given twice" {
 
 test "the first line with several words is refused" {
   line = each("darn it", "darn,it", "darn. It", "darn\rit", "darn--it", "f*ck", "a b c", "é—é")
-  expect parse("hell\r\n\n{line}\nheck off\n") fails SeveralWords { line_number: 3 }
-  expect parse(line) fails SeveralWords { line_number: 1 }
+  expect parse("hell\r\n\n{line}\nheck off\n") fails BadLine {
+    line_number: 3,
+    problem: :several_words,
+  }
+
+  expect parse(line) fails BadLine { line_number: 1, problem: :several_words }
+}
+
+test "the first bad line is refused, whichever problem it has" {
+  expect parse("$$$\n€uro\na b") fails BadLine { line_number: 2, problem: :word_with_sign('€') }
+  expect parse("$$$\na b\n€uro") fails BadLine { line_number: 2, problem: :several_words }
+  expect parse(concat(["a$$", [0xff]])) fails NotUtf8 { offset: 3 }
 }
 
 fn is_refused(text: Str) -> Bool {
@@ -46,16 +56,16 @@ test "of all punctuation and symbols, just the signs that can disguise a word ar
 test "a bad byte is refused by its offset, unless an earlier line is refused" {
   expect parse(concat(["é\r\n\ncaf", [0xe9], "\na b"])) fails NotUtf8 { offset: 8 }
   expect parse(concat(["a b ", [0xc3], "\n"])) fails NotUtf8 { offset: 4 }
-  expect parse(concat(["a b\n", [0xff]])) fails SeveralWords { line_number: 1 }
+  expect parse(concat(["a b\n", [0xff]])) fails BadLine { line_number: 1, problem: :several_words }
 }
 
 test "a line has the words that it would have as a text" (seed: Int) {
   for line in tricky_text(seed).split('\n') {
     numbered = corpus_of(line).vocabulary
     if numbered.counts.sum(count => Int(count)) > 1 {
-      expect parse(line) fails SeveralWords { line_number: 1 }
+      expect parse(line) fails BadLine { line_number: 1, problem: :several_words }
     } else if numbered.counts.size > 1 and line.has('@') {
-      expect is_refused(line)
+      expect parse(line) fails BadLine { line_number: 1, problem: :word_with_sign('@') }
     } else {
       all = List.filled_by(numbered.counts.size, word => numbered.text(Word(word)).utf8_lossy())
       expect words_in(line) == all[1..]

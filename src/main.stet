@@ -3,6 +3,7 @@ import cli
 import cores
 import io
 import system
+import ./blocklist
 import ./corpus
 import ./listing
 import ./reading
@@ -46,6 +47,13 @@ fn settings_from(options: Options) -> listing.Settings {
   }
 }
 
+fn reason_for(problem: blocklist.Problem) -> Text {
+  match problem {
+    :several_words => "more than one word"
+    :word_with_sign(sign) => "a word and the sign \"{sign}\""
+  }
+}
+
 fn run(options: Options) {
   claim before listing.write(_, settings, _) { settings.memory == options.memory * 1024 * 1024 }
 
@@ -60,7 +68,7 @@ fn run(options: Options) {
       io.Error(reason) => Failure.read_failed("{reason}")
       reading.BadByte(bad) => Failure.bad_input("{bad.file}: not UTF-8 at byte {bad.offset}")
       reading.BadLine(bad) =>
-        Failure.bad_block_list("{bad.file}: more than one word on line {bad.line_number}")
+        Failure.bad_block_list("{bad.file}: {reason_for(bad.problem)} on line {bad.line_number}")
       corpus.TooLong(_) =>
         Failure.bad_input("more than {corpus.max_tokens.with_commas()} words and sentence ends")
     }

@@ -16,8 +16,8 @@ locked port Scanners = pool.Pool<Scanner>
 // A byte that isn't part of a UTF-8 character.
 pub data BadByte { file: Text, offset: Int }
 
-// A line of a block list that has more than one word.
-pub data BadLine { file: Text, line_number: Int }
+// A line of a block list that's refused.
+pub data BadLine { file: Text, line_number: Int, problem: blocklist.Problem }
 
 // Returns the words of all the block lists.
 pub fn read_blocked(paths: [Path]) -> Blocked {
@@ -33,9 +33,10 @@ pub fn read_blocked(paths: [Path]) -> Blocked {
     listed = blocklist.parse(text) catch e {
       match e {
         NotUtf8(bad) => fail BadByte { file: file.name, offset: bad.offset }
-        blocklist.SeveralWords(bad) => fail BadLine {
+        blocklist.BadLine(bad) => fail BadLine {
           file: file.name,
           line_number: bad.line_number,
+          problem: bad.problem,
         }
       }
     }
