@@ -211,6 +211,18 @@ test "İ is blocked as i is, and is printed where it's usual" with scenarios {
   })
 }
 
+test "the keycap digits and ℹ are emoji, in the text and in a block list" with scenarios {
+  with_tool(() => {
+    write_file("block.txt", "ℹ\u{fe0f}Zed\n1\u{fe0f}\u{20e3} Yan\n$$$\n")
+    input = "1\u{fe0f}\u{20e3}Buy milk. ℹ\u{fe0f}Buy 2\u{20e3} milk. ✅Buyℹmilk. "
+      + "buy 32\u{fe0f}\u{20e3}milk. 3.1\u{fe0f}\u{20e3}milk. "
+      + "1\u{fe0f}\u{20e3}Zed. Zed2\u{fe0f}\u{20e3}. ℹ\u{fe0f}Yan.\n"
+    expect run_command("--block block.txt -c 1 -n 2", input: input) == prints(
+      "5\tmilk\t\n4\tbuy\tmilk:3 3:1\n3\tbuy milk\t\n1\tbuy 3\t\n2\t3\tmilk:1\n1\t3 milk\t\n"
+    )
+  })
+}
+
 test "a block list works with the other options" with scenarios {
   with_tool(() => {
     write_file("block.txt", "dammit\n")
