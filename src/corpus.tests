@@ -110,6 +110,18 @@ test "a middle dot counts as a letter directly between two l's, or else as a col
     == corpus_of(plain).all_words().map(word => word.replace("x", "·"))
 }
 
+test "a keycap digit or ℹ counts as any other emoji, wherever it is" (seed: Int, piece_size: u8) {
+  text = tricky_text(seed, "✅✅✅✅lα13.,'-·;\u{301}\u{20e3}\u{ad}\u{200d} \n")
+  var rng = random.new(seed), swapped = ""
+  for c in text.chars {
+    style = ["", "\u{fe0f}"][rng.below(2)]
+    emoji = if rng.chance(0.8) { "{rng.below(10)}{style}\u{20e3}" } else { "ℹ{style}" }
+    swapped.add(if c == '✅' { emoji } else { "{c}" })
+  }
+
+  expect corpus_of(swapped, 1, piece_size).all_words() == corpus_of(text).all_words()
+}
+
 const ignored = "\u{ad}\u{55b}\u{55c}\u{55e}\u{2060}\u{200e}\u{200f}\u{61c}"
 
 test "adding ignored characters between letters changes no word" (seed: Int, piece_size: u8) {

@@ -198,6 +198,8 @@ const typings: List<List<Text>> = [
   ["internationalized", "INTERNATIONALIZED", "inter\u{ad}nationalized"],
 ]
 
+const separators: List<Text> = [" ", " ", ", ", "” ", ". ", "2\u{fe0f}\u{20e3}", "ℹ\u{fe0f}"]
+
 fn any_typing(edit rng: random.Rng, word: Int) -> Text {
   copy typings[word][rng.below(typings[word].size)]
 }
@@ -211,11 +213,12 @@ test "blocking a word deletes it from the list and nothing else, however it's ty
   var rng = random.new(seed), text = ""
   for _ in 0..rng.below(80) {
     word = rng.below(typings.size)
-    text.add(any_typing(edit rng, word) + [" ", " ", ", ", "” ", ". "][rng.below(5)])
+    text.add(any_typing(edit rng, word) + separators[rng.below(separators.size)])
   }
 
   blocked = rng.below(typings.size)
-  block_list = ["", " ", "“"][rng.below(3)] + any_typing(edit rng, blocked) + ".\r\n"
+  block_list =
+    ["", " ", "“", "ℹ", "1\u{20e3}"][rng.below(5)] + any_typing(edit rng, blocked) + ".\r\n"
   settings = Settings { max_continuations: typings.size }
   var expected = ""
   for line in listing_of(text, min_count, settings, style).lines() {

@@ -12,7 +12,8 @@ test "a long file that's cut short while it's read is refused" {
 }
 
 test "a text with no white space is still read in small pieces" {
-  Fs.files["long"] = copy each("你好。", "yes,no;", "ναι;").repeat(piece_size / 2).bytes
+  Fs.files["long"] =
+    copy each("你好。", "yes,no;", "ναι;", "a1\u{fe0f}\u{20e3}").repeat(piece_size / 2).bytes
   var input = Input { paths: ["long"] }, joined = List<u8>()
   while input.next() is some(piece) {
     expect piece.bytes.size <= piece_size

@@ -28,7 +28,7 @@ pub fn corpus_of(
 }
 
 // The parts have every kind of byte that matters to where a word or a sentence ends.
-const all_parts = "aZ7éÉα\u{301}’“…'-.,;!?  \t\r\n\n@[`\{/:\u{0}\u{ad}\u{200d}"
+const all_parts = "aZ7éÉα\u{301}’“…'-.,;!?  \t\r\n\n@[`\{/:\u{0}\u{ad}\u{200d}\u{20e3}"
 
 // A text of a few kinds of parts, with some long runs of one of them.
 pub fn tricky_text(seed: Int, parts: Str = all_parts) -> Text {

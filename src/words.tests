@@ -23,7 +23,7 @@ test "words may be in any script" {
 }
 
 test "every kind of joiner, mark and digit stays in its word" {
-  word = each("a\u{200d}b", "a\u{200c}b", "a\u{ad}b", "1\u{20e3}", "का", "٣٤")
+  word = each("a\u{200d}b", "a\u{200c}b", "a\u{ad}b", "1\u{20dd}", "a\u{20e3}", "का", "٣٤")
   expect shown("({word})") == word
   expect shown("a{each("\u{200d}", "\u{200c}", "\u{ad}")} b") == "a b"
 }
@@ -73,6 +73,23 @@ test "of all the emoji, just the question and exclamation marks end a sentence" 
   }
 
   expect ends == "‼⁉❓❔❕❗"
+}
+
+test "no emoji is a word or part of one" {
+  style = each("", "\u{fe0f}")
+  ranges = unicode.property_ranges("Emoji") else panic("Unicode defines this property")
+  var wrong = List<Text>()
+  for range in ranges.chunks(2) {
+    for code in range[0]..=range[1] {
+      c = Char.of(u32(code)) else continue
+      emoji = if code < 0x80 { "{c}{style}\u{20e3}" } else { "{c}{style}" }
+      if shown("{emoji}a{emoji}1{emoji}").replace("|", "").words().list() != ["a", "1"] {
+        wrong.push(emoji)
+      }
+    }
+  }
+
+  expect wrong == []
 }
 
 test "an invisible character keeps a semicolon from its word, unless a mark follows it" {
@@ -128,6 +145,8 @@ table Part   | text: Str {
   invisible  | "\u{ad}"
   wide_stop  | "。"
   emoji      | "🙂"
+  keycap     | "\u{20e3}"
+  selector   | "\u{fe0f}"
   space      | " "
   carriage   | "\r"
   line       | "\n"
