@@ -19,8 +19,10 @@
 11. Each phrase that begins with the mark, meets the threshold and has no blocked word is listed
     once, and its count is exactly the number of sentences that open with its words. The mark is only
     ever first in a phrase, and is never a continuation.
-12. No blocked word is anywhere in the list, however it's typed in the text or in the block list.
+12. No blocked word is anywhere in the list, however it's typed in the text or in the block list. That
+    includes typing it with "İ", or beside an emoji.
 13. Blocking only words that aren't in the text changes nothing.
+14. Putting one of the emoji 0️⃣ to 9️⃣ or ℹ️ in place of ✅ never changes the list.
 
 ## Other rules
 - The ignored characters are the soft hyphen, the word joiner (U+2060), the direction marks (U+200E,

@@ -41,6 +41,9 @@ Soft hyphens, word joiners, direction marks and the Armenian ՛ ՜ ՞ are droppe
 sentence ends at `.`, `!`, `?`, `…` or their like in other scripts, at the emoji ❓ ❔ ❕ ❗, at a blank
 line, and at the end of a file. NOTES.md has the details.
 
+No emoji is a word or part of one. That goes for 0️⃣ to 9️⃣ too, which are a digit and U+20E3, and for ℹ️,
+each with or without U+FE0F. So "32️⃣" has the word "3", and the full stop in "3.1️⃣" ends a sentence.
+
 The lower case of the Turkish "İ", composed or not, is a plain "i", and a dot above (U+0307) on an "i"
 is dropped. `--as-typed` still prints "İzmir" where that's usual. "I" is a capital of "i" in every
 language, and "ı" is another letter.

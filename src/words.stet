@@ -29,7 +29,7 @@ pub fn split(text: [u8], line_break: LineBreak) -> List<Token> {
   var tokens = List<Token>(), at = 0
   while at < text.size {
     (c, size) = char_at(text, at)
-    if starts_word(c) {
+    if starts_word(c, text[at + size..]) {
       end = word_end(text, at)
       tokens.push(Token { start: at, size: end - at })
       at = end + Int(text.get(end) == ' ')  // Most words are followed by one space.
@@ -59,11 +59,11 @@ pub fn can_divide(text: [u8], at: Int) -> Bool {
   if text[at - 1] == ';' { return true }
   if text[at] == ';' { return not ends_with_greek_word(text[..at]) }
 
-  (c, _) = text.decode_char(at) else return false
+  (c, size) = text.decode_char(at) else return false
 
   // Anything that joins does so before a digit or an "l".
   could_join = joins(text[at - 1], c, "0") or joins(text[at - 1], c, "l")
-  not (starts_word(c) or is_mark(c) or is_invisible(c) or could_join)
+  not (starts_word(c, text[at + size..]) or is_mark(c) or is_invisible(c) or could_join)
 }
 
 inline fn char_at(text: [u8], at: Int) -> (Char, Size) {
@@ -76,13 +76,15 @@ inline fn word_end(text: [u8], start: Int) -> Int {
   loop {
     at = text.skip(at, ascii_word)
     if at == text.size or text[at] == ' ' { return at }
+    if at > start and is_keycap(text[at - 1], text[at..]) { return at - 1 }
 
     visible = skip_invisible(text, at)
     if visible == text.size { return at }
 
     (c, size) = char_at(text, visible)
     end = visible + size
-    if not (starts_word(c) or is_mark(c) or joins(text[visible - 1], c, text[end..])) { return at }
+    after = text[end..]
+    if not (starts_word(c, after) or is_mark(c) or joins(text[visible - 1], c, after)) { return at }
     at = end
   }
 }
@@ -106,12 +108,18 @@ inline fn skip_invisible(text: [u8], from: Int) -> Int {
   at
 }
 
-inline fn starts_word(c: Char) -> Bool {
+// Unicode calls the emoji "ℹ" a letter.
+inline fn starts_word(c: Char, after: [u8]) -> Bool {
   if Int(c) < 0x80 {
-    ascii_word.has(u8(Int(c)))
+    ascii_word.has(u8(Int(c))) and not is_keycap(u8(Int(c)), after)
   } else {
-    (unicode.is_letter(c) and not is_apostrophe(c)) or unicode.is_digit(c)
+    (unicode.is_letter(c) and not is_apostrophe(c) and c != 'ℹ') or unicode.is_digit(c)
   }
+}
+
+// Whether the byte is the digit of an emoji such as "1️⃣".
+inline fn is_keycap(byte: u8, after: [u8]) -> Bool {
+  byte.is_digit() and (after.strip_prefix("\u{fe0f}") else after).starts_with("\u{20e3}")
 }
 
 // Unicode calls the last of these a letter.
@@ -127,9 +135,14 @@ fn is_mark(c: Char) -> Bool {
 // Whether `c` holds one word together, as in "don't", "well-known", "3.14" and "col·lecció".
 fn joins(before: u8, c: Char, after: [u8]) -> Bool {
   match c {
-    _ if is_apostrophe(c) or is_hyphen(c) =>
-      after.decode_char(skip_invisible(after, 0)) is some((next, _)) and starts_word(next)
-    '.' | ',' => before.is_digit() and after.first() is some(next) and next.is_digit()
+    _ if is_apostrophe(c) or is_hyphen(c) => {
+      visible = after[skip_invisible(after, 0)..]
+      visible.decode_char(0) is some((next, size)) and starts_word(next, visible[size..])
+    }
+    '.' | ',' => before.is_digit()
+      and after.first() is some(next)
+      and next.is_digit()
+      and not is_keycap(next, after[1..])
     '·' => before is 'l' | 'L' and after.first() is some('l' | 'L')
     else => false
   }
