@@ -223,6 +223,16 @@ test "the keycap digits and ℹ are emoji, in the text and in a block list" with
   })
 }
 
+test "an invisible character lets no blocked word through" with scenarios {
+  with_tool(() => {
+    write_file("block.txt", "darn\nhe\u{200d}ck\n")
+    input = "darn\u{fe0f}. da\u{34f}rn. darn\u{fe0e}. darn\u{e0100}. da\u{200d}rn. DA\u{200c}RN. "
+      + "heck. love\u{fe0f} you. love you. a\u{200c}b. ab.\n"
+    expect run_command("--block block.txt -c 1", input: input)
+      == prints("2\tlove\tyou:2\n2\tlove you\t\n2\tyou\t\n1\tab\t\n1\ta\u{200c}b\t\n")
+  })
+}
+
 test "a block list works with the other options" with scenarios {
   with_tool(() => {
     write_file("block.txt", "dammit\n")
