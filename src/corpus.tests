@@ -123,6 +123,7 @@ test "a keycap digit or ℹ counts as any other emoji, wherever it is" (seed: In
 }
 
 const ignored = "\u{ad}\u{55b}\u{55c}\u{55e}\u{2060}\u{200e}\u{200f}\u{61c}"
+  + "\u{34f}\u{fe00}\u{fe0e}\u{fe0f}\u{e0100}\u{e01ef}"
 
 test "adding ignored characters between letters changes no word" (seed: Int, piece_size: u8) {
   // A final sigma's lower case depends on its neighbors, and the two Hangul letters compose.
@@ -141,7 +142,7 @@ test "adding ignored characters between letters changes no word" (seed: Int, pie
 }
 
 test "every ignored character counts as a soft hyphen, wherever it is" (seed: Int, piece_size: u8) {
-  text = tricky_text(seed, "\u{ad}\u{ad}\u{ad}lα1\u{301}\u{200d}·;'-., \n")
+  text = tricky_text(seed, "\u{ad}\u{ad}\u{ad}lα1\u{301}\u{20e3}\u{200d}·;'-., \n")
   expected = corpus_of(text).all_words()
   for c in ignored.chars {
     expect corpus_of(text.replace("\u{ad}", "{c}"), 1, piece_size).all_words() == expected

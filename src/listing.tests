@@ -231,6 +231,36 @@ test "blocking a word deletes it from the list and nothing else, however it's ty
   expect listing_of(text, min_count, settings, style, block_list) == expected
 }
 
+// The characters may come anywhere, even between a letter and its accent.
+fn with_invisibles(edit rng: random.Rng, word: Str) -> Text {
+  invisibles = "\u{200c}\u{200d}\u{200c}\u{200d}\u{34f}\u{fe00}\u{fe0f}\u{e0100}".char_list()
+  var typed = ""
+  for c in word.chars {
+    typed.push_char(c)
+    while rng.chance(0.3) { typed.push_char(invisibles[rng.below(invisibles.size)]) }
+  }
+
+  typed
+}
+
+test "a word is blocked whatever invisible characters it has, in the text or in the list" (
+  seed: Int,
+  style: Style,
+) {
+  var rng = random.new(seed), text = "", expected = ""
+  blocked = rng.below(typings.size)
+  for _ in 0..rng.below(40) {
+    word = rng.below(typings.size)
+    typed = with_invisibles(edit rng, any_typing(edit rng, word))
+    text.add("{typed} ")
+    expected.add(if word == blocked { "gone " } else { "{typed} " })
+  }
+
+  block_list = with_invisibles(edit rng, any_typing(edit rng, blocked))
+  expect listing_of(text, 1, Settings {}, style, block_list)
+    == listing_of(expected, 1, Settings {}, style, "gone")
+}
+
 fn mentions(text: Str, word: Int) -> Bool { lower_case(text).contains(typings[word][0]) }
 
 test "blocking only words that aren't in the text changes nothing" (

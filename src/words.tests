@@ -104,6 +104,7 @@ test "of all characters, just the Greek letters and their marks make a semicolon
     c = Char.of(u32(code)) else continue
     is_greek = unicode.is_letter(c) and (0x370 <= code <= 0x3ff or 0x1f00 <= code <= 0x1fff)
     is_mark = unicode.category(c) is :nonspacing_mark | :spacing_mark | :enclosing_mark
+      and c is not '\u{34f}' | '\u{fe00}'..='\u{fe0f}' | '\u{e0100}'..='\u{e01ef}'
     added = split("α{c};", :is_space).size - split("α{c}", :is_space).size
     if added != Int(is_greek or is_mark) { wrong.push(code) }
   }
@@ -166,6 +167,7 @@ table Invisible | text: Str {
   soft_hyphen   | "\u{ad}"
   non_joiner    | "\u{200c}"
   joiner        | "\u{200d}"
+  selector      | "\u{fe0f}"
 }
 
 test "characters that can't be seen never change the words that can" (
