@@ -20,14 +20,18 @@
     once, and its count is exactly the number of sentences that open with its words. The mark is only
     ever first in a phrase, and is never a continuation.
 12. No blocked word is anywhere in the list, however it's typed in the text or in the block list. That
-    includes typing it with "İ", or beside an emoji.
-13. Blocking only words that aren't in the text changes nothing.
+    includes typing it with "İ", beside an emoji, or with ignored characters or zero-width joiners or
+    non-joiners.
+13. Blocking only words that aren't in the text, however they're typed, changes nothing.
 14. Putting one of the emoji 0️⃣ to 9️⃣ or ℹ️ in place of ✅ never changes the list.
 
 ## Other rules
 - The ignored characters are the soft hyphen, the word joiner (U+2060), the direction marks (U+200E,
-  U+200F, U+061C) and the Armenian ՛ ՜ ՞ (U+055B, U+055C, U+055E). They break no word, are dropped
-  from its spelling, and end no sentence.
+  U+200F, U+061C), the variation selectors (U+FE00 to U+FE0F, U+E0100 to U+E01EF), U+034F and the
+  Armenian ՛ ՜ ՞ (U+055B, U+055C, U+055E). They break no word, are dropped from its spelling, and end
+  no sentence. None counts as a mark.
+- A digit 0 to 9 and U+20E3 are an emoji with any ignored characters between them, and not just U+FE0F.
+  After any other character of a word, U+20E3 is a mark.
 - An apostrophe, a hyphen, an ignored character or a zero-width joiner or non-joiner is part of a word
   only if it's inside one. So "dogs'" is "dogs", and a joiner at the end of a word is dropped. Any
   number of the last three kinds may come together, or beside a mark, a hyphen or an apostrophe. A
@@ -93,8 +97,8 @@ With `--block`:
   beside a word too, but other forms of the four signs, such as the full-width "＠", aren't.
 - A line ends at LF, so a lone CR doesn't start a new one. "example.com" and "f*ck" are two words each,
   as in the text, and are refused.
-- Two spellings are the same word only if the text counts them as one. So "straße" leaves "STRASSE"
-  alone, and a zero-width joiner or non-joiner inside a word makes it another word.
+- A spelling is blocked only if the text would count it as a blocked word, were there no zero-width
+  joiners or non-joiners in either. So "straße" leaves "STRASSE" alone.
 - Blocked words count toward the limit on the text's size.
 - With `--as-typed`, the word after a blocked one opens nothing, and has its say in the usual spelling.
   The mark can't be blocked: `<s>` in a block list is the word "s".

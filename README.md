@@ -37,9 +37,9 @@ with 3 if output was lost, and quietly with 141 if its reader goes away, as afte
 ## Words and sentences
 A word is a run of letters and digits in any script, and is counted in lower case. "don't",
 "well-known", "3.14" and the Catalan "col·lecció" are one word each. Other punctuation is skipped.
-Soft hyphens, word joiners, direction marks and the Armenian ՛ ՜ ՞ are dropped, and break no word. A
-sentence ends at `.`, `!`, `?`, `…` or their like in other scripts, at the emoji ❓ ❔ ❕ ❗, at a blank
-line, and at the end of a file. NOTES.md has the details.
+Soft hyphens, word joiners, direction marks, variation selectors, U+034F and the Armenian ՛ ՜ ՞ are
+dropped, and break no word. A sentence ends at `.`, `!`, `?`, `…` or their like in other scripts, at
+the emoji ❓ ❔ ❕ ❗, at a blank line, and at the end of a file. NOTES.md has the details.
 
 No emoji is a word or part of one. That goes for 0️⃣ to 9️⃣ too, which are a digit and U+20E3, and for ℹ️,
 each with or without U+FE0F. So "32️⃣" has the word "3", and the full stop in "3.1️⃣" ends a sentence.
@@ -54,8 +54,9 @@ or other marks, is a Greek letter. `Τι κάνεις; Είμαι καλά` is c
 `ναι ; one` aren't. A Greek question that ends with a number, a foreign word, a quote or a space
 before its ";" runs on into the next sentence.
 
-A zero-width joiner at the end of a word is dropped. Older Malayalam text spells a letter that way,
-so it has to be converted first, to the chillu letters U+0D7A to U+0D7F.
+A zero-width joiner or non-joiner inside a word makes it a separately counted word, as Persian needs.
+One at the end of a word is dropped. Older Malayalam text spells a letter that way, so it has to be
+converted first, to the chillu letters U+0D7A to U+0D7F.
 
 ## Sentence starts and capitals
     $ echo "I'll be in London. I’ll call. Thanks, I'll see london and London." |
@@ -108,8 +109,8 @@ to the count of `<s>`, but not to that of `<s> no`.
 Each line of FILE is read by the same rules as the text. So capitals, the kind of apostrophe or
 hyphen, the way an accent is encoded, and spaces or most punctuation around the word make no
 difference. Only whole words are blocked: "hell" leaves "hello", "hell's" and "hell-bent" alone, and
-"café" leaves "cafe". A word with a zero-width joiner or non-joiner inside is another word too, though it may look
-the same.
+"café" leaves "cafe". A word is blocked if it differs from a blocked one only by zero-width joiners or
+non-joiners, whichever of the two has them.
 
 A line with no word, such as `***`, is skipped, and a word may be given twice or not be in the text.
 A line with two or more, such as "darn it" or "f*ck", is refused. So is one that has a word and,
@@ -191,9 +192,10 @@ is one that starts enough phrases to fill several buckets. The mark `<s>` counts
   as above. Telling which spellings are one word, and counting them without the first words of
   sentences, are only tested.
 - **Blocked words.** The words that are chosen to be listed are just those that meet the threshold
-  and aren't blocked. Without `--as-typed`, none is spelled byte for byte as a blocked word. It isn't
-  proved that a word is blocked however it's typed: matching capitals, accents, apostrophes and
-  hyphens is only tested, and so is cutting the text at a blocked word.
+  and aren't blocked. Without `--as-typed`, none is spelled byte for byte as a blocked word is once
+  its zero-width joiners and non-joiners are gone. It isn't proved that a word is blocked however it's
+  typed: matching capitals, accents, apostrophes, hyphens and invisible characters is only tested, and
+  so is cutting the text at a blocked word.
 - **Memory.** Each pass is planned to fit in seven eighths of `--memory`, which is in MiB, unless it's
   a single bucket. The plan counts the positions that the pass collects, which get just the planned
   room, and the space to sort its large buckets. It leaves out a bucket that takes less than 1/32 of

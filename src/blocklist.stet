@@ -1,6 +1,6 @@
 // Parses a list of the words to leave out, which has one on each line.
 import unicode
-import ./vocabulary { Blocked, standard_form, text_of }
+import ./vocabulary { Blocked, blocked_form, text_of }
 import ./words { NotUtf8 }
 
 pub type Problem = several_words | word_with_sign(Char)
@@ -24,7 +24,7 @@ pub fn parse(text: [u8]) -> Blocked {
           fail BadLine { line_number, problem: :word_with_sign(sign) }
         }
 
-        blocked.add(standard_form(text_of(word.bytes_in(line))).bytes)
+        blocked.add(blocked_form(text_of(word.bytes_in(line))).bytes)
       }
       else => fail BadLine { line_number, problem: :several_words }
     }

@@ -68,7 +68,7 @@ test "a line has the words that it would have as a text" (seed: Int) {
       expect parse(line) fails BadLine { line_number: 1, problem: :word_with_sign('@') }
     } else {
       all = List.filled_by(numbered.counts.size, word => numbered.text(Word(word)).utf8_lossy())
-      expect words_in(line) == all[1..]
+      expect words_in(line) == all[1..].map(word => unicode.nfc(word.replace("\u{200d}", "")))
     }
   }
 }

@@ -5,7 +5,7 @@ import ./alphabet
 import ./capitals
 import ./marks
 import ./spellings { Spellings }
-import ./words { is_apostrophe, is_hyphen, is_ignored }
+import ./words { is_apostrophe, is_hyphen, is_ignored, is_joiner }
 
 // A word's number. Numbers start at 1.
 pub type Word = u32
@@ -16,7 +16,7 @@ pub const cut: Word = 0
 // How often a word or a phrase must occur to be listed.
 pub type Threshold = Int where it >= 1
 
-// The standard forms of the words that are never listed.
+// The words that are never listed, each in its `blocked_form`.
 pub type Blocked = Set<List<u8>>
 
 pub const label_size = 16
@@ -83,7 +83,7 @@ pub fn number_words(
 
   // No word is printed as one that's blocked.
   claim if openings is none {
-    every label in result.0.labels[1..] { not blocked.has(text_in(label, result.0.long)) }
+    every label in result.0.labels[1..] { not is_blocked(text_in(label, result.0.long), blocked) }
   }
 
   standard = add_forms(edit spellings, counts.size, may_not_be_standard, standard_form)
@@ -113,7 +113,7 @@ fn words_to_list(
 ) -> List<u32> {
   // Every frequent word is listed unless it's blocked, and no other is.
   claim every number in 1..totals.size {
-    if totals[number] >= min_count and not blocked.has(spellings.spelling(number)) {
+    if totals[number] >= min_count and not is_blocked(spellings.spelling(number), blocked) {
       result.any(each => each == number)
     }
   }
@@ -121,18 +121,30 @@ fn words_to_list(
   claim every number in result {
     0 < number < totals.size
       and totals[number] >= min_count
-      and not blocked.has(spellings.spelling(number))
+      and not is_blocked(spellings.spelling(number), blocked)
   }
 
   var listed = List<u32>()
   for number in 1..totals.size {
     if totals[number] >= min_count
-        and not spellings.with_spelling(number, spelling => blocked.has(spelling)) {
+        and not spellings.with_spelling(number, spelling => is_blocked(spelling, blocked)) {
       listed.push(u32(number))
     }
   }
 
   listed
+}
+
+// `word` is a standard form, which is also its blocked form unless it has a joiner.
+fn is_blocked(word: [u8], blocked: Blocked) -> Bool {
+  // Only a joiner can make the answer differ from a lookup of the word's own bytes.
+  claim result == blocked.has(word) or (result and text_of(word).chars.any(is_joiner))
+
+  if blocked.has(word) { return true }
+  if blocked.is_empty() or word.is_ascii() { return false }
+
+  text = text_of(word)
+  text.chars.any(is_joiner) and blocked.has(blocked_form(text).bytes)
 }
 
 // Puts `frequent`, the words' standard spellings, in alphabetical order. Each is printed as the
@@ -253,6 +265,17 @@ pub fn standard_form(spelling: Str) -> Text { composed(unicode.lower(plain_form(
 
 // The same, but with its capitals.
 fn typed_form(spelling: Str) -> Text { composed(plain_form(spelling)) }
+
+// The form in which a word is blocked, which is the standard one with no zero-width joiners or
+// non-joiners. They go first, since one may be keeping an accent from its letter.
+pub fn blocked_form(spelling: Str) -> Text {
+  var joined = ""
+  for c in spelling.chars {
+    if not is_joiner(c) { joined.push_char(c) }
+  }
+
+  standard_form(joined)
+}
 
 // With composed accents, and no dot above on an "i", which is what lower case makes of "İ".
 fn composed(spelling: Str) -> Text {

@@ -78,7 +78,7 @@ inline fn word_end(text: [u8], start: Int) -> Int {
     if at == text.size or text[at] == ' ' { return at }
     if at > start and is_keycap(text[at - 1], text[at..]) { return at - 1 }
 
-    visible = skip_invisible(text, at)
+    visible = skip_chars(text, at, is_invisible)
     if visible == text.size { return at }
 
     (c, size) = char_at(text, visible)
@@ -95,15 +95,21 @@ pub table is_ignored(c: Char) -> Bool {
   '\u{55b}' or '\u{55c}' or '\u{55e}'   => true  // Armenian marks of intonation
   '\u{200e}' or '\u{200f}' or '\u{61c}' => true  // Direction marks
   '\u{2060}'                            => true  // The word joiner
+  '\u{34f}'                             => true  // The combining grapheme joiner
+  '\u{fe00}'..='\u{fe0f}'               => true  // Variation selectors
+  '\u{e0100}'..='\u{e01ef}'             => true  // Variation selectors
   else                                  => false
 }
 
-// Ignored characters and zero-width joiners and non-joiners are in a word if it goes on after them.
-inline fn is_invisible(c: Char) -> Bool { is_ignored(c) or c is '\u{200c}' | '\u{200d}' }
+// The zero-width non-joiner and joiner, which are kept in a word's spelling.
+pub inline fn is_joiner(c: Char) -> Bool { c is '\u{200c}' | '\u{200d}' }
 
-inline fn skip_invisible(text: [u8], from: Int) -> Int {
+// Ignored characters and zero-width joiners and non-joiners are in a word if it goes on after them.
+inline fn is_invisible(c: Char) -> Bool { is_ignored(c) or is_joiner(c) }
+
+inline fn skip_chars(text: [u8], from: Int, is_skipped: fn(Char) -> Bool) -> Int {
   var at = from
-  while text.decode_char(at) is some((c, size)) and is_invisible(c) { at += size }
+  while text.decode_char(at) is some((c, size)) and is_skipped(c) { at += size }
 
   at
 }
@@ -117,9 +123,9 @@ inline fn starts_word(c: Char, after: [u8]) -> Bool {
   }
 }
 
-// Whether the byte is the digit of an emoji such as "1️⃣".
+// Whether the byte is the digit of an emoji such as "1️⃣". The U+FE0F in that is ignored.
 inline fn is_keycap(byte: u8, after: [u8]) -> Bool {
-  byte.is_digit() and (after.strip_prefix("\u{fe0f}") else after).starts_with("\u{20e3}")
+  byte.is_digit() and after[skip_chars(after, 0, is_ignored)..].starts_with("\u{20e3}")
 }
 
 // Unicode calls the last of these a letter.
@@ -129,14 +135,16 @@ pub inline fn is_hyphen(c: Char) -> Bool { c is '-' | '\u{2010}' | '\u{2011}' }
 
 // A mark, such as an accent or a vowel sign, belongs to the character before it.
 fn is_mark(c: Char) -> Bool {
-  Int(c) >= 0x80 and unicode.category(c) is :nonspacing_mark | :spacing_mark | :enclosing_mark
+  Int(c) >= 0x80
+    and unicode.category(c) is :nonspacing_mark | :spacing_mark | :enclosing_mark
+    and not is_ignored(c)
 }
 
 // Whether `c` holds one word together, as in "don't", "well-known", "3.14" and "col·lecció".
 fn joins(before: u8, c: Char, after: [u8]) -> Bool {
   match c {
     _ if is_apostrophe(c) or is_hyphen(c) => {
-      visible = after[skip_invisible(after, 0)..]
+      visible = after[skip_chars(after, 0, is_invisible)..]
       visible.decode_char(0) is some((next, size)) and starts_word(next, visible[size..])
     }
     '.' | ',' => before.is_digit()

@@ -92,6 +92,10 @@ test "no emoji is a word or part of one" {
   expect wrong == []
 }
 
+test "any ignored characters may be inside a keycap emoji" {
+  expect shown("a1{each("\u{fe0e}", "\u{fe0f}\u{fe0f}", "\u{ad}")}\u{20e3}b") == "a b"
+}
+
 test "an invisible character keeps a semicolon from its word, unless a mark follows it" {
   unseen = each("\u{ad}", "\u{200e}", "\u{200d}")
   expect shown("τι{unseen}; ναι") == "τι ναι"
