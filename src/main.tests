@@ -97,6 +97,22 @@ test "the lower case of İ is a plain i" with scenarios {
   })
 }
 
+test "with --lines, every kind of line break ends a sentence" with scenarios {
+  with_tool(() => {
+    input = "see you\rsee you\u{2028}see you\u{85}see you\u{b}see you\u{c}see you\r\nsee you\r"
+    expect run_command("--lines -c 1", input: input)
+      == prints("7\tsee\tyou:7\n7\tsee you\t\n7\tyou\t\n")
+  })
+}
+
+test "two line breaks of any kind make a blank line, and CRs go with their LF" with scenarios {
+  with_tool(() => {
+    input = "see\ryou\r\rsee\r\nyou\u{2028} \u{2028}see\r\r\nyou\n\t\u{85}see\u{2028}you\r\n\r\n"
+      + "see\u{c}you\n"
+    expect run_command("-c 1", input: input) == prints("5\tsee\tyou:5\n5\tsee you\t\n5\tyou\t\n")
+  })
+}
+
 test "a rare opener adds to the mark's count, and a stretch with no word doesn't" with scenarios {
   with_tool(() => {
     input = "Zed go home. Yan go home?! … 😀. \"Go home\"\n\ngo xi home\n"
