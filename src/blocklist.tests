@@ -25,6 +25,11 @@ test "the first line with several words is refused" {
   expect parse(line) fails BadLine { line_number: 1, problem: :several_words }
 }
 
+test "a line ends only at LF" {
+  kind = each("\r", "\u{b}", "\u{c}", "\u{85}", "\u{2028}")
+  expect parse("hell{kind}\ndarn{kind}it") fails BadLine { line_number: 2, problem: :several_words }
+}
+
 test "the first bad line is refused, whichever problem it has" {
   expect parse("$$$\n€uro\na b") fails BadLine { line_number: 2, problem: :word_with_sign('€') }
   expect parse("$$$\na b\n€uro") fails BadLine { line_number: 2, problem: :several_words }

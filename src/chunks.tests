@@ -25,6 +25,15 @@ test "a semicolon after a Greek word is a sentence's end wherever a row ends" {
   expect chunks_of(text) == ["a", "τι", "", "é", "ἀ\u{301}\u{301}", "", "α"]
 }
 
+test "a line break is one break wherever a row ends" {
+  kind = each("\r", "\r\n", "\r".repeat(130) + "\n", "\u{b}", "\u{85}", "\u{2028}")
+  for padding in 0..=64 {
+    text = " ".repeat(padding) + "a'{kind}b{kind}\t{kind}é{kind}"
+    expect chunks_of(text) == ["a", "b", "", "é"]
+    expect chunks_of(text, :ends_sentence) == ["a", "", "b", "", "", "é", ""]
+  }
+}
+
 test "splitting each chunk gives what splitting the whole text does" (
   line_break: LineBreak,
   seed: Int,

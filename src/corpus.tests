@@ -155,6 +155,34 @@ test "the three apostrophes count as the same, wherever they are" (seed: Int, pi
   expect corpus_of(text, 1, piece_size).all_words() == corpus_of(plain).all_words()
 }
 
+test "a text counts the same whichever one kind of line break it has" (
+  seed: Int,
+  piece_size: u8,
+  line_break: LineBreak,
+) {
+  text = tricky_text(seed, "\n\n\n\n \taéα1'-.;\u{ad}\u{a0}")
+  expected = corpus_of(text, line_break: line_break).all_words()
+  for kind in ["\r", "\r\n", "\r\r\n", "\u{b}", "\u{c}", "\u{85}", "\u{2028}"] {
+    other = text.replace("\n", kind)
+    expect corpus_of(other, 1, piece_size, line_break: line_break).all_words() == expected
+  }
+}
+
+// The last three parts have some of the same bytes as U+0085 and U+2028.
+test "in any mix of line breaks, each counts as one LF" (
+  seed: Int,
+  piece_size: u8,
+  line_break: LineBreak,
+) {
+  text = tricky_text(seed, "\n\n\r\r\r\u{b}\u{c}\u{85}\u{2028}  \taa'Ņ\u{2029}\u{3028}")
+  var plain = copy text
+  while plain.contains("\r\n") { plain = plain.replace("\r\n", "\n") }
+  for kind in ["\r", "\u{b}", "\u{c}", "\u{85}", "\u{2028}"] { plain = plain.replace(kind, "\n") }
+
+  expect corpus_of(text, 1, piece_size, line_break: line_break).all_words()
+    == corpus_of(plain, line_break: line_break).all_words()
+}
+
 test "accents only break ties in alphabetical order" {
   expect words_of("zoo été f ete etf e étés") == "e ete été étés etf f zoo"
   expect words_of("masta maße masse øl om ok 9 10") == "10 9 masse maße masta ok øl om"

@@ -3,7 +3,7 @@ import random
 import ./blocklist
 import ./corpus { Builder, Corpus, Scanner }
 import ./vocabulary { Threshold }
-import ./words { Style }
+import ./words { LineBreak, Style }
 
 // The pieces go to different scanners, and the parts are as short as a few pieces.
 pub fn corpus_of(
@@ -12,13 +12,14 @@ pub fn corpus_of(
   piece_size: Size = 1 << 20,
   style: Style = :plain,
   block_list: Str = "",
+  line_break: LineBreak = :is_space,
 ) -> Corpus {
   var builder = Builder.new(style, min_draft_bytes: 1)
   var scanners = List.filled_by(3, id => Scanner.new(2 - id, style))
   var start = 0
   for end in 1..=text.size {
     if end == text.size or (end - start >= piece_size and words.can_divide(text, end)) {
-      builder.add(scanners[end % 3].scan(copy text.bytes[start..end], :is_space))
+      builder.add(scanners[end % 3].scan(copy text.bytes[start..end], line_break))
       start = end
     }
   }
@@ -28,7 +29,8 @@ pub fn corpus_of(
 }
 
 // The parts have every kind of byte that matters to where a word or a sentence ends.
-const all_parts = "aZ7éÉα\u{301}’“…'-.,;!?  \t\r\n\n@[`\{/:\u{0}\u{ad}\u{200d}\u{20e3}"
+const all_parts =
+  "aZ7éÉα\u{301}’“…'-.,;!?  \t\r\n\n@[`\{/:\u{0}\u{ad}\u{200d}\u{20e3}" + "\u{c}\u{85}\u{2028}"
 
 // A text of a few kinds of parts, with some long runs of one of them.
 pub fn tricky_text(seed: Int, parts: Str = all_parts) -> Text {

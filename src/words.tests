@@ -122,6 +122,16 @@ test "a blank line ends a sentence, and a line break does if asked" {
   expect shown("a\nb\r\nc", :ends_sentence) == "a | b | c"
 }
 
+test "of all characters, just six are line breaks" {
+  var breaks = ""
+  for code in 0..=0x10ffff {
+    c = Char.of(u32(code)) else continue
+    if split("{c}", :ends_sentence).size > split("{c}", :is_space).size { breaks.push_char(c) }
+  }
+
+  expect breaks == "\n\u{b}\u{c}\r\u{85}\u{2028}"
+}
+
 test "bytes that aren't UTF-8 are refused" {
   expect shown(concat(["caf", [0xe9], " x"])) fails NotUtf8 { offset: 3 }
   expect shown(concat(["a'", [0xc3]])) fails NotUtf8 { offset: 2 }
@@ -155,6 +165,7 @@ table Part   | text: Str {
   space      | " "
   carriage   | "\r"
   line       | "\n"
+  separator  | "\u{2028}"
 }
 
 table Visible | text: Str {
