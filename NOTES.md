@@ -24,6 +24,8 @@
     non-joiners.
 13. Blocking only words that aren't in the text, however they're typed, changes nothing.
 14. Putting one of the emoji 0️⃣ to 9️⃣ or ℹ️ in place of ✅ never changes the list.
+15. The list is the same whichever one kind of line break a text uses, wherever the breaks fall in a
+    file of any size.
 
 ## Other rules
 - The ignored characters are the soft hyphen, the word joiner (U+2060), the direction marks (U+200E,
@@ -54,7 +56,8 @@
   even if only an ignored character or a joiner stands between it and the word.
 - A phrase goes on past commas, quotes, brackets, symbols and other emoji, which aren't counted.
 - Text with no spaces between its words, such as Chinese, isn't divided: each run of letters is a word.
-- A line ends at LF. A blank one has nothing but spaces, tabs and CRs.
+- A blank line has nothing but spaces and tabs. A CR that isn't in a run directly before an LF is a break
+  of its own, so CR, space, LF makes a blank line, and so does LF, CR.
 - Occurrences may overlap: "ha ha ha" has "ha ha" twice.
 - A continuation must meet the threshold itself, so it's the last word of another listed phrase. A
   phrase of the greatest length has none.
@@ -95,8 +98,8 @@ With `--block`:
   for that, and otherwise the message shows its first refused sign.
 - The currency signs are Unicode's category Sc. The "#" and "*" in the emoji #️⃣ and *️⃣ are refused
   beside a word too, but other forms of the four signs, such as the full-width "＠", aren't.
-- A line ends at LF, so a lone CR doesn't start a new one. "example.com" and "f*ck" are two words each,
-  as in the text, and are refused.
+- A line ends only at LF, so two words with any other line break between them are refused.
+  "example.com" and "f*ck" are two words each, as in the text, and are refused too.
 - A spelling is blocked only if the text would count it as a blocked word, were there no zero-width
   joiners or non-joiners in either. So "straße" leaves "STRASSE" alone.
 - Blocked words count toward the limit on the text's size.

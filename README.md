@@ -41,6 +41,9 @@ Soft hyphens, word joiners, direction marks, variation selectors, U+034F and the
 dropped, and break no word. A sentence ends at `.`, `!`, `?`, `…` or their like in other scripts, at
 the emoji ❓ ❔ ❕ ❗, at a blank line, and at the end of a file. NOTES.md has the details.
 
+A line ends at LF, CR, U+000B, U+000C, U+0085 or U+2028, and any CRs directly before an LF are part of
+its one break. Two breaks of any kind make a blank line if only spaces or tabs are between them.
+
 No emoji is a word or part of one. That goes for 0️⃣ to 9️⃣ too, which are a digit and U+20E3, and for ℹ️,
 each with or without U+FE0F. So "32️⃣" has the word "3", and the full stop in "3.1️⃣" ends a sentence.
 
@@ -106,11 +109,11 @@ Every other line keeps its count and its order. The words on either side of a bl
 up, so "the hell is" doesn't count as "the is", which nobody typed. With `--as-typed`, "Hell no" adds
 to the count of `<s>`, but not to that of `<s> no`.
 
-Each line of FILE is read by the same rules as the text. So capitals, the kind of apostrophe or
-hyphen, the way an accent is encoded, and spaces or most punctuation around the word make no
-difference. Only whole words are blocked: "hell" leaves "hello", "hell's" and "hell-bent" alone, and
-"café" leaves "cafe". A word is blocked if it differs from a blocked one only by zero-width joiners or
-non-joiners, whichever of the two has them.
+The lines of FILE end only at LF, and each is read by the same rules as the text. So capitals, the kind
+of apostrophe or hyphen, the way an accent is encoded, dropped characters, and spaces, emoji or most
+punctuation around the word make no difference. Only whole words are blocked: "hell" leaves "hello",
+"hell's" and "hell-bent" alone, and "café" leaves "cafe". A word is blocked if it differs from a
+blocked one only by zero-width joiners or non-joiners, whichever of the two has them.
 
 A line with no word, such as `***`, is skipped, and a word may be given twice or not be in the text.
 A line with two or more, such as "darn it" or "f*ck", is refused. So is one that has a word and,

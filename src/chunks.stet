@@ -1,5 +1,5 @@
-// Finds the words and sentence ends of a text roughly, 64 bytes at a time. It decodes only what
-// comes before a ";" that may be a Greek question mark.
+// Finds the words and sentence ends of a text roughly, 64 bytes at a time. It decodes only the
+// rarer line breaks, and what comes before a ";" that may be a Greek question mark.
 //
 // A chunk is what a word would be if every byte outside ASCII were a letter. So a chunk of ASCII is
 // one word, and any other is for `words.split` to take apart, which needs nothing from around it.
@@ -7,9 +7,9 @@
 import masks { bitmask_x64 }
 import ./words { LineBreak, Style }
 
-// `text` ends with 64 or more zeros, and in the plain style has its ASCII letters in lower case.
-// Bit n of `starts` is set if a chunk starts at its byte n, and bit n of `inside` if that byte is
-// in one.
+// `text` ends with 64 or more zeros, has only LF and CR LF as line breaks, and in the plain style
+// has its ASCII letters in lower case. Bit n of `starts` is set if a chunk starts at its byte n,
+// and bit n of `inside` if that byte is in one.
 pub type Chunks { pub readonly text: List<u8>, pub readonly starts: List<u64>, inside: List<u8> }
 
 pub const max_padding = 127  // A list with this much spare room isn't copied.
@@ -18,6 +18,7 @@ pub fn find(take text: List<u8>, line_break: LineBreak, style: Style = :plain) -
   rows = text.size.ceil_div(64)
   text.grow_to(64 * (rows + 1), 0)
   var starts = List.filled(rows, u64(0)), inside = List.filled(8 * (rows + 1), u8(0))
+  replace_line_breaks(edit text, rows)
   mark(edit text, line_break, style, edit starts, edit inside)
   Chunks { text, starts, inside }
 }
@@ -31,6 +32,29 @@ pub fn Chunks.chunk(self, start: Size) -> [u8] {
   var end = start
   while @short_size(end) > 56 { end += 56 }
   @text[start..end + @short_size(end)]
+}
+
+// Turns each line break but LF and CR LF into an LF, padded with spaces so that no byte moves.
+simd fn replace_line_breaks(edit text: [u8], rows: Size) {
+  for row in 0..rows {
+    bytes = text[64 * row..][..66]
+    var left = bitmask_x64(k => starts_rarer_break(bytes[k], bytes[k + 1], bytes[k + 2]))
+    while left != 0 {
+      // A run of CRs is replaced all at once, after which its other bits change nothing.
+      at = 64 * row + left.trailing_zeros()
+      (count, end) = words.line_breaks_at(text, at)
+      text[at..at + count].fill('\n')
+      text[at + count..end].fill(' ')
+      left &= left - 1
+    }
+  }
+}
+
+inline fn starts_rarer_break(first: u8, second: u8, third: u8) -> Bool {
+  (first -% 0x0b < 2)
+    | ((first == '\r') & (second != '\n'))
+    | ((first == 0xc2) & (second == 0x85))
+    | ((first == 0xe2) & (second == 0x80) & (third == 0xa8))
 }
 
 simd fn mark(

@@ -18,9 +18,7 @@ pub fn Token.bytes_in(self, text: [u8]) -> [u8] { text[@start..@start + @size] }
 pub data NotUtf8 { offset: Int }
 
 const ascii_word = ascii_set_where(c => c is 'a'..='z' | 'A'..='Z' | '0'..='9')
-const blanks = ascii_set(" \t\r")
-
-const spaces = ascii_set(" \t\r\n")
+const blanks = ascii_set(" \t")
 
 const sentence_terminals: List<Int> =
   unicode.property_ranges("Sentence_Terminal") else panic("Unicode defines this property")
@@ -36,12 +34,16 @@ pub fn split(text: [u8], line_break: LineBreak) -> List<Token> {
       continue
     }
 
-    is_end = match c {
-      '\n' => line_ends_sentence(text[at + 1..], line_break)
-      ';' => ends_with_greek_word(text[..at])
-      else => is_terminal(c)
+    if is_line_break(c) {
+      // All but the last of several are followed by a blank line.
+      (count, end) = line_breaks_at(text, at)
+      ends = count - 1 + Int(line_ends_sentence(text[end..], line_break))
+      tokens.grow_by(ends, Token { start: at, size: 0 })
+      at = end
+      continue
     }
 
+    is_end = if c == ';' { ends_with_greek_word(text[..at]) } else { is_terminal(c) }
     if is_end { tokens.push(Token { start: at, size: 0 }) }
     at += size
   }
@@ -55,7 +57,10 @@ pub fn split(text: [u8], line_break: LineBreak) -> List<Token> {
 // word, so the text may be divided after one too.
 pub fn can_divide(text: [u8], at: Int) -> Bool {
   if not 0 < at < text.size { return false }
-  if spaces.has(text[at]) { return not spaces.has(text[at - 1]) }
+  if text.decode_char(at) is some((next, _)) and is_white_space(next) {
+    return not (last_char(text[..at]) is some((last, _)) and is_white_space(last))
+  }
+
   if text[at - 1] == ';' { return true }
   if text[at] == ';' { return not ends_with_greek_word(text[..at]) }
 
@@ -202,6 +207,26 @@ fn last_char(text: [u8]) -> (Char, Size)? {
   if start + size == text.size { (c, size) } else { none }
 }
 
+inline fn is_line_break(c: Char) -> Bool {
+  c is '\n' | '\u{b}' | '\u{c}' | '\r' | '\u{85}' | '\u{2028}'
+}
+
+fn is_white_space(c: Char) -> Bool { c is ' ' | '\t' or is_line_break(c) }
+
+// Returns how many line breaks start at `at`, and where they end. A run of CRs is taken whole,
+// since it's part of one break if an LF comes next, and otherwise each CR is a break.
+pub fn line_breaks_at(text: [u8], at: Size) -> (Size, Size) {
+  end = text.skip(at, "\r")
+  if text.get(end) == '\n' { return (1, end + 1) }
+  if end > at { return (end - at, end) }
+  if text.decode_char(at) is some((c, size)) and is_line_break(c) {
+    (1, at + size)
+  } else {
+    (0, at)
+  }
+}
+
 fn line_ends_sentence(following: [u8], line_break: LineBreak) -> Bool {
-  line_break is :ends_sentence or following.get(following.skip(0, blanks)) == '\n'
+  line_break is :ends_sentence
+    or (following.decode_char(following.skip(0, blanks)) is some((c, _)) and is_line_break(c))
 }
