@@ -57,14 +57,13 @@ pub fn split(text: [u8], line_break: LineBreak) -> List<Token> {
 // word, so the text may be divided after one too.
 pub fn can_divide(text: [u8], at: Int) -> Bool {
   if not 0 < at < text.size { return false }
-  if text.decode_char(at) is some((next, _)) and is_white_space(next) {
-    return not (last_char(text[..at]) is some((last, _)) and is_white_space(last))
-  }
-
   if text[at - 1] == ';' { return true }
   if text[at] == ';' { return not ends_with_greek_word(text[..at]) }
 
   (c, size) = text.decode_char(at) else return false
+  if is_white_space(c) {
+    return not (last_char(text[..at]) is some((last, _)) and is_white_space(last))
+  }
 
   // Anything that joins does so before a digit or an "l".
   could_join = joins(text[at - 1], c, "0") or joins(text[at - 1], c, "l")
