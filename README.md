@@ -31,8 +31,8 @@ by all those that begin with it. Otherwise, the word that's more frequent in the
 | `--block FILE` | | Leave out the words in FILE, which has one on each line. It can be repeated |
 
 It exits with 1 if a file isn't UTF-8 or the text has more than 4,294,967,295 words and sentence
-ends, with 2 for a wrong option, a file that can't be read or a block list with a bad line,
-with 3 if output was lost, and quietly with 141 if its reader goes away, as after `| head`.
+ends, with 2 for a wrong option, a file that can't be read or a block list with a bad line, with 3 if
+output was lost, and quietly with 141 if its reader goes away, as after `| head`.
 
 ## Words and sentences
 A word is a run of letters and digits in any script, and is counted in lower case. "don't",
@@ -119,6 +119,12 @@ A line with no word, such as `***`, is skipped, and a word may be given twice or
 A line with two or more, such as "darn it" or "f*ck", is refused. So is one that has a word and,
 anywhere on it, a currency sign, `@`, `*`, `#` or `+`, since `a$$` would block "a". The message gives
 the file, the first bad line's number and the reason. FILE is checked before the text.
+
+A block list has these limits:
+- Some spellings need their own lines: "SCHEISSE" beside "scheiße", "ΜΑΛΑΚΑΣ" beside "μαλάκας", "IŞIK"
+  beside "ışık", and "ｈｅｌｌ" beside "hell".
+- Each list needs its own `--block`, as in `--block a --block b`. With `--block a b`, or a pattern such
+  as `--block lists/*.txt`, only the first file is a block list, and the others are counted as text.
 
 A list of 100,000 words takes under 0.1 s to read. On 300 million words, its cost was too small to
 tell from the changes between runs.
@@ -215,10 +221,11 @@ say what they come to, are in src/frequent.stet, src/listed.stet and src/coded.s
 **Only tested:**
 - Reading: where words and sentences end, counting and numbering the words, and cutting at the rare
   ones. The numbered text and the vocabulary are compared with plain versions on generated text, and
-  the rules for words, sentences and letters are tested by examples. Those for ";", "·", apostrophes
-  and the dropped characters are tested on generated text too. Dividing the text into pieces,
-  typesetting it and adding invisible characters between letters are tested to change no word, and
-  words that are picked to collide are tested not to crowd the hash table.
+  the rules for words, sentences and letters are tested by examples. Those for ";", "·", "İ",
+  apostrophes and the dropped characters are tested on generated text too. Dividing the text into
+  pieces, typesetting it, changing its kind of line break, putting 0️⃣ to 9️⃣ or ℹ️ in place of ✅ and
+  adding dropped characters between letters are tested to change no word, and words that are picked
+  to collide are tested not to crowd the hash table.
 - Writing: that every job is run, and that its lines are formatted rightly and printed in order on
   any number of cores. The whole listing is compared with a plain model's on generated texts and
   some real prose, and the built program's counts and continuations with awk's on a million words.
@@ -230,7 +237,8 @@ say what they come to, are in src/frequent.stet, src/listed.stet and src/coded.s
 - `--block` as a whole: that no blocked word is printed however it's typed, that the rest of the list
   keeps its counts, and that blocking absent words changes nothing. These are tested on generated
   text, against the plain model and against deleting the words from a full list, and with a list of
-  100,000 words against awk. Each is tested with and without `--as-typed`.
+  100,000 words against awk. Each is tested with and without `--as-typed`. Every punctuation mark and
+  symbol is tried beside a word in a block list, to see that just the signs above are refused.
 - The other options, the exit codes, and that no more memory is taken than eight passes need.
 
 **Checked at run time:** the indexes and sums that the compiler can't prove safe. One of those stops

@@ -205,6 +205,18 @@ test "only whole words are blocked" with scenarios {
   })
 }
 
+test "some spellings of a blocked word need their own lines" with scenarios {
+  with_tool(() => {
+    input = "SCHEISSE. ΜΑΛΑΚΑΣ. IŞIK. ｈｅｌｌ."
+    write_file("block.txt", "scheiße\nμαλάκας\nışık\nhell\n")
+    expect run_command("--block block.txt -c 1", input: input)
+      == prints("1\tişik\t\n1\tscheisse\t\n1\tμαλακας\t\n1\tｈｅｌｌ\t\n")
+
+    write_file("block.txt", input.replace(" ", "\n"))
+    expect run_command("--block block.txt -c 1", input: input) == prints("")
+  })
+}
+
 test "a word is blocked however it's typed, in the list or in the text" with scenarios {
   with_tool(() => {
     write_file(
