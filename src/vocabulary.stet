@@ -126,6 +126,13 @@ fn words_to_list(
 
   var listed = List<u32>()
   for number in 1..totals.size {
+    // The proof is found without this, but only by a long search.
+    invariant every done in 1..number {
+      if totals[done] >= min_count and not is_blocked(spellings.spelling(done), blocked) {
+        listed.any(each => each == done)
+      }
+    }
+
     if totals[number] >= min_count
         and not spellings.with_spelling(number, spelling => is_blocked(spelling, blocked)) {
       listed.push(u32(number))
