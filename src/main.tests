@@ -20,6 +20,10 @@ test "files are counted together, and each ends a sentence" with scenarios {
   with_tool(() => {
     expect run_command("-c 1 one - two", input: "see")
       == prints("3\tsee\tyou:2\n2\tsee you\t\n2\tyou\t\n")
+
+    write_file("three", "see\nyou. See")
+    expect run_command("-c 2 one - three", input: "you see")
+      == prints("4\tsee\tyou:2\n2\tsee you\t\n3\tyou\t\n")
   })
 }
 
@@ -40,6 +44,44 @@ test "by default, phrases have up to six words and three continuations" with sce
   with_tool(() => {
     expect run_command("-c 1", input: "a e. a d. a c. a b").stdout.lines()[0] == "4\ta\tb:1 c:1 d:1"
     expect run_command("", input: "a ".repeat(11)).stdout.lines().last() == "6\ta a a a a a\t"
+  })
+}
+
+test "tied continuations are cut off in alphabetical order" with scenarios {
+  with_tool(() => {
+    input = "Go up. " + "Go up. Go out. Go in. Go on. ".repeat(5) + "Go by. ".repeat(4)
+    expect run_command("", input: input) == prints(
+      "25\tgo\tup:6 in:5 on:5\n6\tgo up\t\n5\tgo in\t\n5\tgo on\t\n5\tgo out\t\n"
+        + "6\tup\t\n5\tin\t\n5\ton\t\n5\tout\t\n"
+    )
+  })
+}
+
+test "one alphabetical order serves every language" with scenarios {
+  with_tool(() => {
+    input = "zoo été ete øl om masta maße masse ice i'll 9 10 мой моих\n"
+    in_order = "10 9 ete été i'll ice masse maße masta øl om zoo мой моих"
+    expect run_command("-c 1 -n 1", input: input)
+      == prints(in_order.words().map(word => "1\t{word}\t\n").join(""))
+  })
+}
+
+test "a full stop ends a sentence unless it's between digits" with scenarios {
+  with_tool(() => {
+    input = "Pay 1,000.50 now, Mr. Li. Pay 1,000.50 cash now, Mr. Li.\n"
+    expect run_command("-c 2", input: input) == prints(
+      "2\t1,000.50\t\n2\tli\t\n2\tmr\t\n2\tnow\tmr:2\n2\tnow mr\t\n"
+        + "2\tpay\t1,000.50:2\n2\tpay 1,000.50\t\n"
+    )
+  })
+}
+
+test "an emoticon, a no-break space, ‘ and other scripts' digits aren't special" with scenarios {
+  with_tool(() => {
+    expect run_command("-c 1 -n 2", input: "you <3\n\u{a0}\ndon‘t. ३.१४\n") == prints(
+      "1\t3\tdon:1\n1\t3 don\t\n1\tdon\tt:1\n1\tdon t\t\n1\tt\t\n"
+        + "1\tyou\t3:1\n1\tyou 3\t\n1\t१४\t\n1\t३\t\n"
+    )
   })
 }
 
@@ -287,6 +329,12 @@ test "an empty block list changes nothing, and several are all used" with scenar
     write_file("block.txt", "soon")
     expect run_command("--block two --block block.txt -c 1", input: "Oh, see you soon")
       == prints("1\toh\t\n")
+
+    write_file("a.txt", "hell\n")
+    write_file("b.txt", "darn\n")
+    input = "Hell no. Darn no. The hell is. The darn is.\n"
+    expect run_command("--block a.txt --block b.txt --as-typed -c 2", input: input)
+      == prints("4\t<s>\tthe:2\n2\t<s> the\t\n2\tis\t\n2\tno\t\n2\tthe\t\n")
   })
 }
 
