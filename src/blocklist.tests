@@ -1,6 +1,5 @@
 import unicode
-import ./samples { corpus_of, tricky_text }
-import ./vocabulary { Word }
+import ./samples { corpus_of, tricky_text, word_texts }
 
 fn words_in(text: Str) -> List<Text> { parse(text).map(word => word.utf8_lossy()) }
 
@@ -66,13 +65,14 @@ test "a bad byte is refused by its offset, unless an earlier line is refused" {
 
 test "a line has the words that it would have as a text" (seed: Int) {
   for line in tricky_text(seed).split('\n') {
-    numbered = corpus_of(line).vocabulary
-    if numbered.counts.sum(count => Int(count)) > 1 {
+    numbered = corpus_of(line)
+    counts = numbered.vocabulary.counts
+    if counts.sum(count => Int(count)) > 1 {
       expect parse(line) fails BadLine { line_number: 1, problem: :several_words }
-    } else if numbered.counts.size > 1 and line.has('@') {
+    } else if counts.size > 1 and line.has('@') {
       expect parse(line) fails BadLine { line_number: 1, problem: :word_with_sign('@') }
     } else {
-      all = List.filled_by(numbered.counts.size, word => numbered.text(Word(word)).utf8_lossy())
+      all = word_texts(numbered)
       expect words_in(line) == all[1..].map(word => unicode.nfc(word.replace("\u{200d}", "")))
     }
   }

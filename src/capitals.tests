@@ -1,35 +1,33 @@
 import random
 import unicode
-import ./samples { corpus_of }
-import ./vocabulary { Word }
+import ./samples { corpus_of, word_texts }
 
 // The words that are listed, in their order, without the mark.
-fn words_of(text: Str, min_count: Int = 1, piece_size: Size = 1 << 20) -> List<Text> {
-  numbered = corpus_of(text, min_count, piece_size, :as_typed).vocabulary
-  all = List.filled_by(numbered.counts.size, word => numbered.text(Word(word)).utf8_lossy())
-  all[1..].filter(word => word != "<s>")
+fn usual_spellings_in(text: Str, min_count: Int = 1, piece_size: Size = 1 << 20) -> List<Text> {
+  word_texts(corpus_of(text, min_count, piece_size, :as_typed))[1..].filter(word => word != "<s>")
 }
 
 test "a word that's only ever first is in lower case" {
-  expect words_of("NYC. NYC! Été? ΟΔΟΣ", piece_size: each(1, 99)) == ["nyc", "été", "οδος"]
+  expect usual_spellings_in("NYC. NYC! Été? ΟΔΟΣ", piece_size: each(1, 99))
+    == ["nyc", "été", "οδος"]
 }
 
 test "a spelling needn't meet the threshold, and the word after a rare one isn't first" {
-  expect words_of("Bob. Bob. Rare BOB", min_count: 3) == ["BOB"]
+  expect usual_spellings_in("Bob. Bob. Rare BOB", min_count: 3) == ["BOB"]
 }
 
 test "lower case wins a tie even if a capital is later in Unicode's order" {
-  expect words_of(each("ÿ Ÿ ÿ", "ÿ ÿ Ÿ")) == ["ÿ"]
-  expect words_of(each("ÿa Ÿa ÿA", "ÿa ÿA Ÿa")) == ["Ÿa"]
+  expect usual_spellings_in(each("ÿ Ÿ ÿ", "ÿ ÿ Ÿ")) == ["ÿ"]
+  expect usual_spellings_in(each("ÿa Ÿa ÿA", "ÿa ÿA Ÿa")) == ["Ÿa"]
 }
 
 test "lower case doesn't win a tie that it isn't in" {
-  expect words_of("us Us Us us US US") == ["Us"]
+  expect usual_spellings_in("us Us Us us US US") == ["Us"]
 }
 
 test "a spelling may be too long for a label when its lower case isn't, or the reverse" {
   word = each("ẞ".repeat(6), "Ⱥ".repeat(8), "Internationalization")
-  expect words_of("{word} {word}") == [word]
+  expect usual_spellings_in("{word} {word}") == [word]
 }
 
 test "every letter that has a lower case counts as that, and keeps its own spelling" {
@@ -41,7 +39,8 @@ test "every letter that has a lower case counts as that, and keeps its own spell
 
   // A capital stands for one small letter, whatever Unicode's full rules add to that.
   text = capitals.map(word => "{unicode.lower_simple(word)} {word} {unicode.nfd(word)}.").join("")
-  expect words_of(text, min_count: 3).sorted() == capitals.map(word => unicode.nfc(word)).sorted()
+  expect usual_spellings_in(text, min_count: 3).sorted()
+    == capitals.map(word => unicode.nfc(word)).sorted()
 }
 
 // Each letter's lower case, and then the ways to type it in lower case and as a capital.
@@ -81,5 +80,5 @@ test "each word has the spelling that a plain count gives it" (seed: Int, piece_
     copy (best else panic("lower case is there")).key
   })
 
-  expect words_of(text, 1, piece_size).sorted() == expected.sorted()
+  expect usual_spellings_in(text, 1, piece_size).sorted() == expected.sorted()
 }

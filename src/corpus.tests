@@ -1,45 +1,33 @@
 import random
 import unicode
-import ./samples { corpus_of, tricky_text }
-
-fn Corpus.all_units(self) -> List<Unit> { @parts.flat_map(part => copy part.units[..part.size]) }
-
-fn Vocabulary.texts(self) -> List<Text> {
-  List.filled_by(@counts.size, word => @text(Word(word)).utf8_lossy())
-}
-
-fn words_of(text: Str) -> Text { corpus_of(text).vocabulary.texts()[1..].join(" ") }
-
-// The words in the order of the text, with "" for a cut.
-fn Corpus.all_words(self) -> List<Text> {
-  @all_units().map(unit => @vocabulary.text(Word(unit)).utf8_lossy())
-}
+import ./model { lower_case }
+import ./samples { all_units, all_words, corpus_of, listed_words, tricky_text, word_texts }
 
 test "words are numbered by frequency, and then alphabetically" {
   numbered = corpus_of("z b z a. c z c")
-  expect numbered.vocabulary.texts() == ["", "z", "c", "a", "b"]
+  expect word_texts(numbered) == ["", "z", "c", "a", "b"]
   expect numbered.vocabulary.counts == [0, 3, 2, 1, 1]
   expect numbered.vocabulary.labels[1..].map(label => label.alphabetical_rank) == [3, 2, 0, 1]
-  expect numbered.all_units() == [1, 4, 1, 3, 0, 2, 1, 2, 0]
+  expect all_units(numbered) == [1, 4, 1, 3, 0, 2, 1, 2, 0]
 }
 
 test "a rare word cuts the text, and one at the threshold doesn't" {
-  expect corpus_of("a b a c b a", min_count: 2).all_units() == [1, 2, 1, 0, 2, 1, 0]
+  expect all_units(corpus_of("a b a c b a", min_count: 2)) == [1, 2, 1, 0, 2, 1, 0]
 }
 
 test "the forms of a word count together toward the threshold" {
   text = each("DON'T Don’t don't", "Café CAFE\u{301} ca\u{ad}fé", "ΟΔΟΣ Οδος οδος", "AB Ab aB")
-  expect corpus_of(text, min_count: 3).all_units() == [1, 1, 1, 0]
+  expect all_units(corpus_of(text, min_count: 3)) == [1, 1, 1, 0]
 }
 
 test "a word is shown in its standard form" {
-  expect words_of("DON’T CAFE\u{301} Straße") == "café don't straße"
-  expect words_of("IŞIK") == "işik"
+  expect listed_words("DON’T CAFE\u{301} Straße") == "café don't straße"
+  expect listed_words("IŞIK") == "işik"
 }
 
 test "a typeset hyphen is a hyphen" {
-  expect words_of("well\u{2010}known well\u{2011}known well-known") == "well-known"
-  expect words_of("a\u{2010} \u{2011}b c–d") == "a b c d"  // The last has a dash.
+  expect listed_words("well\u{2010}known well\u{2011}known well-known") == "well-known"
+  expect listed_words("a\u{2010} \u{2011}b c–d") == "a b c d"  // The last has a dash.
 }
 
 test "typesetting a text changes none of its words" (seed: Int) {
@@ -57,24 +45,24 @@ test "typesetting a text changes none of its words" (seed: Int) {
 
   text = tricky_text(seed)
   (before, after) = (corpus_of(text), corpus_of(text.replace(typed, typeset)))
-  expect after.vocabulary.texts() == before.vocabulary.texts()
-  expect after.all_units() == before.all_units()
+  expect word_texts(after) == word_texts(before)
+  expect all_units(after) == all_units(before)
 }
 
 test "every dotted i counts as a plain one, whatever accents follow it" (seed: Int) {
   text = tricky_text(seed, "iiiıeZ\u{301}\u{323}\u{328}\u{31b}\u{9cd}\u{ad}'. ")
   typed = text.replace("i", each("I", "İ", "I\u{307}", "i\u{307}", "İ\u{307}"))
-  expected = corpus_of(text).all_words()
+  expected = all_words(corpus_of(text))
 
   // A normal form moves the dot past the accents that are below the letter.
   for form in [copy typed, unicode.nfd(typed), unicode.nfc(typed)] {
-    expect corpus_of(form).all_words() == expected
+    expect all_words(corpus_of(form)) == expected
   }
 }
 
 test "a dot stays on any other letter, and on top of another accent" {
   word = each("ż", "ė", "ı\u{307}", "j\u{307}", "iż", "í\u{307}", "i\u{20dd}\u{307}")
-  expect words_of(word) == word
+  expect listed_words(word) == word
 }
 
 test "a semicolon counts as a question mark straight after a Greek word, or else as a colon" (
@@ -91,7 +79,7 @@ test "a semicolon counts as a question mark straight after a Greek word, or else
     }
   }
 
-  expect corpus_of(text, 1, piece_size).all_words() == corpus_of(plain.utf8_lossy()).all_words()
+  expect all_words(corpus_of(text, 1, piece_size)) == all_words(corpus_of(plain.utf8_lossy()))
 }
 
 test "a middle dot counts as a letter directly between two l's, or else as a colon" (
@@ -106,8 +94,8 @@ test "a middle dot counts as a letter directly between two l's, or else as a col
     plain.push_char(if c != '·' { c } else if is_between { 'x' } else { ':' })
   }
 
-  expect corpus_of(text, 1, piece_size).all_words()
-    == corpus_of(plain).all_words().map(word => word.replace("x", "·"))
+  expect all_words(corpus_of(text, 1, piece_size))
+    == all_words(corpus_of(plain)).map(word => word.replace("x", "·"))
 }
 
 test "a keycap digit or ℹ counts as any other emoji, wherever it is" (seed: Int, piece_size: u8) {
@@ -119,7 +107,7 @@ test "a keycap digit or ℹ counts as any other emoji, wherever it is" (seed: In
     swapped.add(if c == '✅' { emoji } else { "{c}" })
   }
 
-  expect corpus_of(swapped, 1, piece_size).all_words() == corpus_of(text).all_words()
+  expect all_words(corpus_of(swapped, 1, piece_size)) == all_words(corpus_of(text))
 }
 
 const ignored = "\u{ad}\u{55b}\u{55c}\u{55e}\u{2060}\u{200e}\u{200f}\u{61c}"
@@ -138,21 +126,21 @@ test "adding ignored characters between letters changes no word" (seed: Int, pie
     was_letter = unicode.is_letter(c)
   }
 
-  expect corpus_of(marked, 1, piece_size).all_words() == corpus_of(text).all_words()
+  expect all_words(corpus_of(marked, 1, piece_size)) == all_words(corpus_of(text))
 }
 
 test "every ignored character counts as a soft hyphen, wherever it is" (seed: Int, piece_size: u8) {
   text = tricky_text(seed, "\u{ad}\u{ad}\u{ad}lα1\u{301}\u{20e3}\u{200d}·;'-., \n")
-  expected = corpus_of(text).all_words()
+  expected = all_words(corpus_of(text))
   for c in ignored.chars {
-    expect corpus_of(text.replace("\u{ad}", "{c}"), 1, piece_size).all_words() == expected
+    expect all_words(corpus_of(text.replace("\u{ad}", "{c}"), 1, piece_size)) == expected
   }
 }
 
 test "the three apostrophes count as the same, wherever they are" (seed: Int, piece_size: u8) {
   text = tricky_text(seed, "'’\u{2bc}\u{2bc}lαΣ1\u{301}\u{ad}·;-. ")
   plain = text.replace("’", "'").replace("\u{2bc}", "'")
-  expect corpus_of(text, 1, piece_size).all_words() == corpus_of(plain).all_words()
+  expect all_words(corpus_of(text, 1, piece_size)) == all_words(corpus_of(plain))
 }
 
 test "a text counts the same whichever one kind of line break it has" (
@@ -161,10 +149,10 @@ test "a text counts the same whichever one kind of line break it has" (
   line_break: LineBreak,
 ) {
   text = tricky_text(seed, "\n\n\n\n \taéα1'-.;\u{ad}\u{a0}")
-  expected = corpus_of(text, line_break: line_break).all_words()
+  expected = all_words(corpus_of(text, line_break: line_break))
   for kind in ["\r", "\r\n", "\r\r\n", "\u{b}", "\u{c}", "\u{85}", "\u{2028}"] {
     other = text.replace("\n", kind)
-    expect corpus_of(other, 1, piece_size, line_break: line_break).all_words() == expected
+    expect all_words(corpus_of(other, 1, piece_size, line_break: line_break)) == expected
   }
 }
 
@@ -179,13 +167,13 @@ test "in any mix of line breaks, each counts as one LF" (
   while plain.contains("\r\n") { plain = plain.replace("\r\n", "\n") }
   for kind in ["\r", "\u{b}", "\u{c}", "\u{85}", "\u{2028}"] { plain = plain.replace(kind, "\n") }
 
-  expect corpus_of(text, 1, piece_size, line_break: line_break).all_words()
-    == corpus_of(plain, line_break: line_break).all_words()
+  expect all_words(corpus_of(text, 1, piece_size, line_break: line_break))
+    == all_words(corpus_of(plain, line_break: line_break))
 }
 
 test "accents only break ties in alphabetical order" {
-  expect words_of("zoo été f ete etf e étés") == "e ete été étés etf f zoo"
-  expect words_of("masta maße masse øl om ok 9 10") == "10 9 masse maße masta ok øl om"
+  expect listed_words("zoo été f ete etf e étés") == "e ete été étés etf f zoo"
+  expect listed_words("masta maße masse øl om ok 9 10") == "10 9 masse maße masta ok øl om"
 }
 
 test "a letter that Unicode doesn't take apart goes with its plain letters" {
@@ -199,11 +187,12 @@ test "a letter that Unicode doesn't take apart goes with its plain letters" {
     ("œ", "oe"),
     ("ß", "ss"),
   )
-  expect words_of("{plain}n {letter}m {plain}m {plain}l") == "{plain}l {plain}m {letter}m {plain}n"
+  expect listed_words("{plain}n {letter}m {plain}m {plain}l")
+    == "{plain}l {plain}m {letter}m {plain}n"
 }
 
 test "long words are in alphabetical order too" {
-  expect words_of("internationalizer internationalizéd internationalize internationalized")
+  expect listed_words("internationalizer internationalizéd internationalize internationalized")
     == "internationalize internationalized internationalizéd internationalizer"
 }
 
@@ -231,7 +220,7 @@ test "a text that's exactly at the limit is counted" {
 
 test "a text is refused if and only if it's over the limit" (pieces: List<Bool>) {
   texts = pieces.map(is_ended => if is_ended { " a." } else { " a" })
-  size = corpus_of(texts.join("")).all_units().size
+  size = all_units(corpus_of(texts.join(""))).size
   max_size = max(size + each(-1, 0, 1), 0)
   var builder = Builder { max_size, min_draft_bytes: 1 }, scanner = Scanner.new(0)
   var is_refused = false
@@ -251,9 +240,7 @@ test "the parts and the counts are those of the plain splitter's words" (
   text = tricky_text(seed)
   min_count = 1 + Int(is_pruned)
   var plain = words.split(text, :is_space).map(token => {
-    unicode.nfc(
-      unicode.lower(token.bytes_in(text).utf8_lossy().replace("’", "'").replace("\u{ad}", ""))
-    )
+    lower_case(token.bytes_in(text).utf8_lossy().replace("’", "'").replace("\u{ad}", ""))
   })
 
   if plain.last() is some(last) and last != "" { plain.push("") }
@@ -261,7 +248,7 @@ test "the parts and the counts are those of the plain splitter's words" (
     plain.map(word => if plain.count(each => each == word) < min_count { "" } else { copy word })
 
   numbered = corpus_of(text, min_count, piece_size)
-  (units, texts) = (numbered.all_units(), numbered.vocabulary.texts())
+  (units, texts) = (all_units(numbered), word_texts(numbered))
   expect units.map(unit => copy texts[unit]) == expected
   for word in 1..texts.size {
     expect numbered.vocabulary.counts[word] == units.count(unit => unit == word)
@@ -277,8 +264,8 @@ test "the parts and the counts are those of the plain splitter's words" (
 test "the size of a piece makes no difference, and nor does the scanner that gets it" {
   text = "Don't go,\n \ndon't GO.  3.5 intercontinental é intercontinentally\ngo"
   twice = "{text}\n\n{text}"
-  expect corpus_of(twice, piece_size: each(1..20)).all_units()
-    == corpus_of(text).all_units().repeat(2)
+  expect all_units(corpus_of(twice, piece_size: each(1..20)))
+    == all_units(corpus_of(text)).repeat(2)
 }
 
 test "each part has the five words that follow it" {
@@ -286,7 +273,7 @@ test "each part has the five words that follow it" {
   var end = 0
   for part in numbered.parts {
     end += part.size
-    following = numbered.all_units()[end..].first_items(5).list()
+    following = all_units(numbered)[end..].first_items(5).list()
     expect part.units[part.size..] == following + List.filled(padding, 0)
   }
 }
@@ -309,15 +296,15 @@ test "a mark stands before each sentence's first word, wherever the text is divi
 ) {
   text = tricky_text(seed)
   var expected = List<Text>()
-  for word in corpus_of(text).all_words() {
+  for word in all_words(corpus_of(text)) {
     if word != "" and (expected.last() else "") == "" { expected.push("<s>") }
     expected.push(word)
   }
 
   numbered = corpus_of(text, 1, piece_size, :as_typed)
-  expect numbered.all_words().map(word => unicode.nfc(unicode.lower(word))) == expected
-  for word, typed in numbered.vocabulary.texts() {
-    shown = unicode.nfc(unicode.lower(typed))
+  expect all_words(numbered).map(word => lower_case(word)) == expected
+  for word, typed in word_texts(numbered) {
+    shown = lower_case(typed)
     expect word == 0 or numbered.vocabulary.counts[word] == expected.count(each => each == shown)
   }
 }
@@ -326,13 +313,13 @@ test "a block may end before a mark, after it or after its word" {
   sentences = max_block_size / 3 + 1
   numbered = corpus_of(each("", "!", "!!") + "a.".repeat(sentences), style: :as_typed)
   expect numbered.vocabulary.counts == [0, u32(sentences), u32(sentences)]
-  expect numbered.all_units().count(unit => unit == 1) == sentences
+  expect all_units(numbered).count(unit => unit == 1) == sentences
 }
 
 test "marks count toward the limit" (pieces: List<(Bool, Bool)>) {
   texts =
     pieces.map(((is_new, is_ended)) => "{".".repeat(Int(is_new))} a{".".repeat(Int(is_ended))}")
-  size = corpus_of(texts.join(""), style: :as_typed).all_units().size
+  size = all_units(corpus_of(texts.join(""), style: :as_typed)).size
   max_size = max(size + each(-1, 0, 1), 0)
   var builder = Builder { style: :as_typed, max_size, min_draft_bytes: 1 }
   var scanner = Scanner.new(0, :as_typed), is_refused = false

@@ -1,6 +1,5 @@
 import random
-import unicode
-import ./model
+import ./model { lower_case }
 import ./samples { corpus_of, tricky_text }
 import ./words { Style }
 
@@ -158,8 +157,6 @@ test "a phrase with the mark is listed if enough sentences open with it, and say
   found = listed.filter(line => line.contains("<")).map(line => "{line.cut_last('\t').0}")
   expect found.sorted() == expected.sorted()
 }
-
-fn lower_case(text: Str) -> Text { unicode.nfc(unicode.lower(text.replace("İ", "i"))) }
 
 test "without its marks and capitals, the list as typed is the plain list" (
   seed: Int,

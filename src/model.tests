@@ -1,4 +1,5 @@
 // A slow, plain version of the whole listing, which uses none of the program's code.
+import unicode
 
 // The words have to be lower-case ASCII, so that their bytes are in alphabetical order. A
 // sentence may begin with the mark.
@@ -43,3 +44,5 @@ pub fn listing(
 pub fn with_marks(sentences: [List<Text>]) -> List<List<Text>> {
   sentences.filter(sentence => not sentence.is_empty()).map(sentence => ["<s>"] + sentence)
 }
+
+pub fn lower_case(text: Str) -> Text { unicode.nfc(unicode.lower(text.replace("İ", "i"))) }

@@ -1,8 +1,9 @@
-// Texts for the tests of several modules.
+// Texts for the tests of several modules, and ways to read a corpus back.
 import random
 import ./blocklist
+import ./codes { Unit }
 import ./corpus { Builder, Corpus, Scanner }
-import ./vocabulary { Threshold }
+import ./vocabulary { Threshold, Word }
 import ./words { LineBreak, Style }
 
 // The pieces go to different scanners, and the parts are as short as a few pieces.
@@ -27,6 +28,25 @@ pub fn corpus_of(
   builder.end_text()
   builder.finish(scanners, min_count, blocklist.parse(block_list))
 }
+
+pub fn all_units(numbered: Corpus) -> List<Unit> {
+  numbered.parts.flat_map(part => copy part.units[..part.size])
+}
+
+// Each word as it's printed, by its number. The first is "", for the cut.
+pub fn word_texts(numbered: Corpus) -> List<Text> {
+  vocabulary = numbered.vocabulary
+  List.filled_by(vocabulary.counts.size, word => vocabulary.text(Word(word)).utf8_lossy())
+}
+
+// The words in the order of the text, with "" for a cut. Each has to have a code of one unit.
+pub fn all_words(numbered: Corpus) -> List<Text> {
+  texts = word_texts(numbered)
+  all_units(numbered).map(unit => copy texts[unit])
+}
+
+// The distinct words of a text in the order in which they're listed, with spaces between them.
+pub fn listed_words(text: Str) -> Text { word_texts(corpus_of(text))[1..].join(" ") }
 
 // The parts have every kind of byte that matters to where a word or a sentence ends.
 const all_parts =

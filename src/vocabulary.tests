@@ -1,4 +1,4 @@
-import ./samples { corpus_of, tricky_text }
+import ./samples { corpus_of, tricky_text, word_texts }
 import ./words
 
 test "words, counts and ranks are those of a plain count and sort" (seed: Int, is_pruned: Bool) {
@@ -17,10 +17,10 @@ test "words, counts and ranks are those of a plain count and sort" (seed: Int, i
   expected =
     List.filled_by(in_order.size, rank => (-in_order[rank].value, rank, copy in_order[rank].key))
 
-  numbered = corpus_of(text, min_count, piece_size: 20).vocabulary
-  found = List.filled_by(numbered.counts.size, word => {
-    rank = numbered.labels[word].alphabetical_rank
-    (-Int(numbered.counts[word]), Int(rank), numbered.text(Word(word)).utf8_lossy())
+  numbered = corpus_of(text, min_count, piece_size: 20)
+  (counted, texts) = (numbered.vocabulary, word_texts(numbered))
+  found = List.filled_by(texts.size, word => {
+    (-Int(counted.counts[word]), Int(counted.labels[word].alphabetical_rank), copy texts[word])
   })
 
   expect found[1..] == expected.sorted()
