@@ -1,7 +1,7 @@
 // Parses a list of the words to leave out, which has one on each line.
 import unicode
-import ./vocabulary { Blocked, blocked_form, text_of }
-import ./words { NotUtf8 }
+import ./vocabulary { Blocked, blocked_form }
+import ./words { NotUtf8, text_of }
 
 pub type Problem = several_words | word_with_sign(Char)
 

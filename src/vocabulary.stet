@@ -1,11 +1,11 @@
 // Numbers the frequent words, most frequent first.
 import parallel
-import unicode
 import ./alphabet
 import ./capitals
+import ./forms
 import ./marks
 import ./spellings { Spellings }
-import ./words { is_apostrophe, is_hyphen, is_ignored, is_joiner }
+import ./words { is_joiner, text_of }
 
 // A word's number. Numbers start at 1.
 pub type Word = u32
@@ -86,10 +86,10 @@ pub fn number_words(
     every label in result.0.labels[1..] { not is_blocked(text_in(label, result.0.long), blocked) }
   }
 
-  standard = add_forms(edit spellings, counts.size, may_not_be_standard, standard_form)
+  standard = forms.add_standard(edit spellings, counts.size)
   mark = spellings.add(marks.spelling, 0)
   shown = if openings is some(firsts) {
-    typed = add_forms(edit spellings, counts.size, spelling => not spelling.is_ascii(), typed_form)
+    typed = forms.add_typed(edit spellings, counts.size)
     later_counts = List.filled_by(counts.size, number => counts[number] - firsts[number])
     capitals.usual_spellings(spellings, standard, typed, later_counts)
   } else {
@@ -239,40 +239,6 @@ inline fn label_of(number: u32, alphabetical_rank: u32, spellings: Spellings) ->
   })
 }
 
-// Returns the number of another form of each spelling below `limit`, and adds the forms that aren't
-// there yet. A spelling is its own form unless it `may_change`.
-fn add_forms(
-  edit spellings: Spellings,
-  limit: Size,
-  may_change: pure fn([u8]) -> Bool,
-  form_of: pure fn(Str) -> Text,
-) -> List<u32> {
-  var numbers = List.filled_by(limit, number => u32(number))
-  candidates = parallel.filter(numbers, number => spellings.with_spelling(number, may_change))
-  changed = parallel.map(candidates, number => {
-    spellings.with_spelling(number, spelling => {
-      form = form_of(text_of(spelling))
-      if form.bytes == spelling { none } else { some(form) }
-    })
-  })
-
-  for at, number in candidates {
-    if changed[at] is some(form) { numbers[number] = spellings.add(form, 0) }
-  }
-
-  numbers
-}
-
-fn may_not_be_standard(spelling: [u8]) -> Bool {
-  spelling.any(byte => byte is 'A'..='Z' | 0x80..=0xff)
-}
-
-// The form in which a word is counted, which is in lower case and has composed accents.
-pub fn standard_form(spelling: Str) -> Text { composed(unicode.lower(plain_form(spelling))) }
-
-// The same, but with its capitals.
-fn typed_form(spelling: Str) -> Text { composed(plain_form(spelling)) }
-
 // The form in which a word is blocked, which is the standard one with no zero-width joiners or
 // non-joiners. They go first, since one may be keeping an accent from its letter.
 pub fn blocked_form(spelling: Str) -> Text {
@@ -281,35 +247,5 @@ pub fn blocked_form(spelling: Str) -> Text {
     if not is_joiner(c) { joined.push_char(c) }
   }
 
-  standard_form(joined)
+  forms.standard(joined)
 }
-
-// With composed accents, and no dot above on an "i", which is what lower case makes of "İ".
-fn composed(spelling: Str) -> Text {
-  if not spelling.contains("\u{307}") { return unicode.nfc(spelling) }
-
-  var kept = "", is_on_i = false
-  for c in unicode.nfd(spelling).chars {
-    if is_on_i and c == '\u{307}' { continue }
-    is_on_i = c == 'i' or (is_on_i and goes_before_dot(c))
-    kept.push_char(c)
-  }
-
-  unicode.nfc(kept)
-}
-
-// Whether `c` is an accent, such as a dot below, that Unicode puts between a letter and its dot.
-fn goes_before_dot(c: Char) -> Bool { unicode.nfd("\u{307}{c}") == "{c}\u{307}" }
-
-// With ASCII's apostrophes and hyphens, and no ignored characters.
-fn plain_form(spelling: Str) -> Text {
-  var plain = ""
-  for c in spelling.chars {
-    if is_ignored(c) { continue }
-    plain.push_char(if is_apostrophe(c) { '\'' } else if is_hyphen(c) { '-' } else { c })
-  }
-
-  plain
-}
-
-pub fn text_of(spelling: [u8]) -> Str { spelling.utf8() else panic("words are split from UTF-8") }

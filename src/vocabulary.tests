@@ -1,5 +1,5 @@
+import unicode
 import ./samples { corpus_of, tricky_text, word_texts }
-import ./words
 
 test "words, counts and ranks are those of a plain count and sort" (seed: Int, is_pruned: Bool) {
   text = tricky_text(seed)
@@ -7,7 +7,7 @@ test "words, counts and ranks are those of a plain count and sort" (seed: Int, i
   var counts = Map<Text, Int>()
   for token in words.split(text, :is_space) {
     if not token.is_sentence_end() {
-      counts.increment(standard_form(text_of(token.bytes_in(text))))
+      counts.increment(forms.standard(text_of(token.bytes_in(text))))
     }
   }
 

@@ -14,6 +14,8 @@ pub fn Token.is_sentence_end(self) -> Bool { @size == 0 }
 
 pub fn Token.bytes_in(self, text: [u8]) -> [u8] { text[@start..@start + @size] }
 
+pub fn text_of(spelling: [u8]) -> Str { spelling.utf8() else panic("words are split from UTF-8") }
+
 // `offset` is that of the first byte that isn't part of a character.
 pub data NotUtf8 { offset: Int }
 
