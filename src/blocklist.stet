@@ -1,7 +1,10 @@
-// Parses a list of the words to leave out, which has one on each line.
+// Parses a list of the words to leave out, which has one on each line, and looks words up in it.
 import unicode
-import ./vocabulary { Blocked, blocked_form }
-import ./words { NotUtf8, text_of }
+import ./forms
+import ./words { NotUtf8, is_joiner, text_of }
+
+// The words that are never listed, each in its `blocked_form`.
+pub type Blocked = Set<List<u8>>
 
 pub type Problem = several_words | word_with_sign(Char)
 
@@ -38,4 +41,27 @@ pub fn parse(text: [u8]) -> Blocked {
 // The text skips these signs, so "a$$" would block the innocent "a".
 fn may_disguise_word(c: Char) -> Bool {
   c is '@' | '*' | '#' | '+' or unicode.category(c) is :currency_symbol
+}
+
+// `word` is a standard form, which is also its blocked form unless it has a joiner.
+pub fn is_blocked(word: [u8], blocked: Blocked) -> Bool {
+  // Only a joiner can make the answer differ from a lookup of the word's own bytes.
+  claim result == blocked.has(word) or (result and text_of(word).chars.any(is_joiner))
+
+  if blocked.has(word) { return true }
+  if blocked.is_empty() or word.is_ascii() { return false }
+
+  text = text_of(word)
+  text.chars.any(is_joiner) and blocked.has(blocked_form(text).bytes)
+}
+
+// The form in which a word is blocked, which is the standard one with no zero-width joiners or
+// non-joiners. They go first, since one may be keeping an accent from its letter.
+fn blocked_form(spelling: Str) -> Text {
+  var joined = ""
+  for c in spelling.chars {
+    if not is_joiner(c) { joined.push_char(c) }
+  }
+
+  forms.standard(joined)
 }

@@ -1,11 +1,12 @@
 // Turns text into word numbers, which are cut at sentence ends, and rare and blocked words.
 import parallel
+import ./blocklist { Blocked }
 import ./blocks { Block, Layout, max_block_size }
 import ./chunks
 import ./codes { Unit }
 import ./marks
 import ./spellings { Spellings }
-import ./vocabulary { Blocked, Threshold, Vocabulary, Word }
+import ./vocabulary { Threshold, Vocabulary, Word }
 import ./words { LineBreak, Style }
 
 // Counts are u32s, which limits the words, marks and sentence ends to this many in all.

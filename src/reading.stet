@@ -1,12 +1,12 @@
 // Reads the input a piece at a time, and scans the pieces on all cores.
 import cores
 import io
-import ./blocklist
+import ./blocklist { Blocked }
 import ./blocks { Block }
 import ./chunks
 import ./corpus { Builder, Corpus, Scanner }
 import ./pool
-import ./vocabulary { Blocked, Threshold }
+import ./vocabulary { Threshold }
 import ./words { LineBreak, NotUtf8, Style }
 
 const piece_size = 256 << 10  // A piece and the commonest spellings fit in a core's own cache.

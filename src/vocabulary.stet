@@ -1,11 +1,11 @@
 // Numbers the frequent words, most frequent first.
 import parallel
 import ./alphabet
+import ./blocklist { Blocked, is_blocked }
 import ./capitals
 import ./forms
 import ./marks
 import ./spellings { Spellings }
-import ./words { is_joiner, text_of }
 
 // A word's number. Numbers start at 1.
 pub type Word = u32
@@ -15,9 +15,6 @@ pub const cut: Word = 0
 
 // How often a word or a phrase must occur to be listed.
 pub type Threshold = Int where it >= 1
-
-// The words that are never listed, each in its `blocked_form`.
-pub type Blocked = Set<List<u8>>
 
 pub const label_size = 16
 
@@ -142,18 +139,6 @@ fn words_to_list(
   listed
 }
 
-// `word` is a standard form, which is also its blocked form unless it has a joiner.
-fn is_blocked(word: [u8], blocked: Blocked) -> Bool {
-  // Only a joiner can make the answer differ from a lookup of the word's own bytes.
-  claim result == blocked.has(word) or (result and text_of(word).chars.any(is_joiner))
-
-  if blocked.has(word) { return true }
-  if blocked.is_empty() or word.is_ascii() { return false }
-
-  text = text_of(word)
-  text.chars.any(is_joiner) and blocked.has(blocked_form(text).bytes)
-}
-
 // Puts `frequent`, the words' standard spellings, in alphabetical order. Each is printed as the
 // spelling that `shown` has for it. Also returns the word of each standard spelling.
 fn rank_words(
@@ -237,15 +222,4 @@ inline fn label_of(number: u32, alphabetical_rank: u32, spellings: Spellings) ->
     if spelling.size <= label_size { label.bytes[..spelling.size].copy_from(spelling) }
     label
   })
-}
-
-// The form in which a word is blocked, which is the standard one with no zero-width joiners or
-// non-joiners. They go first, since one may be keeping an accent from its letter.
-pub fn blocked_form(spelling: Str) -> Text {
-  var joined = ""
-  for c in spelling.chars {
-    if not is_joiner(c) { joined.push_char(c) }
-  }
-
-  forms.standard(joined)
 }

@@ -1,5 +1,6 @@
 import unicode
 import ./samples { corpus_of, tricky_text, word_texts }
+import ./words { text_of }
 
 test "words, counts and ranks are those of a plain count and sort" (seed: Int, is_pruned: Bool) {
   text = tricky_text(seed)
