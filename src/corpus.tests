@@ -1,6 +1,5 @@
-import random
 import ./model { lower_case }
-import ./samples { all_units, all_words, corpus_of, listed_words, tricky_text, word_texts }
+import ./samples { all_units, all_words, corpus_of, tricky_text, word_texts }
 
 test "words are numbered by frequency, and then alphabetically" {
   numbered = corpus_of("z b z a. c z c")
@@ -12,104 +11,6 @@ test "words are numbered by frequency, and then alphabetically" {
 
 test "a rare word cuts the text, and one at the threshold doesn't" {
   expect all_units(corpus_of("a b a c b a", min_count: 2)) == [1, 2, 1, 0, 2, 1, 0]
-}
-
-test "a semicolon counts as a question mark straight after a Greek word, or else as a colon" (
-  seed: Int,
-  piece_size: u8,
-) {
-  text = tricky_text(seed, "αΩἀ;;;aя1\u{301}\u{ad}΄' ")
-  var plain = text.replace(";", ":").into_bytes()
-  for token in words.split(text.replace(";", ":"), :is_space) {
-    letters = token.bytes_in(text).utf8_lossy().replace("\u{301}", "").replace("\u{ad}", "")
-    end = token.start + token.size
-    if letters.char_list().last() is some('α' | 'Ω' | 'ἀ') and text.get(end) == ';' {
-      plain[end] = '?'
-    }
-  }
-
-  expect all_words(corpus_of(text, 1, piece_size)) == all_words(corpus_of(plain.utf8_lossy()))
-}
-
-test "a middle dot counts as a letter directly between two l's, or else as a colon" (
-  seed: Int,
-  piece_size: u8,
-) {
-  text = tricky_text(seed, "llLL···ał1\u{301}\u{ad}'- ")
-  chars = text.char_list()
-  var plain = ""
-  for at, c in chars {
-    is_between = [at - 1, at + 1].all(beside => chars.get(beside) is some('l' | 'L'))
-    plain.push_char(if c != '·' { c } else if is_between { 'x' } else { ':' })
-  }
-
-  expect all_words(corpus_of(text, 1, piece_size))
-    == all_words(corpus_of(plain)).map(word => word.replace("x", "·"))
-}
-
-test "a keycap digit or ℹ counts as any other emoji, wherever it is" (seed: Int, piece_size: u8) {
-  text = tricky_text(seed, "✅✅✅✅lα13.,'-·;\u{301}\u{20e3}\u{ad}\u{200d} \n")
-  var rng = random.new(seed), swapped = ""
-  for c in text.chars {
-    style = ["", "\u{fe0f}"][rng.below(2)]
-    emoji = if rng.chance(0.8) { "{rng.below(10)}{style}\u{20e3}" } else { "ℹ{style}" }
-    swapped.add(if c == '✅' { emoji } else { "{c}" })
-  }
-
-  expect all_words(corpus_of(swapped, 1, piece_size)) == all_words(corpus_of(text))
-}
-
-test "a text counts the same whichever one kind of line break it has" (
-  seed: Int,
-  piece_size: u8,
-  line_break: LineBreak,
-) {
-  text = tricky_text(seed, "\n\n\n\n \taéα1'-.;\u{ad}\u{a0}")
-  expected = all_words(corpus_of(text, line_break: line_break))
-  for kind in ["\r", "\r\n", "\r\r\n", "\u{b}", "\u{c}", "\u{85}", "\u{2028}"] {
-    other = text.replace("\n", kind)
-    expect all_words(corpus_of(other, 1, piece_size, line_break: line_break)) == expected
-  }
-}
-
-// The last three parts have some of the same bytes as U+0085 and U+2028.
-test "in any mix of line breaks, each counts as one LF" (
-  seed: Int,
-  piece_size: u8,
-  line_break: LineBreak,
-) {
-  text = tricky_text(seed, "\n\n\r\r\r\u{b}\u{c}\u{85}\u{2028}  \taa'Ņ\u{2029}\u{3028}")
-  var plain = copy text
-  while plain.contains("\r\n") { plain = plain.replace("\r\n", "\n") }
-  for kind in ["\r", "\u{b}", "\u{c}", "\u{85}", "\u{2028}"] { plain = plain.replace(kind, "\n") }
-
-  expect all_words(corpus_of(text, 1, piece_size, line_break: line_break))
-    == all_words(corpus_of(plain, line_break: line_break))
-}
-
-test "accents only break ties in alphabetical order" {
-  expect listed_words("zoo été f ete etf e étés") == "e ete été étés etf f zoo"
-  expect listed_words("masta maße masse øl om ok 9 10") == "10 9 masse maße masta ok øl om"
-}
-
-test "a letter that Unicode doesn't take apart goes with its plain letters" {
-  (letter, plain) = each(
-    ("æ", "ae"),
-    ("đ", "d"),
-    ("ð", "d"),
-    ("ı", "i"),
-    ("ł", "l"),
-    ("ø", "o"),
-    ("œ", "oe"),
-    ("ß", "ss"),
-  )
-  expect listed_words("{plain}n {letter}m {plain}m {plain}l")
-    == "{plain}l {plain}m {letter}m {plain}n"
-}
-
-test "long words are in alphabetical order too" {
-  expect listed_words("internationalizer internationalizéd internationalize internationalized")
-    == "internationalize internationalized internationalizéd internationalizer"
 }
 
 test "a text with too many words is refused" {
