@@ -35,12 +35,16 @@ test "a text that's exactly at the limit is counted" {
   expect builder.size == 4
 }
 
-test "a text is refused if and only if it's over the limit" (pieces: List<Bool>) {
-  texts = pieces.map(is_ended => if is_ended { " a." } else { " a" })
-  size = all_units(corpus_of(texts.join(""))).size
+test "a text is refused if and only if it's over the limit, counting any marks" (
+  pieces: List<(Bool, Bool)>,
+) {
+  style = each(Style.all)
+  texts =
+    pieces.map(((is_new, is_ended)) => "{".".repeat(Int(is_new))} a{".".repeat(Int(is_ended))}")
+  size = all_units(corpus_of(texts.join(""), style: style)).size
   max_size = max(size + each(-1, 0, 1), 0)
-  var builder = Builder { max_size, min_draft_bytes: 1 }, scanner = Scanner.new(0)
-  var is_refused = false
+  var builder = Builder { style, max_size, min_draft_bytes: 1 }
+  var scanner = Scanner.new(0, style), is_refused = false
   for text in texts {
     builder.add(scanner.scan(copy text.bytes, :is_space)) catch _ { is_refused = true }
   }
@@ -131,18 +135,4 @@ test "a block may end before a mark, after it or after its word" {
   numbered = corpus_of(each("", "!", "!!") + "a.".repeat(sentences), style: :as_typed)
   expect numbered.vocabulary.counts == [0, u32(sentences), u32(sentences)]
   expect all_units(numbered).count(unit => unit == 1) == sentences
-}
-
-test "marks count toward the limit" (pieces: List<(Bool, Bool)>) {
-  texts =
-    pieces.map(((is_new, is_ended)) => "{".".repeat(Int(is_new))} a{".".repeat(Int(is_ended))}")
-  size = all_units(corpus_of(texts.join(""), style: :as_typed)).size
-  max_size = max(size + each(-1, 0, 1), 0)
-  var builder = Builder { style: :as_typed, max_size, min_draft_bytes: 1 }
-  var scanner = Scanner.new(0, :as_typed), is_refused = false
-  for text in texts {
-    builder.add(scanner.scan(copy text.bytes, :is_space)) catch _ { is_refused = true }
-  }
-
-  expect is_refused == (size > max_size)
 }
