@@ -1,10 +1,10 @@
 // Turns text into word numbers, which are cut at sentence ends, and rare and blocked words.
 import parallel
 import ./blocklist { Blocked }
-import ./blocks { Block, Layout, max_block_size }
 import ./chunks
 import ./codes { Unit }
 import ./marks
+import ./segments { Segment, Layout, max_segment_size }
 import ./spellings { Spellings }
 import ./vocabulary { Threshold, Vocabulary, Word }
 import ./words { LineBreak, Style }
@@ -46,7 +46,7 @@ pub fn Scanner.new(id: Size, style: Style = :plain) -> Scanner {
 }
 
 // A piece has to end where `words.can_divide` allows or the text does.
-pub fn Scanner.scan(edit self, take piece: List<u8>, line_break: LineBreak) -> List<Block> {
+pub fn Scanner.scan(edit self, take piece: List<u8>, line_break: LineBreak) -> List<Segment> {
   @numbers.clear()
   @spellings.add_all(chunks.find(piece, line_break, @style), edit @numbers)
   if @style is :as_typed {
@@ -56,12 +56,12 @@ pub fn Scanner.scan(edit self, take piece: List<u8>, line_break: LineBreak) -> L
     swap(edit @numbers, edit @marked)
   }
 
-  @numbers.chunks(max_block_size).map(numbers => Block.new(@id, numbers, @spellings.limit()))
+  @numbers.chunks(max_segment_size).map(numbers => Segment.new(@id, numbers, @spellings.limit()))
 }
 
 fn Scanner.count_marks(edit self, count: u32) { _ = @spellings.add(marks.spelling, count) }
 
-// The blocks that will make one part. They're in one long list, so that the system gets it back.
+// The segments that will make one part, in one long list so that the system gets its memory back.
 data Draft { max_bytes: Size = 0, size: Size = 0, layouts: List<Layout> = [], bytes: List<u8> = [] }
 
 const max_draft_bytes = 10 << 20
@@ -84,33 +84,33 @@ pub fn Builder.new(style: Style = :plain, min_draft_bytes: Size = 256 << 10) -> 
   Builder { style, min_draft_bytes }
 }
 
-pub fn Builder.add(edit self, blocks: [Block]) {
-  for block in blocks {
+pub fn Builder.add(edit self, segments: [Segment]) {
+  for segment in segments {
     // A scanner can't tell whether its piece starts a sentence, so that mark is added here.
-    (scanner, first) = (block.layout.scanner, block.layout.number(block.bytes, 0))
+    (scanner, first) = (segment.layout.scanner, segment.layout.number(segment.bytes, 0))
     if @style is :as_typed and not @is_in_sentence and first > marks.number {
-      @add_within_limit(Block.new(scanner, [marks.number], marks.number + 1))
+      @add_within_limit(Segment.new(scanner, [marks.number], marks.number + 1))
       @openers.push(Opener { scanner, number: first })
     }
 
-    @add_within_limit(block)
+    @add_within_limit(segment)
   }
 }
 
-fn Builder.add_within_limit(edit self, block: Block) {
+fn Builder.add_within_limit(edit self, segment: Segment) {
   // A sentence that has begun needs room for its end.
-  if @size + block.layout.size + Int(ends_with_word(block)) > @max_size { fail TooLong {} }
-  @add_block(block)
+  if @size + segment.layout.size + Int(ends_with_word(segment)) > @max_size { fail TooLong {} }
+  @add_segment(segment)
 }
 
 // The end of a text is the end of a sentence.
 pub fn Builder.end_text(edit self) {
-  if @is_in_sentence { @add_block(Block.new(0, [0], 1)) }
+  if @is_in_sentence { @add_segment(Segment.new(0, [0], 1)) }
 }
 
-fn Builder.add_block(edit self, block: Block) {
-  layout = block.layout
-  if not (@drafts.last() is some(last) and last.bytes.size + block.bytes.size <= last.max_bytes) {
+fn Builder.add_segment(edit self, segment: Segment) {
+  layout = segment.layout
+  if not (@drafts.last() is some(last) and last.bytes.size + segment.bytes.size <= last.max_bytes) {
     // Parts grow with the text, so that there are soon enough to keep the cores busy.
     var draft = Draft { max_bytes: min(max(@size / 4, @min_draft_bytes), max_draft_bytes) }
     draft.bytes.reserve_exact(draft.max_bytes)
@@ -120,16 +120,16 @@ fn Builder.add_block(edit self, block: Block) {
   edit draft = @drafts[@drafts.size - 1]
   draft.size += layout.size
   draft.layouts.push(layout)
-  draft.bytes.extend(block.bytes)
+  draft.bytes.extend(segment.bytes)
   @size += layout.size
-  @is_in_sentence = ends_with_word(block)
+  @is_in_sentence = ends_with_word(segment)
 }
 
-fn ends_with_word(block: Block) -> Bool {
-  block.layout.number(block.bytes, block.layout.size - 1) != 0
+fn ends_with_word(segment: Segment) -> Bool {
+  segment.layout.number(segment.bytes, segment.layout.size - 1) != 0
 }
 
-// `scanners` are those that made the blocks, in any order.
+// `scanners` are those that made the segments, in any order.
 pub fn Builder.finish(
   take self,
   take scanners: List<Scanner>,
@@ -240,7 +240,7 @@ fn Draft.encode(
   units.reserve_exact(likely_units + likely_units / 64 + 2 * padding)
   for layout in @layouts {
     scratch.grow_to(codes.max_units * (layout.size + 1), 0)
-    size = encode_block(
+    size = encode_segment(
       layout,
       @bytes[start..],
       words[layout.scanner],
@@ -266,7 +266,7 @@ fn Draft.encode(
 const lookahead = 16
 
 // Returns the number of units.
-simd fn encode_block(
+simd fn encode_segment(
   layout: Layout,
   bytes: [u8],
   words: [Word],
@@ -287,7 +287,7 @@ simd fn encode_block(
     size = put_code(Int(second), words, packed, edit units, size)
   }
 
-  size - layout.size % 2  // An odd block's last pair has added a cut.
+  size - layout.size % 2  // An odd segment's last pair has added a cut.
 }
 
 // Writes the code for a scanner's number at `at`, and returns where it ends.

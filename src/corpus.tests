@@ -99,11 +99,11 @@ test "each part has the five words that follow it" {
   }
 }
 
-test "a block is written in codes of every size" {
+test "a segment is written in codes of every size" {
   words: List<Word> = [0, 7, 60_000, 2_000_000, 100_000_000]
   numbers: List<u32> = [4, 1, 3, 0, 2, 2, 4]
   var builder = Builder.new()
-  builder.add([Block.new(0, numbers, 5)])
+  builder.add([Segment.new(0, numbers, 5)])
   part = builder.drafts[0].encode(0, [], [words], [words.map(pack)])
   expect part.units[..part.size] == numbers.flat_map(number => {
     code = codes.code_of(words[number])
@@ -130,8 +130,8 @@ test "a mark stands before each sentence's first word, wherever the text is divi
   }
 }
 
-test "a block may end before a mark, after it or after its word" {
-  sentences = max_block_size / 3 + 1
+test "a segment may end before a mark, after it or after its word" {
+  sentences = max_segment_size / 3 + 1
   numbered = corpus_of(each("", "!", "!!") + "a.".repeat(sentences), style: :as_typed)
   expect numbered.vocabulary.counts == [0, u32(sentences), u32(sentences)]
   expect all_units(numbered).count(unit => unit == 1) == sentences

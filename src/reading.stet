@@ -2,10 +2,10 @@
 import cores
 import io
 import ./blocklist { Blocked }
-import ./blocks { Block }
 import ./chunks
 import ./corpus { Builder, Corpus, Scanner }
 import ./pool
+import ./segments { Segment }
 import ./vocabulary { Threshold }
 import ./words { LineBreak, NotUtf8, Style }
 
@@ -74,7 +74,7 @@ pub fn read(
       Builder.new(style),
       (take piece) => scan(piece, line_break, style),
       (edit builder, take scanned) => {
-        builder.add(scanned.blocks)
+        builder.add(scanned.segments)
         if scanned.is_last { builder.end_text() }
       },
     )
@@ -160,12 +160,12 @@ fn last_division(bytes: [u8]) -> Size {
   0
 }
 
-data Scanned { blocks: List<Block>, is_last: Bool }
+data Scanned { segments: List<Segment>, is_last: Bool }
 
 fn scan(take piece: Piece, line_break: LineBreak, style: Style) -> Scanned {
   Piece { bytes, file, offset, is_last } = take piece
   var text = bytes
-  blocks = pool.borrow(
+  segments = pool.borrow(
     Scanners,
     id => Scanner.new(id, style),
     (edit scanner) => scanner.scan(text.take(), line_break),
@@ -173,5 +173,5 @@ fn scan(take piece: Piece, line_break: LineBreak, style: Style) -> Scanned {
     fail BadByte { file, offset: offset + bad.offset }
   }
 
-  Scanned { blocks, is_last }
+  Scanned { segments, is_last }
 }

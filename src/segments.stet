@@ -4,12 +4,12 @@
 // Each two of them take `width` bytes, and there are enough more bytes to read the last as a u64.
 pub data Layout { scanner: Size, size: Size, width: Int where 1 <= it <= 8 }
 
-pub data Block { layout: Layout, bytes: List<u8> }
+pub data Segment { layout: Layout, bytes: List<u8> }
 
-pub const max_block_size = 1 << 16
+pub const max_segment_size = 1 << 16
 
 // Every number has to be less than `limit`.
-pub fn Block.new(scanner: Size, numbers: [u32], limit: Size) -> Block {
+pub fn Segment.new(scanner: Size, numbers: [u32], limit: Size) -> Segment {
   layout = Layout {
     scanner,
     size: numbers.size,
@@ -18,7 +18,7 @@ pub fn Block.new(scanner: Size, numbers: [u32], limit: Size) -> Block {
 
   var bytes = List.filled(layout.byte_count(), u8(0))
   pack(numbers, layout.width, edit bytes)
-  Block { layout, bytes }
+  Segment { layout, bytes }
 }
 
 simd fn pack(numbers: [u32], width: Int, edit bytes: [u8]) {
