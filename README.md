@@ -134,7 +134,7 @@ tell from the changes between runs.
 |-|-|
 | Read the block lists | reading, blocklist |
 | Split the text on all cores, and number and count its spellings | reading, chunks, words, spellings, marks, segments |
-| Number the words by frequency, and cut the text at rare and blocked ones | forms, vocabulary, alphabet, capitals, corpus, codes |
+| Number the words by frequency, and cut the text at rare and blocked ones | forms, vocabulary, alphabet, capitals, corpus, parts, codes |
 | Divide the first words into buckets, and into ranges that fit in memory | buckets, passes, jobs, ranges |
 | Collect a range's positions, with the words that follow each | rows |
 | Radix sort each bucket by those words | suffixes, runs |

@@ -6,7 +6,8 @@ part proofs/buckets
 
 import parallel
 import ./codes { Unit, unit_count }
-import ./corpus { Corpus, Part }
+import ./corpus { Corpus }
+import ./parts { Part }
 import ./ranges
 
 // There are at most about three times this many, so a u16 numbers them.

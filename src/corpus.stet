@@ -2,9 +2,9 @@
 import parallel
 import ./blocklist { Blocked }
 import ./chunks
-import ./codes { Unit }
 import ./marks
-import ./segments { Segment, Layout, max_segment_size }
+import ./parts { Draft, Part }
+import ./segments { Segment, max_segment_size }
 import ./spellings { Spellings }
 import ./vocabulary { Threshold, Vocabulary, Word }
 import ./words { LineBreak, Style }
@@ -13,13 +13,6 @@ import ./words { LineBreak, Style }
 pub const max_tokens = 0xffff_ffff
 
 pub type TooLong {}
-
-pub const max_words = 6  // No phrase is longer.
-pub const padding = 64
-
-// A stretch of the text, as `size` units of its words' codes. The next `max_words - 1` words are
-// there too, for the phrases that start near its end, and then `padding` cuts.
-pub type Part { pub readonly units: List<Unit>, pub readonly size: Size }
 
 // The text ends with a cut, unless it's empty. Every word in it occurs at least `min_count` times.
 pub type Corpus {
@@ -60,9 +53,6 @@ pub fn Scanner.scan(edit self, take piece: List<u8>, line_break: LineBreak) -> L
 }
 
 fn Scanner.count_marks(edit self, count: u32) { _ = @spellings.add(marks.spelling, count) }
-
-// The segments that will make one part, in one long list so that the system gets its memory back.
-data Draft { max_bytes: Size = 0, size: Size = 0, layouts: List<Layout> = [], bytes: List<u8> = [] }
 
 const max_draft_bytes = 10 << 20
 
@@ -109,19 +99,13 @@ pub fn Builder.end_text(edit self) {
 }
 
 fn Builder.add_segment(edit self, segment: Segment) {
-  layout = segment.layout
-  if not (@drafts.last() is some(last) and last.bytes.size + segment.bytes.size <= last.max_bytes) {
+  if not (@drafts.last() is some(last) and last.has_room_for(segment)) {
     // Parts grow with the text, so that there are soon enough to keep the cores busy.
-    var draft = Draft { max_bytes: min(max(@size / 4, @min_draft_bytes), max_draft_bytes) }
-    draft.bytes.reserve_exact(draft.max_bytes)
-    @drafts.push(draft)
+    @drafts.push(Draft.new(min(max(@size / 4, @min_draft_bytes), max_draft_bytes)))
   }
 
-  edit draft = @drafts[@drafts.size - 1]
-  draft.size += layout.size
-  draft.layouts.push(layout)
-  draft.bytes.extend(segment.bytes)
-  @size += layout.size
+  @drafts[@drafts.size - 1].add(segment)
+  @size += segment.layout.size
   @is_in_sentence = ends_with_word(segment)
 }
 
@@ -144,27 +128,7 @@ pub fn Builder.finish(
   }
 
   (numbered, words) = number_words(scanners, @style, min_count, blocked)
-  var drafts = take @drafts, following = List.filled(drafts.size, List<Word>())
-  for at in reverse 1..drafts.size {
-    following[at - 1] =
-      copy (drafts[at].first_words(words) + following[at]).first_items(max_words - 1)
-  }
-
-  packed = parallel.map(words, list => list.map(pack))
-  all_units = @size + trails_in(numbered)
-  one_each = List.filled_by(drafts.size + 1, at => at)
-  parts = parallel.map_parts(edit drafts, one_each, (at, edit draft) => {
-    likely_units = draft[0].size * all_units / @size
-    replace(edit draft[0], Draft {}).encode(likely_units, following[at], words, packed)
-  })
-
-  Corpus { parts, vocabulary: numbered, min_count }
-}
-
-fn trails_in(numbered: Vocabulary) -> Size {
-  var trails = 0
-  for word, count in numbered.counts { trails += Int(count) * (codes.code_of(Word(word)).size - 1) }
-  trails
+  Corpus { parts: parts.encode(take @drafts, words, numbered), vocabulary: numbered, min_count }
 }
 
 // The scanners are in order of their ids. Also returns each one's word for each of its numbers.
@@ -205,107 +169,4 @@ fn add_up(counts: [List<u32>], merged: [List<u32>], limit: Size) -> List<u32> {
   }
 
   totals
-}
-
-// At least as many as a phrase from the part before could reach, if there are that many.
-fn Draft.first_words(self, words: [List<Word>]) -> List<Word> {
-  var first = List<Word>(), start = 0
-  for layout in @layouts.first_items(max_words) {
-    for at in 0..min(layout.size, max_words) {
-      first.push(words[layout.scanner][layout.number(@bytes[start..], at)])
-    }
-
-    start += layout.byte_count()
-  }
-
-  first
-}
-
-const long_code = u32.max_value()
-
-// A word's one or two units, with the first in the low half, or else `long_code`.
-fn pack(word: Word) -> u32 {
-  code = codes.code_of(word)
-  if code.size > 2 { long_code } else { u32(code.units[0]) | (u32(code.units[1]) << 16) }
-}
-
-fn Draft.encode(
-  self,
-  likely_units: Size,
-  following: [Word],
-  words: [List<Word>],
-  packed: [List<u32>],
-) -> Part {
-  var units = List<Unit>(), scratch = List<Unit>(), start = 0
-  units.reserve_exact(likely_units + likely_units / 64 + 2 * padding)
-  for layout in @layouts {
-    scratch.grow_to(codes.max_units * (layout.size + 1), 0)
-    size = encode_segment(
-      layout,
-      @bytes[start..],
-      words[layout.scanner],
-      packed[layout.scanner],
-      edit scratch,
-    )
-    units.extend(scratch[..size])
-    start += layout.byte_count()
-  }
-
-  size = units.size
-  for word in following {
-    code = codes.code_of(word)
-    units.extend(code.units[..code.size])
-  }
-
-  units.grow_by(padding, 0)
-  if units.size > likely_units + likely_units / 64 { units.shrink_to_fit() }
-  Part { units, size }
-}
-
-// A rare word's code isn't in the cache, so it's asked for this many pairs early.
-const lookahead = 16
-
-// Returns the number of units.
-simd fn encode_segment(
-  layout: Layout,
-  bytes: [u8],
-  words: [Word],
-  packed: [u32],
-  edit units: [Unit],
-) -> Size {
-  pairs = layout.size.ceil_div(2)
-  var size: Size = 0
-  for at in 0..pairs {
-    if at + lookahead < pairs {
-      (later, next) = layout.pair(bytes, at + lookahead)
-      packed.prefetch(Int(later))
-      packed.prefetch(Int(next))
-    }
-
-    (first, second) = layout.pair(bytes, at)
-    size = put_code(Int(first), words, packed, edit units, size)
-    size = put_code(Int(second), words, packed, edit units, size)
-  }
-
-  size - layout.size % 2  // An odd segment's last pair has added a cut.
-}
-
-// Writes the code for a scanner's number at `at`, and returns where it ends.
-inline fn put_code(
-  number: Int,
-  words: [Word],
-  packed: [u32],
-  edit units: [Unit],
-  at: Size,
-) -> Size {
-  code = packed[number]
-  if code == long_code {
-    long = codes.code_of(words[number])
-    units[at..at + codes.max_units].copy_from(long.units)
-    return at + long.size
-  }
-
-  edit two = units[at..at + 2]
-  (two[0], two[1]) = (Unit.wrap(code), Unit(code >> 16))
-  at + 1 + Int(code > 0xffff)
 }

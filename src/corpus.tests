@@ -1,4 +1,5 @@
 import ./model { lower_case }
+import ./parts { padding }
 import ./samples { all_units, all_words, corpus_of, tricky_text, word_texts }
 
 test "words are numbered by frequency, and then alphabetically" {
@@ -87,28 +88,6 @@ test "the size of a piece makes no difference, and nor does the scanner that get
   twice = "{text}\n\n{text}"
   expect all_units(corpus_of(twice, piece_size: each(1..20)))
     == all_units(corpus_of(text)).repeat(2)
-}
-
-test "each part has the five words that follow it" {
-  numbered = corpus_of("a b c d e f g h. i j k", piece_size: each(1, 3, 7))
-  var end = 0
-  for part in numbered.parts {
-    end += part.size
-    following = all_units(numbered)[end..].first_items(5).list()
-    expect part.units[part.size..] == following + List.filled(padding, 0)
-  }
-}
-
-test "a segment is written in codes of every size" {
-  words: List<Word> = [0, 7, 60_000, 2_000_000, 100_000_000]
-  numbers: List<u32> = [4, 1, 3, 0, 2, 2, 4]
-  var builder = Builder.new()
-  builder.add([Segment.new(0, numbers, 5)])
-  part = builder.drafts[0].encode(0, [], [words], [words.map(pack)])
-  expect part.units[..part.size] == numbers.flat_map(number => {
-    code = codes.code_of(words[number])
-    copy code.units[..code.size]
-  })
 }
 
 test "a mark stands before each sentence's first word, wherever the text is divided" (

@@ -1,8 +1,8 @@
 // Divides a pass into jobs, each of which one core sorts and counts.
 import ./buckets { Bucket, Plan }
 import ./codes { Unit }
-import ./corpus { Part }
 import ./listed { count_in }
+import ./parts { Part }
 import ./passes { Pass }
 import ./ranges
 import ./vocabulary { Word, cut }

@@ -2,7 +2,7 @@
 //
 // Short fields are copied at a fixed size, and whatever is too much is written over by the next.
 import ./continuations { Continuation, Likeliest }
-import ./corpus { max_words }
+import ./parts { max_words }
 import ./phrases { Phrase, has_families }
 import ./vocabulary { Vocabulary, Word, label_size }
 

@@ -2,7 +2,8 @@
 // text. None of this is built.
 import ./buckets { Plan, Router, are_starts, size_in }
 import ./codes { Unit, first_lead, read, unit_count }
-import ./corpus { Corpus, Part }
+import ./corpus { Corpus }
+import ./parts { Part }
 import ./frequent {
   Query, are_counted, follow_on, is_whole, longer_phrases, occurrences, phrases_from, words_of,
 }

@@ -3,10 +3,11 @@ import cores
 import parallel
 import ./buckets { Plan }
 import ./continuations { Likeliest, continuations_in }
-import ./corpus { Corpus, max_words }
+import ./corpus { Corpus }
 import ./jobs { Job }
 import ./lines
 import ./listed { are_found, phrases_in }
+import ./parts { max_words }
 import ./passes { Pass }
 import ./phrases { Phrase, has_families }
 import ./pool

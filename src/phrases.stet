@@ -1,5 +1,5 @@
 // Counts the phrases of every length in one scan over the sorted suffixes.
-import ./corpus { max_words }
+import ./parts { max_words }
 import ./runs { Run, is_nested, next_of, size_of, total_at }
 import ./vocabulary { Word }
 

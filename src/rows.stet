@@ -6,7 +6,8 @@ import parallel
 import ./bits
 import ./buckets { Pair, Plan, Router, are_starts }
 import ./codes { Unit }
-import ./corpus { Corpus, Part }
+import ./corpus { Corpus }
+import ./parts { Part }
 
 // A position and the units from there on, so that sorting seldom has to go back to the text. Items
 // 0 to 5 are the units, and 6 and 7 are the halves of the position in its part.

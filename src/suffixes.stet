@@ -8,7 +8,8 @@ part proofs/suffixes
 import sorted/numbers
 import ./buckets { Plan }
 import ./codes { Partial, Unit, read, unit_count }
-import ./corpus { Corpus, Part, max_words }
+import ./corpus { Corpus }
+import ./parts { Part, max_words }
 import ./frequent {
   Query, are_counted, count_next_unit, count_own_phrase, longer_phrases, occurrences, phrases_from,
   rare_units_add_nothing, words_of,
