@@ -6,7 +6,7 @@ import ./marks
 import ./parts { Draft, Part }
 import ./segments { Segment, max_segment_size }
 import ./spellings { Spellings }
-import ./vocabulary { Threshold, Vocabulary, Word }
+import ./vocabulary { Tally, Threshold, Vocabulary, Word }
 import ./words { LineBreak, Style }
 
 // Counts are u32s, which limits the words, marks and sentence ends to this many in all.
@@ -151,9 +151,9 @@ fn number_words(
     }
   }
 
-  totals = add_up(counts, merged, all.limit())
-  all_openings = if style is :as_typed { some(add_up(openings, merged, all.limit())) } else { none }
-  (numbered, word_of) = vocabulary.number_words(all, totals, min_count, all_openings, blocked)
+  var tally = Tally { counts: add_up(counts, merged, all.limit()), spellings: all }
+  if style is :as_typed { tally.openings = add_up(openings, merged, tally.counts.size) }
+  (numbered, word_of) = vocabulary.number_words(tally, style, min_count, blocked)
   merged.parallel_each((_, edit numbers) => {
     for edit number in numbers { number = word_of[number] }
   })

@@ -1,7 +1,13 @@
 // The mark that stands before each sentence's first word, in a text that's listed as it's typed.
+import ./words { Style }
 
 pub const spelling = "<s>"  // No word is spelled like this, since "<" is never part of one.
 pub const number: u32 = 1   // Every scanner gives it this number, and its words higher ones.
+
+// In the plain style there's no mark, and a word has its number.
+pub fn is_mark(spelling_number: u32, style: Style) -> Bool {
+  style is :as_typed and spelling_number == number
+}
 
 // Copies a piece's numbers to `marked`, with a mark between each sentence end and a word that comes
 // straight after it. Whether the piece's own first word opens a sentence isn't known here.

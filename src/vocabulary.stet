@@ -6,6 +6,7 @@ import ./capitals
 import ./forms
 import ./marks
 import ./spellings { Spellings }
+import ./words { Style }
 
 // A word's number. Numbers start at 1.
 pub type Word = u32
@@ -62,42 +63,44 @@ pub fn Vocabulary.text(self, word: Word) -> [u8] {
   }
 }
 
-// `counts` says how often each spelling occurs. Spellings that differ only in form, such as "Été"
-// and "été", are one word. Also returns the word of each spelling, which is the cut if it's rare
-// or blocked. Closing the gap that a blocked word leaves would make phrases that nobody typed.
-//
-// Words keep their capitals if there are `openings`, which say how many sentences each spelling
-// opens.
+// The spellings of the whole text. `counts` says how often each occurs, and in the style
+// `as_typed`, `openings` says how many sentences it opens.
+pub data Tally { spellings: Spellings, counts: List<u32>, openings: List<u32> = [] }
+
+// Spellings that differ only in form, such as "Été" and "été", are one word. Also returns the word
+// of each spelling, which is the cut if it's rare or blocked. Closing the gap that a blocked word
+// leaves would make phrases that nobody typed.
 pub fn number_words(
-  take spellings: Spellings,
-  counts: [u32],
+  take tally: Tally,
+  style: Style,
   min_count: Threshold,
-  openings: List<u32>? = none,
-  blocked: Blocked = Blocked(),
+  blocked: Blocked,
 ) -> (Vocabulary, List<Word>) {
-  require counts.size == spellings.limit()
-  claim if openings is none { result.0.has_alphabetical_ranks() }
+  require tally.counts.size == tally.spellings.limit()
+  claim if style is :plain { result.0.has_alphabetical_ranks() }
 
   // No word is printed as one that's blocked.
-  claim if openings is none {
+  claim if style is :plain {
     every label in result.0.labels[1..] { not is_blocked(text_in(label, result.0.long), blocked) }
   }
 
+  var spellings = take tally.spellings
+  counts = tally.counts
   standard = forms.add_standard(edit spellings, counts.size)
-  mark = spellings.add(marks.spelling, 0)
-  shown = if openings is some(firsts) {
-    typed = forms.add_typed(edit spellings, counts.size)
-    later_counts = List.filled_by(counts.size, number => counts[number] - firsts[number])
-    capitals.usual_spellings(spellings, standard, typed, later_counts)
-  } else {
-    List.filled_by(spellings.limit(), number => u32(number))
+  shown = match style {
+    :plain => List.filled_by(spellings.limit(), number => u32(number))
+    :as_typed => {
+      typed = forms.add_typed(edit spellings, counts.size)
+      later_counts = List.filled_by(counts.size, number => counts[number] - tally.openings[number])
+      capitals.usual_spellings(spellings, standard, typed, later_counts)
+    }
   }
 
   var totals = List.filled(spellings.limit(), u32(0))
   for number in 1..counts.size { totals[standard[number]] += counts[number] }
 
   var frequent = words_to_list(totals, min_count, blocked, spellings)
-  (numbered, words) = rank_words(edit frequent, totals, mark, shown, spellings)
+  (numbered, words) = rank_words(edit frequent, totals, style, shown, spellings)
   (numbered, standard.map(number => words[number]))
 }
 
@@ -144,7 +147,7 @@ fn words_to_list(
 fn rank_words(
   edit frequent: List<u32>,
   totals: [u32],
-  mark: u32,
+  style: Style,
   shown: [u32],
   spellings: Spellings,
 ) -> (Vocabulary, List<Word>) {
@@ -169,7 +172,7 @@ fn rank_words(
 
   // The sort is stable, so words with equal counts stay in alphabetical order, after the mark.
   var ranked = parallel.filled_by(frequent.size, rank => (totals[frequent[rank]], u32(rank)))
-  ranked.sort_by_int(((total, rank)) => -2 * Int(total) - Int(frequent[rank] == mark))
+  ranked.sort_by_int(((total, rank)) => -2 * Int(total) - Int(marks.is_mark(frequent[rank], style)))
 
   var words = List.filled(totals.size, cut), word_counts: List<u32> = [0]
   for (total, rank) in ranked {
@@ -181,32 +184,32 @@ fn rank_words(
   (Vocabulary { labels, counts: word_counts, long }, words)
 }
 
-// `ranked` has each word's count and rank, and `frequent` the spelling that has each rank. Also
+// `ranked` has each word's count and rank, and `printed` the spelling to print for each rank. Also
 // returns the words that are too long for their labels.
 fn labels_of(
   ranked: [(u32, u32)],
-  frequent: [u32],
+  printed: [u32],
   spellings: Spellings,
 ) -> (List<Label>, List<List<u8>>) {
-  proved require every (_, rank) in ranked { rank < frequent.size }
+  proved require every (_, rank) in ranked { rank < printed.size }
   claim result.0.size == ranked.size + 1
   claim every word in 1..result.0.size {
     rank = ranked[word - 1].1
     result.0[word].alphabetical_rank == rank
-      and text_in(result.0[word], result.1) == spellings.spelling(frequent[rank])
+      and text_in(result.0[word], result.1) == spellings.spelling(printed[rank])
   }
 
   var labels = parallel.filled_by(ranked.size + 1, word => {
     if word == cut { return Label {} }
     (_, rank) = ranked[word - 1]
-    label_of(frequent[rank], rank, spellings)
+    label_of(printed[rank], rank, spellings)
   })
 
   var long = List<List<u8>>()
   for word, edit label in labels {
     if label.size > label_size {
       label.bytes.store_le32(0, u32(long.size))
-      long.push(spellings.with_spelling(frequent[ranked[word - 1].1], spelling => spelling.list()))
+      long.push(spellings.with_spelling(printed[ranked[word - 1].1], spelling => spelling.list()))
     }
   }
 

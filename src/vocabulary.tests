@@ -31,7 +31,7 @@ test "a word's count may be as large as the text" {
   var table = Spellings.new()
   _ = table.add("É", 0xf000_0000)
   _ = table.add("é", 0x0fff_fffe)
-  counts = table.counts()
-  (numbered, _) = number_words(table, counts, 0xffff_fffe)
+  tally = Tally { counts: table.counts(), spellings: table }
+  (numbered, _) = number_words(tally, :plain, 0xffff_fffe, Blocked())
   expect numbered.counts == [0, 0xffff_fffe]
 }
