@@ -133,7 +133,7 @@ tell from the changes between runs.
 | Step | In src/ |
 |-|-|
 | Read the block lists | reading, blocklist |
-| Split the text on all cores, and number and count its spellings | reading, chunks, words, spellings, marks, segments |
+| Split the text on all cores, and number and count its spellings | reading, scanners, chunks, words, spellings, marks, segments |
 | Number the words by frequency, and cut the text at rare and blocked ones | forms, vocabulary, alphabet, capitals, corpus, parts, codes |
 | Divide the first words into buckets, and into ranges that fit in memory | buckets, passes, jobs, ranges |
 | Collect a range's positions, with the words that follow each | rows |

@@ -1,6 +1,7 @@
 import ./model { lower_case }
 import ./parts { padding }
 import ./samples { all_units, all_words, corpus_of, tricky_text, word_texts }
+import ./segments { max_segment_size }
 
 test "words are numbered by frequency, and then alphabetically" {
   numbered = corpus_of("z b z a. c z c")

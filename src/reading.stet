@@ -3,8 +3,9 @@ import cores
 import io
 import ./blocklist { Blocked }
 import ./chunks
-import ./corpus { Builder, Corpus, Scanner }
+import ./corpus { Builder, Corpus }
 import ./pool
+import ./scanners { Scanner }
 import ./segments { Segment }
 import ./vocabulary { Threshold }
 import ./words { LineBreak, NotUtf8, Style }

@@ -2,7 +2,8 @@
 import random
 import ./blocklist
 import ./codes { Unit }
-import ./corpus { Builder, Corpus, Scanner }
+import ./corpus { Builder, Corpus }
+import ./scanners { Scanner }
 import ./vocabulary { Threshold, Word }
 import ./words { LineBreak, Style }
 
