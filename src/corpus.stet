@@ -4,6 +4,7 @@ import ./marks
 import ./parts { Draft, Part }
 import ./scanners { Opener, Scanner }
 import ./segments { Segment }
+import ./spellings { sentence_end }
 import ./vocabulary { Threshold, Vocabulary }
 import ./words { Style }
 
@@ -39,9 +40,9 @@ pub fn Builder.new(style: Style = :plain, min_draft_bytes: Size = 256 << 10) -> 
 pub fn Builder.add(edit self, segments: [Segment]) {
   for segment in segments {
     // A scanner can't tell whether its piece starts a sentence, so that mark is added here.
-    (scanner, first) = (segment.layout.scanner, segment.layout.number(segment.bytes, 0))
+    (scanner, first) = (segment.layout.scanner, segment.first())
     if @style is :as_typed and not @is_in_sentence and first > marks.number {
-      @add_within_limit(Segment.new(scanner, [marks.number], marks.number + 1))
+      @add_within_limit(Segment.of_one(scanner, marks.number))
       @openers.push(Opener { scanner, number: first })
     }
 
@@ -51,13 +52,13 @@ pub fn Builder.add(edit self, segments: [Segment]) {
 
 fn Builder.add_within_limit(edit self, segment: Segment) {
   // A sentence that has begun needs room for its end.
-  if @size + segment.layout.size + Int(ends_with_word(segment)) > @max_size { fail TooLong {} }
+  if @size + segment.layout.size + Int(segment.ends_in_sentence()) > @max_size { fail TooLong {} }
   @add_segment(segment)
 }
 
-// The end of a text is the end of a sentence.
+// The end of a text is the end of a sentence, which has the same number for every scanner.
 pub fn Builder.end_text(edit self) {
-  if @is_in_sentence { @add_segment(Segment.new(0, [0], 1)) }
+  if @is_in_sentence { @add_segment(Segment.of_one(0, sentence_end)) }
 }
 
 fn Builder.add_segment(edit self, segment: Segment) {
@@ -68,11 +69,7 @@ fn Builder.add_segment(edit self, segment: Segment) {
 
   @drafts[@drafts.size - 1].add(segment)
   @size += segment.layout.size
-  @is_in_sentence = ends_with_word(segment)
-}
-
-fn ends_with_word(segment: Segment) -> Bool {
-  segment.layout.number(segment.bytes, segment.layout.size - 1) != 0
+  @is_in_sentence = segment.ends_in_sentence()
 }
 
 // `all_scanners` are those that made the segments, in any order.

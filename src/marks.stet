@@ -1,4 +1,5 @@
 // The mark that stands before each sentence's first word, in a text that's listed as it's typed.
+import ./spellings { sentence_end }
 import ./words { Style }
 
 pub const spelling = "<s>"  // No word is spelled like this, since "<" is never part of one.
@@ -22,7 +23,7 @@ pub fn insert(numbers: [u32], edit marked: List<u32>, edit openings: [u32]) {
 
   marked.clear()
   for at, next in numbers {
-    if at > 0 and numbers[at - 1] == 0 and next != 0 {
+    if at > 0 and numbers[at - 1] == sentence_end and next != sentence_end {
       marked.push(number)
       openings[next] += 1
     }
@@ -33,11 +34,11 @@ pub fn insert(numbers: [u32], edit marked: List<u32>, edit openings: [u32]) {
 
 spec fn has_marks_in_place(marked: [u32]) -> Bool {
   every at, each in marked {
-    is_after_end = at > 0 and marked[at - 1] == 0
+    is_after_end = at > 0 and marked[at - 1] == sentence_end
     if each == number {
       is_after_end and at + 1 < marked.size and marked[at + 1] > number
     } else {
-      each == 0 or not is_after_end
+      each == sentence_end or not is_after_end
     }
   }
 }

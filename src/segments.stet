@@ -1,7 +1,8 @@
 // Holds the text compactly while it's being read, before its words' frequencies are known.
+import ./spellings { sentence_end }
 
-// Some of the text, as the numbers that one scanner gave its spellings, with 0 for a sentence end.
-// Each two of them take `width` bytes, and there are enough more bytes to read the last as a u64.
+// Some of the text, as the numbers that one scanner gave its spellings. Each two of them take
+// `width` bytes, and there are enough more bytes to read the last as a u64.
 pub data Layout { scanner: Size, size: Size, width: Int where 1 <= it <= 8 }
 
 pub data Segment { layout: Layout, bytes: List<u8> }
@@ -21,6 +22,16 @@ pub fn Segment.new(scanner: Size, numbers: [u32], limit: Size) -> Segment {
   Segment { layout, bytes }
 }
 
+pub fn Segment.of_one(scanner: Size, number: u32) -> Segment {
+  Segment.new(scanner, [number], Int(number) + 1)
+}
+
+pub fn Segment.first(self) -> u32 { @layout.number(@bytes, 0) }
+
+pub fn Segment.ends_in_sentence(self) -> Bool {
+  @layout.number(@bytes, @layout.size - 1) != sentence_end
+}
+
 simd fn pack(numbers: [u32], width: Int, edit bytes: [u8]) {
   require 1 <= width <= 8
 
@@ -34,7 +45,8 @@ simd fn pack(numbers: [u32], width: Int, edit bytes: [u8]) {
 
 pub fn Layout.byte_count(self) -> Size { @size.ceil_div(2) * @width + 7 }
 
-// The numbers at `2 * at` and the next place. If that's past the end, the second is 0.
+// The numbers at `2 * at` and the next place. If that's past the end, the second is
+// `sentence_end`.
 pub inline fn Layout.pair(self, bytes: [u8], at: Int) -> (u64, u64) {
   both = bytes.load_le64(at * @width)
   mask = (u64(1) << (4 * @width)) - 1

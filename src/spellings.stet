@@ -4,6 +4,8 @@ import ./bits
 import ./chunks { Chunks }
 import ./words { NotUtf8 }
 
+pub const sentence_end: u32 = 0  // The number of the spelling that has no bytes.
+
 const max_short_size = 16
 const rows_at_once = 32  // This many rows of 64 bytes are looked up together.
 const lookahead = 16     // A rare word's slot isn't in the cache, so it's asked for this early.
@@ -18,8 +20,7 @@ fn Key.is_long(self) -> Bool { @head == 0 and @tail != 0 }
 // It's free if its number is 0. Counts wrap, which they can only do in a text that's refused.
 data Slot { key: Key = Key {}, number: u32 = 0, count: u32 = 0 }
 
-// Number 0 is the spelling of no bytes, which stands for the end of a sentence. The first slot is
-// kept free for it, as that's where its key of zeros leads.
+// The first slot is kept free for `sentence_end`, as that's where its key of zeros leads.
 //
 // Hashes depend on a random odd `seed`, so that nobody can write a text whose words all collide.
 pub type Spellings {
@@ -34,7 +35,7 @@ pub fn Spellings.new() -> Spellings { Spellings { seed: Random.bytes(8).load_le6
 // One more than the highest number, which is the size of a list that numbers can index.
 pub fn Spellings.limit(self) -> Size { @keys.size }
 
-// How often each number has been counted, except that item 0 means nothing.
+// How often each number has been counted, except that the item for `sentence_end` means nothing.
 pub fn Spellings.counts(self) -> List<u32> {
   var counts = List.filled(@limit(), u32(0))
   for slot in @slots { counts[slot.number] = slot.count }
@@ -65,7 +66,7 @@ fn Spellings.long_spelling(self, key: Key) -> [u8] { @long[Int(key.tail >> 8) - 
 
 // Counts a spelling `count` more times, and returns its number.
 pub fn Spellings.add(edit self, spelling: [u8], count: u32) -> u32 {
-  if spelling.is_empty() { return 0 }
+  if spelling.is_empty() { return sentence_end }
   if @limit() > @slots.size / 2 { @grow() }
 
   at = @slot_of(spelling)
