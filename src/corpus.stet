@@ -1,11 +1,11 @@
 // Turns text into word numbers, which are cut at sentence ends, and rare and blocked words.
 import ./blocklist { Blocked }
-import ./marks
+import ./marks { Openers }
 import ./parts { Draft, Part }
-import ./scanners { Opener, Scanner }
+import ./scanners { Scanner }
 import ./segments { Segment }
 import ./spellings { sentence_end }
-import ./vocabulary { Threshold, Vocabulary }
+import ./vocabulary { Threshold, Vocabulary, Word }
 import ./words { Style }
 
 // Counts are u32s, which limits the words, marks and sentence ends to this many in all.
@@ -30,7 +30,7 @@ pub type Builder {
   drafts: List<Draft> = [],
   size: Size = 0,
   is_in_sentence: Bool = false,
-  openers: List<Opener> = [],
+  openers: Openers = Openers.new(),
 }
 
 pub fn Builder.new(style: Style = :plain, min_draft_bytes: Size = 256 << 10) -> Builder {
@@ -39,11 +39,8 @@ pub fn Builder.new(style: Style = :plain, min_draft_bytes: Size = 256 << 10) -> 
 
 pub fn Builder.add(edit self, segments: [Segment]) {
   for segment in segments {
-    // A scanner can't tell whether its piece starts a sentence, so that mark is added here.
-    (scanner, first) = (segment.layout.scanner, segment.first())
-    if @style is :as_typed and not @is_in_sentence and first > marks.number {
-      @add_within_limit(Segment.of_one(scanner, marks.number))
-      @openers.push(Opener { scanner, number: first })
+    if @style is :as_typed and not @is_in_sentence {
+      if @openers.mark_before(segment) is some(mark) { @add_within_limit(mark) }
     }
 
     @add_within_limit(segment)
@@ -52,7 +49,10 @@ pub fn Builder.add(edit self, segments: [Segment]) {
 
 fn Builder.add_within_limit(edit self, segment: Segment) {
   // A sentence that has begun needs room for its end.
-  if @size + segment.layout.size + Int(segment.ends_in_sentence()) > @max_size { fail TooLong {} }
+  if @size + segment.layout.size + Int(segment.leaves_sentence_open()) > @max_size {
+    fail TooLong {}
+  }
+
   @add_segment(segment)
 }
 
@@ -69,7 +69,7 @@ fn Builder.add_segment(edit self, segment: Segment) {
 
   @drafts[@drafts.size - 1].add(segment)
   @size += segment.layout.size
-  @is_in_sentence = segment.ends_in_sentence()
+  @is_in_sentence = segment.leaves_sentence_open()
 }
 
 // `all_scanners` are those that made the segments, in any order.
@@ -81,12 +81,15 @@ pub fn Builder.finish(
 ) -> Corpus {
   (tally, merged) = scanners.merge(all_scanners, @style, @openers)
   (numbered, word_of) = vocabulary.number_words(tally, @style, min_count, blocked)
+  words = words_by_scanner(merged, word_of)
+  Corpus { parts: parts.encode(take @drafts, words, numbered), vocabulary: numbered, min_count }
+}
 
-  // Each scanner's numbers now lead straight to their words.
-  var words = merged
-  words.parallel_each((_, edit numbers) => {
+// Returns each scanner's word for each of its numbers, given the numbers they were `merged` to.
+fn words_by_scanner(take merged: List<List<u32>>, take word_of: List<Word>) -> List<List<Word>> {
+  merged.parallel_each((_, edit numbers) => {
     for edit number in numbers { number = word_of[number] }
   })
 
-  Corpus { parts: parts.encode(take @drafts, words, numbered), vocabulary: numbered, min_count }
+  merged
 }

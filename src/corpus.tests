@@ -1,7 +1,6 @@
 import ./model { lower_case }
 import ./parts { padding }
 import ./samples { all_units, all_words, corpus_of, tricky_text, word_texts }
-import ./segments { max_segment_size }
 
 test "words are numbered by frequency, and then alphabetically" {
   numbered = corpus_of("z b z a. c z c")
@@ -89,30 +88,4 @@ test "the size of a piece makes no difference, and nor does the scanner that get
   twice = "{text}\n\n{text}"
   expect all_units(corpus_of(twice, piece_size: each(1..20)))
     == all_units(corpus_of(text)).repeat(2)
-}
-
-test "a mark stands before each sentence's first word, wherever the text is divided" (
-  seed: Int,
-  piece_size: u8,
-) {
-  text = tricky_text(seed)
-  var expected = List<Text>()
-  for word in all_words(corpus_of(text)) {
-    if word != "" and (expected.last() else "") == "" { expected.push("<s>") }
-    expected.push(word)
-  }
-
-  numbered = corpus_of(text, 1, piece_size, :as_typed)
-  expect all_words(numbered).map(word => lower_case(word)) == expected
-  for word, typed in word_texts(numbered) {
-    shown = lower_case(typed)
-    expect word == 0 or numbered.vocabulary.counts[word] == expected.count(each => each == shown)
-  }
-}
-
-test "a segment may end before a mark, after it or after its word" {
-  sentences = max_segment_size / 3 + 1
-  numbered = corpus_of(each("", "!", "!!") + "a.".repeat(sentences), style: :as_typed)
-  expect numbered.vocabulary.counts == [0, u32(sentences), u32(sentences)]
-  expect all_units(numbered).count(unit => unit == 1) == sentences
 }

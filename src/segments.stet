@@ -28,7 +28,7 @@ pub fn Segment.of_one(scanner: Size, number: u32) -> Segment {
 
 pub fn Segment.first(self) -> u32 { @layout.number(@bytes, 0) }
 
-pub fn Segment.ends_in_sentence(self) -> Bool {
+pub fn Segment.leaves_sentence_open(self) -> Bool {
   @layout.number(@bytes, @layout.size - 1) != sentence_end
 }
 
