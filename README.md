@@ -38,7 +38,7 @@ output was lost, and quietly with 141 if its reader goes away, as after `| head`
 A word is a run of letters and digits in any script, and is counted in lower case. "don't",
 "well-known", "3.14" and the Catalan "col·lecció" are one word each. Other punctuation is skipped.
 Soft hyphens, word joiners, direction marks, variation selectors, U+034F and the Armenian ՛ ՜ ՞ are
-dropped, and break no word. A sentence ends at `.`, `!`, `?`, `…` or their like in other scripts, at
+ignored, and break no word. A sentence ends at `.`, `!`, `?`, `…` or their like in other scripts, at
 the emoji ❓ ❔ ❕ ❗, at a blank line, and at the end of a file. NOTES.md has the details.
 
 A line ends at LF, CR, U+000B, U+000C, U+0085 or U+2028, and any CRs directly before an LF are part of
@@ -110,7 +110,7 @@ up, so "the hell is" doesn't count as "the is", which nobody typed. With `--as-t
 to the count of `<s>`, but not to that of `<s> no`.
 
 The lines of FILE end only at LF, and each is read by the same rules as the text. So capitals, the kind
-of apostrophe or hyphen, the way an accent is encoded, dropped characters, and spaces, emoji or most
+of apostrophe or hyphen, the way an accent is encoded, ignored characters, and spaces, emoji or most
 punctuation around the word make no difference. Only whole words are blocked: "hell" leaves "hello",
 "hell's" and "hell-bent" alone, and "café" leaves "cafe". A word is blocked if it differs from a
 blocked one only by zero-width joiners or non-joiners, whichever of the two has them.
@@ -222,9 +222,9 @@ say what they come to, are in src/frequent.stet, src/listed.stet and src/coded.s
 - Reading: where words and sentences end, counting and numbering the words, and cutting at the rare
   ones. The numbered text and the vocabulary are compared with plain versions on generated text, and
   the rules for words, sentences and letters are tested by examples. Those for ";", "·", "İ",
-  apostrophes and the dropped characters are tested on generated text too. Dividing the text into
+  apostrophes and the ignored characters are tested on generated text too. Dividing the text into
   pieces, typesetting it, changing its kind of line break, putting 0️⃣ to 9️⃣ or ℹ️ in place of ✅ and
-  adding dropped characters between letters are tested to change no word, and words that are picked
+  adding ignored characters between letters are tested to change no word, and words that are picked
   to collide are tested not to crowd the hash table.
 - Writing: that every job is run, and that its lines are formatted rightly and printed in order on
   any number of cores. The whole listing is compared with a plain model's on generated texts and

@@ -55,13 +55,13 @@ pub fn is_blocked(word: [u8], blocked: Blocked) -> Bool {
   text.chars.any(is_joiner) and blocked.has(blocked_form(text).bytes)
 }
 
-// The form in which a word is blocked, which is the standard one with no zero-width joiners or
-// non-joiners. They go first, since one may be keeping an accent from its letter.
+// The form in which a word is blocked, which is the standard one with no joiners. They go first,
+// since one may be keeping an accent from its letter.
 fn blocked_form(spelling: Str) -> Text {
-  var joined = ""
+  var kept = ""
   for c in spelling.chars {
-    if not is_joiner(c) { joined.push_char(c) }
+    if not is_joiner(c) { kept.push_char(c) }
   }
 
-  forms.standard(joined)
+  forms.standard(kept)
 }

@@ -19,7 +19,7 @@ pub fn find(take text: List<u8>, line_break: LineBreak, style: Style = :plain) -
   text.grow_to(64 * (rows + 1), 0)
   var starts = List.filled(rows, u64(0)), inside = List.filled(8 * (rows + 1), u8(0))
   replace_line_breaks(edit text, rows)
-  mark(edit text, line_break, style, edit starts, edit inside)
+  find_in_rows(edit text, line_break, style, edit starts, edit inside)
   Chunks { text, starts, inside }
 }
 
@@ -57,7 +57,7 @@ inline fn starts_rarer_break(first: u8, second: u8, third: u8) -> Bool {
     | ((first == 0xe2) & (second == 0x80) & (third == 0xa8))
 }
 
-simd fn mark(
+simd fn find_in_rows(
   edit text: [u8],
   line_break: LineBreak,
   style: Style,

@@ -57,17 +57,17 @@ const ignored = "\u{ad}\u{55b}\u{55c}\u{55e}\u{2060}\u{200e}\u{200f}\u{61c}"
 test "adding ignored characters between letters changes no word" (seed: Int, piece_size: u8) {
   // A final sigma's lower case depends on its neighbors, and the two Hangul letters compose.
   text = tricky_text(seed, "aZlLlÉΣαե\u{1100}\u{1161}1\u{301}·;'. ")
-  var rng = random.new(seed), marked = "", was_letter = false
+  var rng = random.new(seed), padded = "", was_letter = false
   for c in text.chars {
     while was_letter and unicode.is_letter(c) and rng.chance(0.4) {
-      marked.push_char(rng.choice(ignored.char_list()) else panic("there are some"))
+      padded.push_char(rng.choice(ignored.char_list()) else panic("there are some"))
     }
 
-    marked.push_char(c)
+    padded.push_char(c)
     was_letter = unicode.is_letter(c)
   }
 
-  expect all_words(corpus_of(marked, 1, piece_size)) == all_words(corpus_of(text))
+  expect all_words(corpus_of(padded, 1, piece_size)) == all_words(corpus_of(text))
 }
 
 test "every ignored character counts as a soft hyphen, wherever it is" (seed: Int, piece_size: u8) {

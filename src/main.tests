@@ -115,7 +115,7 @@ test "a middle dot between two l's is part of the word, and sorts after z" with 
   })
 }
 
-test "an Armenian mark, a word joiner or a direction mark breaks no word" with scenarios {
+test "an ignored character breaks no word" with scenarios {
   with_tool(() => {
     input =
       "Ինչպե՞ս ես։ ինչպես ե՛ս։ some\u{2060}thing. some\u{200e}thing. \u{200f}something\u{61c}\n"

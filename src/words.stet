@@ -67,9 +67,10 @@ pub fn can_divide(text: [u8], at: Int) -> Bool {
     return not (last_char(text[..at]) is some((last, _)) and is_white_space(last))
   }
 
-  // Anything that joins does so before a digit or an "l".
-  could_join = joins(text[at - 1], c, "0") or joins(text[at - 1], c, "l")
-  not (starts_word(c, text[at + size..]) or is_mark(c) or is_invisible(c) or could_join)
+  // Any punctuation that can be inside a word can be so before a digit or an "l".
+  may_be_inner =
+    is_inner_punctuation(text[at - 1], c, "0") or is_inner_punctuation(text[at - 1], c, "l")
+  not (starts_word(c, text[at + size..]) or is_combining(c) or is_invisible(c) or may_be_inner)
 }
 
 inline fn char_at(text: [u8], at: Int) -> (Char, Size) {
@@ -90,7 +91,12 @@ inline fn word_end(text: [u8], start: Int) -> Int {
     (c, size) = char_at(text, visible)
     end = visible + size
     after = text[end..]
-    if not (starts_word(c, after) or is_mark(c) or joins(text[visible - 1], c, after)) { return at }
+    if not (starts_word(c, after)
+        or is_combining(c)
+        or is_inner_punctuation(text[visible - 1], c, after)) {
+      return at
+    }
+
     at = end
   }
 }
@@ -107,10 +113,11 @@ pub table is_ignored(c: Char) -> Bool {
   else                                  => false
 }
 
-// The zero-width non-joiner and joiner, which are kept in a word's spelling.
+// "Joiner" means just the zero-width non-joiner and joiner, which are kept in a word's spelling.
+// U+2060 and U+034F have it in their Unicode names, but they're ignored characters.
 pub inline fn is_joiner(c: Char) -> Bool { c is '\u{200c}' | '\u{200d}' }
 
-// Ignored characters and zero-width joiners and non-joiners are in a word if it goes on after them.
+// Ignored characters and joiners are in a word if it goes on after them.
 inline fn is_invisible(c: Char) -> Bool { is_ignored(c) or is_joiner(c) }
 
 inline fn skip_chars(text: [u8], from: Int, is_skipped: fn(Char) -> Bool) -> Int {
@@ -139,15 +146,15 @@ pub inline fn is_apostrophe(c: Char) -> Bool { c is '\'' | '’' | '\u{2bc}' }
 
 pub inline fn is_hyphen(c: Char) -> Bool { c is '-' | '\u{2010}' | '\u{2011}' }
 
-// A mark, such as an accent or a vowel sign, belongs to the character before it.
-fn is_mark(c: Char) -> Bool {
+// A combining character, such as an accent or a vowel sign, belongs to the one before it.
+fn is_combining(c: Char) -> Bool {
   Int(c) >= 0x80
     and unicode.category(c) is :nonspacing_mark | :spacing_mark | :enclosing_mark
     and not is_ignored(c)
 }
 
 // Whether `c` holds one word together, as in "don't", "well-known", "3.14" and "col·lecció".
-fn joins(before: u8, c: Char, after: [u8]) -> Bool {
+fn is_inner_punctuation(before: u8, c: Char, after: [u8]) -> Bool {
   match c {
     _ if is_apostrophe(c) or is_hyphen(c) => {
       visible = after[skip_chars(after, 0, is_invisible)..]
@@ -185,13 +192,13 @@ table is_other_terminal(c: Char) -> Bool {
   else                         => false
 }
 
-// Whether the text ends with a word whose last character, apart from its marks, is a Greek letter.
-// A ";" that comes next is a question mark.
+// Whether the text ends with a word whose last character, apart from combining ones, is a Greek
+// letter. A ";" that comes next is a question mark.
 pub fn ends_with_greek_word(text: [u8]) -> Bool {
   var end = text.size
   while last_char(text[..end]) is some((c, size)) {
-    // An invisible character is in the word only if a mark follows it.
-    if not (is_mark(c) or (is_invisible(c) and end < text.size)) {
+    // An invisible character is in the word only if a combining one follows it.
+    if not (is_combining(c) or (is_invisible(c) and end < text.size)) {
       return c is '\u{370}'..='\u{3ff}' | '\u{1f00}'..='\u{1fff}' and unicode.is_letter(c)
     }
 

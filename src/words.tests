@@ -16,7 +16,7 @@ test "punctuation and symbols separate words" {
   expect shown("\u{feff}one—two\u{a0}three ❤\u{fe0f} four") == "one two three four"
 }
 
-test "apostrophes, hyphens and decimal points join only inside a word" {
+test "apostrophes, hyphens and decimal points are kept only inside a word" {
   expect shown("don't l’été well-known 3.14 1,000") == "don't l’été well-known 3.14 1,000"
   expect shown("'tis dogs' a--b -c d- e,1 2,f") == "tis dogs a b c d e 1 2 f"
 }
@@ -25,13 +25,13 @@ test "words may be in any script" {
   expect shown("cafe\u{301} привет नमस्ते می\u{200c}روم") == "cafe\u{301} привет नमस्ते می\u{200c}روم"
 }
 
-test "every kind of joiner, mark and digit stays in its word" {
+test "every kind of invisible character, combining character and digit stays in its word" {
   word = each("a\u{200d}b", "a\u{200c}b", "a\u{ad}b", "1\u{20dd}", "a\u{20e3}", "का", "٣٤")
   expect shown("({word})") == word
   expect shown("a{each("\u{200d}", "\u{200c}", "\u{ad}")} b") == "a b"
 }
 
-test "a joiner stays in its word before a mark or another joiner" {
+test "an invisible character stays in its word before a combining or another invisible one" {
   word =
     each("র\u{200d}\u{09cd}যাব", "می\u{200c}\u{200c}روم", "well-\u{ad}known", "co\u{ad}\u{ad}op")
   expect shown("({word})") == word
@@ -99,21 +99,21 @@ test "any ignored characters may be inside a keycap emoji" {
   expect shown("a1{each("\u{fe0e}", "\u{fe0f}\u{fe0f}", "\u{ad}")}\u{20e3}b") == "a b"
 }
 
-test "an invisible character keeps a semicolon from its word, unless a mark follows it" {
+test "an invisible character keeps a semicolon from its word, unless a combining one follows" {
   unseen = each("\u{ad}", "\u{200e}", "\u{200d}")
   expect shown("τι{unseen}; ναι") == "τι ναι"
   expect shown("τι{unseen}\u{301}; ναι") == "τι{unseen}\u{301} | ναι"
 }
 
-test "of all characters, just the Greek letters and their marks make a semicolon an end" {
+test "of all characters, just Greek letters and combining ones on them make a semicolon an end" {
   var wrong = List<Int>()
   for code in 0..=0x10ffff {
     c = Char.of(u32(code)) else continue
     is_greek = unicode.is_letter(c) and (0x370 <= code <= 0x3ff or 0x1f00 <= code <= 0x1fff)
-    is_mark = unicode.category(c) is :nonspacing_mark | :spacing_mark | :enclosing_mark
+    is_combining = unicode.category(c) is :nonspacing_mark | :spacing_mark | :enclosing_mark
       and c is not '\u{34f}' | '\u{fe00}'..='\u{fe0f}' | '\u{e0100}'..='\u{e01ef}'
     added = split("α{c};", :is_space).size - split("α{c}", :is_space).size
-    if added != Int(is_greek or is_mark) { wrong.push(code) }
+    if added != Int(is_greek or is_combining) { wrong.push(code) }
   }
 
   expect wrong == []
@@ -159,7 +159,7 @@ table Part   | text: Str {
   semicolon  | ";"
   middle_dot | "·"
   hyphen     | "\u{2010}"
-  mark       | "\u{301}"
+  accent     | "\u{301}"
   invisible  | "\u{ad}"
   wide_stop  | "。"
   emoji      | "🙂"
@@ -174,7 +174,7 @@ table Part   | text: Str {
 table Visible | text: Str {
   letter      | "a"
   bengali     | "র"
-  mark        | "\u{9cd}"
+  combining   | "\u{9cd}"
   apostrophe  | "’"
   hyphen      | "-"
   space       | " "
