@@ -50,13 +50,29 @@ simd fn replace_line_breaks(edit text: [u8], rows: Size) {
   }
 }
 
+const next_line: [u8] = "\u{85}".bytes
+const line_separator: [u8] = "\u{2028}".bytes
+
+// Whether a line break other than LF or CR LF starts with these bytes. It's `words.is_line_break`
+// in a form that can try 64 places at once, so the two have to agree, and a test sees that they do.
 inline fn starts_rarer_break(first: u8, second: u8, third: u8) -> Bool {
-  (first -% 0x0b < 2)
+  (first -% '\u{b}' < 2)  // U+000B or U+000C
     | ((first == '\r') & (second != '\n'))
-    | ((first == 0xc2) & (second == 0x85))
-    | ((first == 0xe2) & (second == 0x80) & (third == 0xa8))
+    | ((first == next_line[0]) & (second == next_line[1]))
+    | ((first == line_separator[0]) & (second == line_separator[1]) & (third == line_separator[2]))
 }
 
+// What a row has to know about the one before. Each is 1 if that ended with such a byte, or for
+// `line_start`, with a line break and any blanks.
+data Carries {
+  letter: u64 = 0,
+  digit: u64 = 0,
+  inside: u64 = 0,
+  line_start: u64 = 0,
+  non_ascii: u64 = 0,
+}
+
+// A row is 64 bytes, and bit k of a mask is about its byte k.
 simd fn find_in_rows(
   edit text: [u8],
   line_break: LineBreak,
@@ -64,46 +80,70 @@ simd fn find_in_rows(
   edit starts: [u64],
   edit inside: [u8],
 ) {
-  to_lower: u8 = if style is :plain { 0x20 } else { 0 }
-
-  // Each of these is 1 if the row before ended with such a byte.
-  var was_letter: u64 = 0, was_digit: u64 = 0, was_inside: u64 = 0, was_line_start: u64 = 0
-  var was_non_ascii: u64 = 0
+  var carries = Carries {}
   for row in 0..starts.size {
     edit bytes = text[64 * row..][..65]
-    for k in 0..64 {
-      bytes[k] = if bytes[k] -% 'A' < 26 { bytes[k] | to_lower } else { bytes[k] }
-    }
+    set_case(edit bytes, style)
 
-    digits = bitmask_x64(k => is_digit(bytes[k]))
-    letters = digits | bitmask_x64(k => is_letter(bytes[k]))
-    next_is_digit = u64(is_digit(bytes[64]))
-    next_is_letter = next_is_digit | u64(is_letter(bytes[64]))
-    in_chunks = letters
-      | (bitmask_x64(k => (bytes[k] == '\'') | (bytes[k] == '-'))
-        & between(was_letter, letters, next_is_letter))
-      | (bitmask_x64(k => (bytes[k] == '.') | (bytes[k] == ','))
-        & between(was_digit, digits, next_is_digit))
+    in_chunks = bytes_in_chunks(bytes, edit carries)
+    first_bytes = in_chunks & ~after(in_chunks, edit carries.inside)
+    ends = (terminals(bytes) & ~in_chunks) | line_ends(bytes, line_break, edit carries)
 
-    // Adding a bit at the start of each line carries it past the line's leading blanks.
-    breaks = bitmask_x64(k => bytes[k] == '\n')
-    blanks = bitmask_x64(k => (bytes[k] == ' ') | (bytes[k] == '\t') | (bytes[k] == '\r'))
-    past_blanks = ((breaks <<% 1) | was_line_start) +% blanks
-    line_ends = if line_break is :ends_sentence { breaks } else { breaks & past_blanks }
-    terminals = bitmask_x64(k => (bytes[k] == '.') | (bytes[k] == '!') | (bytes[k] == '?'))
-
-    non_ascii = bitmask_x64(k => bytes[k] >= 0x80)
-    semicolons = bitmask_x64(k => bytes[k] == ';') & ((non_ascii <<% 1) | was_non_ascii)
+    // Few rows have a ";" that could be a question mark, so the others decode nothing.
+    semicolons = semicolons_after_non_ascii(bytes, edit carries)
     questions = if semicolons == 0 { 0 } else { greek_question_marks(text, 64 * row, semicolons) }
 
-    first_bytes = in_chunks & ~((in_chunks <<% 1) | was_inside)
-    starts[row] = first_bytes | (terminals & ~in_chunks) | questions | line_ends
+    starts[row] = first_bytes | ends | questions
     inside.store_le64(8 * row, in_chunks)
-
-    (was_letter, was_digit, was_inside) = (letters >> 63, digits >> 63, in_chunks >> 63)
-    was_line_start = (breaks >> 63) | u64(past_blanks < blanks)
-    was_non_ascii = non_ascii >> 63
   }
+}
+
+// The plain style has its ASCII letters in lower case. A branch on the style would be slower.
+inline fn set_case(edit bytes: [u8], style: Style) {
+  to_lower: u8 = if style is :plain { 0x20 } else { 0 }
+  for k in 0..64 {
+    bytes[k] = if bytes[k] -% 'A' < 26 { bytes[k] | to_lower } else { bytes[k] }
+  }
+}
+
+// The letters and digits, and the punctuation that's inside a word. `bytes` has the next row's
+// first byte too.
+inline fn bytes_in_chunks(bytes: [u8], edit carries: Carries) -> u64 {
+  digits = bitmask_x64(k => is_digit(bytes[k]))
+  letters = digits | bitmask_x64(k => is_letter(bytes[k]))
+  next_is_digit = is_digit(bytes[64])
+  next_is_letter = next_is_digit | is_letter(bytes[64])
+  between_letters = after(letters, edit carries.letter) & before(letters, next_is_letter)
+  between_digits = after(digits, edit carries.digit) & before(digits, next_is_digit)
+
+  letters
+    | (bitmask_x64(k => (bytes[k] == '\'') | (bytes[k] == '-')) & between_letters)
+    | (bitmask_x64(k => (bytes[k] == '.') | (bytes[k] == ',')) & between_digits)
+}
+
+inline fn terminals(bytes: [u8]) -> u64 {
+  bitmask_x64(k => (bytes[k] == '.') | (bytes[k] == '!') | (bytes[k] == '?'))
+}
+
+// The LFs that end a sentence, which are all of them or those that end a blank line.
+inline fn line_ends(bytes: [u8], line_break: LineBreak, edit carries: Carries) -> u64 {
+  breaks = bitmask_x64(k => bytes[k] == '\n')
+
+  // A CR isn't one of `words.blanks`. But `replace_line_breaks` has left only those of CR LFs, and
+  // passing over one like a blank leads to the LF, which stands for the whole break.
+  blanks = bitmask_x64(k => (bytes[k] == ' ') | (bytes[k] == '\t') | (bytes[k] == '\r'))
+
+  // Adding a bit at the start of each line carries it past the line's leading blanks. If they run
+  // to the end of the row, the sum wraps.
+  past_blanks = after(breaks, edit carries.line_start) +% blanks
+  carries.line_start |= u64(past_blanks < blanks)
+
+  if line_break is :ends_sentence { breaks } else { breaks & past_blanks }
+}
+
+inline fn semicolons_after_non_ascii(bytes: [u8], edit carries: Carries) -> u64 {
+  non_ascii = bitmask_x64(k => bytes[k] >= 0x80)
+  bitmask_x64(k => bytes[k] == ';') & after(non_ascii, edit carries.non_ascii)
 }
 
 // Those of the semicolons in the row at `start` that end a sentence.
@@ -122,7 +162,10 @@ inline fn is_digit(byte: u8) -> Bool { byte -% '0' < 10 }
 
 inline fn is_letter(byte: u8) -> Bool { ((byte | 0x20) -% 'a' < 26) | (byte >= 0x80) }
 
-// The places that have a set bit on both sides. `before` and `after` are the bits beyond the ends.
-inline fn between(before: u64, bits: u64, after: u64) -> u64 {
-  ((bits <<% 1) | before) & ((bits >> 1) | (after <<% 63))
+// The places straight after the set bits. `carry` comes from the row before, and goes to the next.
+inline fn after(bits: u64, edit carry: u64) -> u64 {
+  (bits <<% 1) | replace(edit carry, bits >> 63)
 }
+
+// The places straight before the set bits, given whether the next row's first is set.
+inline fn before(bits: u64, is_next_set: Bool) -> u64 { (bits >> 1) | (u64(is_next_set) <<% 63) }

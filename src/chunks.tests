@@ -34,6 +34,19 @@ test "a line break is one break wherever a row ends" {
   }
 }
 
+test "the rarer line breaks are those of the plain splitter, apart from LF and CR LF" {
+  var wrong = List<Int>()
+  for code in 0..=0x10ffff {
+    c = Char.of(u32(code)) else continue
+    bytes = concat(["{c}", "  "])
+    is_rarer = words.is_line_break(c) and c != '\n'
+    if starts_rarer_break(bytes[0], bytes[1], bytes[2]) != is_rarer { wrong.push(code) }
+  }
+
+  expect wrong == []
+  expect not starts_rarer_break('\r', '\n', ' ')
+}
+
 test "splitting each chunk gives what splitting the whole text does" (
   line_break: LineBreak,
   seed: Int,

@@ -215,7 +215,8 @@ fn last_char(text: [u8]) -> (Char, Size)? {
   if start + size == text.size { (c, size) } else { none }
 }
 
-inline fn is_line_break(c: Char) -> Bool {
+// `chunks.starts_rarer_break` finds the same characters by their bytes, and has to agree with this.
+pub inline fn is_line_break(c: Char) -> Bool {
   c is '\n' | '\u{b}' | '\u{c}' | '\r' | '\u{85}' | '\u{2028}'
 }
 
