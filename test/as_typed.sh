@@ -1,6 +1,7 @@
 #!/bin/sh
 # Runs --as-typed on texts of many pieces, and compares the lists with counts that awk makes.
 set -eu
+. "$(dirname "$0")/helpers.sh"
 export LC_ALL=C
 tab=$(printf '\t')
 
@@ -62,11 +63,7 @@ awk 'BEGIN { RS = "@" } { for (i = 0; i < 20000; i++) printf "%s", $0 }' unit > 
 echo 'so Bob' >> text
 printf '80001\tBob\tBob:40000\n40000\tBob Bob\t\n40001\t<s>\tgo:40000\n40000\t<s> go\t\n' > expected
 printf '40000\tgo\tBob:40000\n40000\tgo Bob\t\n' >> expected
-for padding in $(seq 0 "$(wc -c < unit)"); do
-  { printf "%${padding}s" ''; cat text; } > in
-  "$PROGRAM" --as-typed -n 2 in | cmp - expected
-  cat in | STET_CORES=$((padding % 3 + 1)) "$PROGRAM" --as-typed -n 2 | cmp - expected
-done
+slide_across_pieces text "$(wc -c < unit)" expected --as-typed -n 2
 
 # Whole pieces with no word may come before a sentence's first word, or in the middle of it.
 awk 'BEGIN { for (i = 0; i < 400000; i++) printf ", " }' > gap
@@ -75,8 +72,5 @@ printf '2\t<s>\t\n2\tone\t\n1\tTwo\t\n' > expected
 "$PROGRAM" --as-typed -c 1 -n 1 in | cmp - expected
 
 # Bad input is refused as it is without the option.
-code=0
-{ cat in; printf '\377'; } | "$PROGRAM" --as-typed > out 2> err || code=$?
-test "$code" = 1
-test ! -s out
-grep -q "not UTF-8 at byte $(wc -c < in | tr -d ' ')\$" err
+{ cat in; printf '\377'; } |
+  expect_refusal 1 "not UTF-8 at byte $(wc -c < in | tr -d ' ')" "$PROGRAM" --as-typed

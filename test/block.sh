@@ -2,6 +2,7 @@
 # Runs --block with 100,000 words on a text of many pieces, and compares the list with one that awk
 # makes by deleting those words from a list that has every continuation.
 set -eu
+. "$(dirname "$0")/helpers.sh"
 export LC_ALL=C
 
 awk 'BEGIN {
@@ -41,22 +42,13 @@ for style in '' --as-typed; do
   "$PROGRAM" $style -c 3 --block absent in | cmp - whole
 done
 
-# Takes an exit code, the end of a message and a block list.
-expect_refusal() {
-  code=0
-  "$PROGRAM" --block "$3" in > out 2> err || code=$?
-  test "$code" = "$1"
-  test ! -s out
-  grep -q "$2\$" err
-}
-
 { cat list; echo 'darn it'; } > several
-expect_refusal 2 'several: more than one word on line 100001' several
+expect_refusal 2 'several: more than one word on line 100001' "$PROGRAM" --block several in
 { cat list; printf '\377'; } > latin
-expect_refusal 1 "latin: not UTF-8 at byte $(wc -c < list | tr -d ' ')" latin
+expect_refusal 1 "latin: not UTF-8 at byte $(wc -c < list | tr -d ' ')" "$PROGRAM" --block latin in
 
 # A folder is reported as it is in place of the text.
 mkdir folder
-expect_refusal 2 "$("$PROGRAM" folder 2>&1)" folder
+expect_refusal 2 "$("$PROGRAM" folder 2>&1)" "$PROGRAM" --block folder in
 
 "$PROGRAM" --help | grep -q -- '--block FILE'

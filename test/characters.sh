@@ -1,6 +1,7 @@
 #!/bin/sh
 # Moves the characters that depend on their neighbors across the end of a piece, a byte at a time.
 set -eu
+. "$(dirname "$0")/helpers.sh"
 export LC_ALL=C
 
 # There's no white space, so the reader has to divide the text next to these characters. The escapes
@@ -14,8 +15,4 @@ for line in 'ab\t' 'col·la\t' "don't\tναι:$copies" "don't ναι\t" 'ναι\
   printf "$copies\t$line\n"
 done > expected
 
-for padding in $(seq 0 "$(wc -c < unit)"); do
-  { printf "%${padding}s" ''; cat text; } > in
-  "$PROGRAM" -c 1 in | cmp - expected
-  cat in | STET_CORES=$((padding % 3 + 1)) "$PROGRAM" -c 1 | cmp - expected
-done
+slide_across_pieces text "$(wc -c < unit)" expected -c 1

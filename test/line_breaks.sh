@@ -1,6 +1,7 @@
 #!/bin/sh
 # Moves each kind of line break across the end of a piece, a byte at a time.
 set -eu
+. "$(dirname "$0")/helpers.sh"
 export LC_ALL=C
 
 copies=30000
@@ -12,11 +13,8 @@ for kind in '\n' '\r' '\r\n' '\r\r\n' '\013' '\014' '\302\205' '\342\200\250'; d
   awk -v copies=$copies -v kind="$kind" 'BEGIN {
     for (i = 0; i < copies; i++) printf "see%syou%s\t%s", kind, kind, kind
   }' > text
-  for padding in $(seq 0 16); do
-    { printf "%${padding}s" ''; cat text; } > in
-    "$PROGRAM" in | cmp - paragraphs
-    cat in | STET_CORES=$((padding % 3 + 1)) "$PROGRAM" --lines | cmp - lines
-  done
+  slide_across_pieces text 16 paragraphs
+  slide_across_pieces text 16 lines --lines
 done
 
 # A run of CRs may be much longer than a piece, and only its end says how many breaks it is.

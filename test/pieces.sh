@@ -1,6 +1,7 @@
 #!/bin/sh
 # Tries inputs that are longer than the pieces in which the built program reads them.
 set -eu
+. "$(dirname "$0")/helpers.sh"
 
 # Whatever is at the end of a piece, no word is broken, and no blank line is missed or made up.
 awk 'BEGIN { for (i = 0; i < 700000; i++) printf "déjà\nvu\n \r\n%s", i % 7 ? "" : " " }' > in
@@ -13,11 +14,8 @@ printf '1400000\tdéjà\t\n1400000\tvu\t\n' > expected
 "$PROGRAM" --lines in in | cmp - expected
 
 # A bad byte's offset is from the start of the input.
-code=0
-{ cat in; printf '\377'; } | "$PROGRAM" > out 2> err || code=$?
-test "$code" = 1
-test ! -s out
-grep -q "not UTF-8 at byte $(wc -c < in | tr -d ' ')\$" err
+{ cat in; printf '\377'; } |
+  expect_refusal 1 "not UTF-8 at byte $(wc -c < in | tr -d ' ')" "$PROGRAM"
 
 # There may be no white space at all, and one word may be longer than a piece.
 awk 'BEGIN { for (i = 0; i < 5000000; i++) printf "a," }' > in
@@ -31,9 +29,5 @@ tr , b < in > word
 # A long file may be standard input too, and a bad byte in it has the same offset.
 { cat in; printf ' \377'; } > bad
 for input in bad -; do
-  code=0
-  "$PROGRAM" "$input" < bad > out 2> err || code=$?
-  test "$code" = 1
-  test ! -s out
-  grep -q "not UTF-8 at byte 10000001\$" err
+  expect_refusal 1 'not UTF-8 at byte 10000001' "$PROGRAM" "$input" < bad
 done
