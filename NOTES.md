@@ -30,9 +30,12 @@ These add to README.md, and use its terms.
 - An apostrophe, a hyphen or an ignored character is part of a word only if it's inside one, so "dogs'"
   is "dogs". Any number of ignored characters and joiners may come together, or beside a combining
   character, a hyphen or an apostrophe. A comma is part of a word only between digits 0 to 9.
-- No ignored character counts as a combining one, though Unicode calls some of them that.
-- A digit 0 to 9 and U+20E3 are an emoji with any ignored characters between them, and not just U+FE0F.
-  After any other character of a word, U+20E3 is a combining character.
+- The ignored characters are the soft hyphen, U+2060, U+034F, the direction marks (U+200E, U+200F,
+  U+061C), the variation selectors (U+FE00 to U+FE0F, U+E0100 to U+E01EF) and the Armenian ՛ ՜ ՞
+  (U+055B, U+055C, U+055E). None counts as a combining character, whatever Unicode calls it.
+- "ℹ" is an emoji with or without U+FE0F. So are a digit 0 to 9 and U+20E3, with any ignored characters
+  between them. Thus "32️⃣" has the word "3", and the full stop in "3.1️⃣" ends a sentence. After any
+  other character of a word, U+20E3 is a combining character.
 - A "·" (U+00B7) is part of a word only directly between two letters "l", in either case. Anywhere else
   it's skipped, even if only an ignored character is in the way.
 - The apostrophes "'", "’" and "ʼ" (U+02BC) count as the same, as do "-" and the hyphens U+2010 and

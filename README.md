@@ -114,9 +114,9 @@ word* starts enough phrases to fill several buckets. The mark `<s>` counts as a 
   as below. Telling which spellings are one word, and counting them without the first words of
   sentences, are only tested.
 - **Blocked words.** The words that are chosen to be listed are just those that meet the threshold
-  and that the lookup doesn't report as blocked. The lookup reports every word that has exactly the
-  bytes of one that's stored from a block list, and any other word that it reports has a zero-width
-  joiner or non-joiner. Without `--as-typed`, no word is listed with exactly the bytes of a stored one.
+  and aren't taken to be blocked. A word is taken to be blocked if it has exactly the bytes of one
+  that was stored from a block list, and otherwise never unless it has a zero-width joiner or
+  non-joiner. Without `--as-typed`, no word is listed with exactly the bytes of a stored one.
   It's only tested that a word is blocked however it's typed, whether the difference is in joiners,
   capitals, accents, apostrophes, hyphens or ignored characters. So are storing the list's words, and
   cutting the text at a blocked word.
@@ -135,19 +135,13 @@ say what they come to, are in src/frequent.stet, src/listed.stet and src/coded.s
 
 ### Only tested
 - **Reading.** The numbered text and the vocabulary are compared with plain versions on generated
-  text. The rules for words, sentences and letters are tested by examples, and many of them on
-  generated text too. Dividing the text into pieces, typesetting it and changing its kind of line
-  break are tested to change no word. Words that are picked to collide are tested not to crowd the
-  hash table.
+  text, divided into pieces of many sizes. The rules for words, sentences and letters are tested by
+  examples, and many on generated text too. Words that are picked to collide are tested not to crowd
+  the hash table.
 - **Writing.** The whole list is compared with a plain model's on generated texts and some real prose,
-  and with awk's counts and continuations on a million words. That tests that every job is
-  run, and that its lines are formatted rightly and printed in order on any number of cores.
-- **`--as-typed` as a whole.** Its list is compared with the plain list, and its sentence openings and
-  spellings with plain counts, on generated text and on 600,000 words. It's tested to be the same for
-  other memory limits, cores and orders of the files, and wherever a piece ends.
-- **`--block` as a whole.** Its list is compared with the plain model's, and with a full list from
-  which the words have been deleted, with and without `--as-typed` and for up to 100,000 blocked words.
-  Every punctuation character and symbol is tried beside a word in a block list.
+  and with awk's on a million words, with different memory limits and numbers of cores.
+- **`--as-typed` and `--block` as a whole.** Their lists are compared with the model's, with the list
+  without the option, and with awk's on 600,000 words.
 - **The rest.** The other options and the exit codes are tested, and so is taking no more memory than
   eight passes need.
 
@@ -160,14 +154,10 @@ NOTES.md has the rules that are finer still.
 ### Words
 A word is a run of letters and digits in any script. "don't", "well-known", "3.14" and the Catalan
 "col·lecció" are one word each. Other punctuation, symbols and emoji are skipped, and a phrase goes on
-past them unless they end the sentence.
+past them unless they end the sentence. No emoji is a word or part of one, not even 1️⃣ or ℹ️.
 
-No emoji is a word or part of one. That goes for 0️⃣ to 9️⃣ too, which are a digit and U+20E3, and for ℹ️,
-each with or without U+FE0F. So "32️⃣" has the word "3", and the full stop in "3.1️⃣" ends a sentence.
-
-The *ignored characters* break no word, are left out of its spelling, and end no sentence. They're the
-soft hyphen, U+2060, U+034F, the direction marks (U+200E, U+200F, U+061C), the variation selectors
-(U+FE00 to U+FE0F, U+E0100 to U+E01EF) and the Armenian ՛ ՜ ՞ (U+055B, U+055C, U+055E).
+The *ignored characters*, such as the soft hyphen, the direction marks and the variation selectors,
+break no word, are left out of its spelling, and end no sentence.
 
 A *joiner* is a zero-width joiner or non-joiner. One inside a word makes it a separately counted word,
 as Persian needs, and one at the end of a word is left out.
@@ -271,16 +261,9 @@ spellings.
 | 300 million | `-c 1` | 828 million | 29 s | 2.3 GiB |
 | 1 billion, with some files repeated | | 33 million | 12 s | 3.6 GiB |
 
-`--as-typed` takes more time and memory, and the more so the shorter the sentences are. These runs
-were on the same 300 million words, on a slower day, with the text cut into new sentences and a capital
-given to about one word in seven besides the first:
-
-| Words in a sentence | Time without it | With it | Peak memory without it | With it |
-|-|-|-|-|-|
-| 13 on average | 5.2 s | 7.0 s | 1.5 GiB | 1.6 GiB |
-| 4 on average | 4.9 s | 8.3 s | 1.5 GiB | 1.9 GiB |
-| 2 on average | 4.9 s | 9.6 s | 1.5 GiB | 2.3 GiB |
-| Always 1 | 4.2 s | 9.6 s | 1.7 GiB | 3.3 GiB |
+`--as-typed` takes more time and memory, and the more so the shorter the sentences are. On 300 million
+words, it took a third longer and 1.6 GiB with 13 words to a sentence, twice as long and 2.3 GiB with
+two, and 2.3 times as long and 3.3 GiB with one.
 
 A block list of 100,000 words takes under 0.1 s to read. On 300 million words, its cost was too small
 to tell from the changes between runs.
